@@ -1,0 +1,11 @@
+import ./plane { Point }
+
+pub fn at(x: F64, y: F64) -> Point { Point { x, y } }
+
+// Few enough places that shapes often touch, line up or coincide.
+pub type Coordinate = Int where -6 <= it <= 6
+pub data Spot { x: Coordinate, y: Coordinate }
+
+pub fn Spot.point(self) -> Point { at(F64(@x), F64(@y)) }
+
+pub fn is_close(a: Point, b: Point) -> Bool { a.x.is_near(b.x, 1e-9) and a.y.is_near(b.y, 1e-9) }

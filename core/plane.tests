@@ -1,0 +1,26 @@
+import ./helpers { at, is_close }
+
+test "quarter turns are exact" {
+  turns = 360.0 * F64(each(-2..3))
+  expect direction_at(turns) == at(1, 0)
+  expect direction_at(turns + 90.0) == at(0, 1)
+  expect direction_at(turns + 180.0) == at(-1, 0)
+  expect direction_at(turns + 270.0) == at(0, -1)
+}
+
+test "a direction has the angle that it was made from" {
+  for whole in -400..400 {
+    degrees = F64(whole) + 0.25
+    direction = direction_at(degrees)
+    expect is_close(direction, at(degrees.to_radians().cos(), degrees.to_radians().sin()))
+    expect at(0, 0).angle_to(direction).is_near(degrees.floor_mod(360.0), 1e-9)
+  }
+}
+
+test "places that differ only by rounding are the same, with no direction between them" {
+  expect at(0.1 + 0.2, 0).is_at(at(0.3, 0))
+  expect at(5e12, 0).is_at(at(5e12 + 0.001, 0))
+  expect not at(0, 0).is_at(at(0.00001, 0))
+  expect at(0.1 + 0.2, 0).direction_to(at(0.3, 0)) is none
+  expect at(1, 2).direction_to(at(50, 2)) == at(1, 0)
+}
