@@ -1,0 +1,137 @@
+// Straight and round curves: the nearest point on one, and the points where two of them meet.
+
+import ./plane { Point, cross, direction_at, dot, quarter_turn }
+
+pub type Curve = straight(Straight) | round(Arc)
+
+// The points `origin + direction * t`, for t from `low` to `high`. The direction's length is 1.
+pub data Straight {
+  origin: Point,
+  direction: Point,
+  low: F64 = -F64.infinity(),
+  high: F64 = F64.infinity(),
+}
+
+// Part of a circle. It begins at the angle `start` and turns through `sweep`, both in degrees. A
+// negative sweep turns the other way, and one of 360 or more makes a whole circle.
+pub data Arc { center: Point, radius: F64, start: F64 = 0.0, sweep: F64 = 360.0 }
+
+// Lines that differ by a smaller angle than this, in radians, are parallel. Otherwise rounding
+// would make up a crossing for two guides that lie along one line.
+const parallel_limit = 1e-9
+
+pub fn Curve.nearest_to(self, point: Point) -> Point {
+  match self {
+    :straight(line) => line.nearest_to(point)
+    :round(arc) => arc.nearest_to(point)
+  }
+}
+
+// Returns the points where two curves cross or touch. Curves that run along each other have none.
+pub fn crossings(first: Curve, second: Curve) -> List<Point> {
+  var points = match (first, second) {
+    (:straight(a), :straight(b)) => lines_meet(a, b)
+    (:straight(line), :round(arc)) => line_meets_circle(line, arc)
+    (:round(arc), :straight(line)) => line_meets_circle(line, arc)
+    (:round(a), :round(b)) => if a.radius <= b.radius {
+      circles_meet(a, b)
+    } else {
+      circles_meet(b, a)
+    }
+  }
+
+  points.retain(point => first.spans(point) and second.spans(point))
+  points
+}
+
+// Says whether a point of the curve's whole line or circle is between the curve's ends.
+fn Curve.spans(self, point: Point) -> Bool {
+  match self {
+    :straight(line) =>
+      line.low - point.tolerance() <= line.position_of(point) <= line.high + point.tolerance()
+    :round(arc) => arc.spans(point)
+  }
+}
+
+fn Straight.position_of(self, point: Point) -> F64 { dot(point - @origin, @direction) }
+
+// Returns the foot of the perpendicular from a point to the whole line.
+pub fn Straight.foot_of(self, point: Point) -> Point {
+  meeting_point(self, Straight { origin: point, direction: quarter_turn(@direction) })
+}
+
+fn Straight.nearest_to(self, point: Point) -> Point {
+  position = @position_of(point)
+  if position < @low { return @origin + @direction * @low }
+  if position > @high { return @origin + @direction * @high }
+  @foot_of(point)
+}
+
+pub fn Arc.is_circle(self) -> Bool { @sweep.abs() >= 360.0 }
+
+pub fn Arc.point_at(self, degrees: F64) -> Point { @center + direction_at(degrees) * @radius }
+
+pub fn Arc.from(self) -> Point { @point_at(@start) }
+
+pub fn Arc.to(self) -> Point { @point_at(@start + @sweep) }
+
+fn Arc.spans(self, point: Point) -> Bool {
+  if @is_circle() { return true }
+  turned = ((@center.angle_to(point) - @start) * (1.0).copysign(@sweep)).floor_mod(360.0)
+  turned <= @sweep.abs() or point.is_at(@from()) or point.is_at(@to())
+}
+
+fn Arc.nearest_to(self, point: Point) -> Point {
+  direction = @center.direction_to(point) else return @from()
+  on_circle = @center + direction * @radius
+  if @spans(on_circle) { return on_circle }
+  if point.distance_to(@from()) <= point.distance_to(@to()) { @from() } else { @to() }
+}
+
+fn lines_meet(a: Straight, b: Straight) -> List<Point> {
+  if cross(a.direction, b.direction).abs() < parallel_limit { [] } else { [meeting_point(a, b)] }
+}
+
+// Returns the point that two lines share, if they aren't parallel. Each coordinate is taken from
+// the line along which it changes less, so a point on a horizontal line has exactly that line's y.
+fn meeting_point(a: Straight, b: Straight) -> Point {
+  gap = b.origin - a.origin
+  sine = cross(a.direction, b.direction)
+  on_a = a.origin + a.direction * (cross(gap, b.direction) / sine)
+  on_b = b.origin + b.direction * (cross(gap, a.direction) / sine)
+  Point {
+    x: if a.direction.x.abs() <= b.direction.x.abs() { on_a.x } else { on_b.x },
+    y: if a.direction.y.abs() <= b.direction.y.abs() { on_a.y } else { on_b.y },
+  }
+}
+
+fn line_meets_circle(line: Straight, circle: Arc) -> List<Point> {
+  foot = line.foot_of(circle.center)
+  offset = foot.distance_to(circle.center)
+  if offset.is_near(circle.radius, foot.tolerance()) { return [foot] }
+  chord_ends(foot, line.direction, offset, circle.radius)
+}
+
+// This works from the smaller circle, since rounding in the larger one's radius could swamp it.
+fn circles_meet(small: Arc, large: Arc) -> List<Point> {
+  direction = small.center.direction_to(large.center) else return []
+  gap = small.center.distance_to(large.center)
+  tolerance = small.center.tolerance()
+  if gap.is_near(large.radius + small.radius, tolerance) {
+    return [small.center + direction * small.radius]
+  }
+
+  if gap.is_near(large.radius - small.radius, tolerance) {
+    return [small.center - direction * small.radius]
+  }
+
+  offset = ((gap - large.radius) * (gap + large.radius) + small.radius * small.radius) / (2.0 * gap)
+  chord_ends(small.center + direction * offset, quarter_turn(direction), offset.abs(), small.radius)
+}
+
+// Returns the ends of the chord whose middle is `offset` from a circle's center, if that's inside.
+fn chord_ends(middle: Point, direction: Point, offset: F64, radius: F64) -> List<Point> {
+  if offset > radius { return [] }
+  half = direction * ((radius - offset) * (radius + offset)).sqrt()
+  [middle + half, middle - half]
+}
