@@ -1,0 +1,63 @@
+// The text in the length and angle fields, and the numbers that it stands for.
+
+pub type FieldName = length | angle
+
+pub type Typing {
+  pub readonly length: Text = "",
+  pub readonly angle: Text = "",
+  pub readonly focus: FieldName = :length,
+}
+
+pub fn Typing.new() -> Typing { Typing {} }
+
+// A character that belongs in no number still goes into the field, where it's reported. Dropping
+// it would turn "1,5" into 15.
+pub fn Typing.press(edit self, key: Char) {
+  edit text = if @focus is :length { @length } else { @angle }
+  match key {
+    '\t' => @focus = if @focus is :length { :angle } else { :length }
+    '<' => @focus = :angle
+    '\u{8}' | '\u{7f}' => _ = text.pop()
+    '\u{1b}' => self = Typing.new()
+    '\r' | '\n' => {}
+    else => text.push_char(key)
+  }
+}
+
+// Returns what's been typed in a field, or none if that's blank.
+pub fn Typing.text_of(self, field: FieldName) -> Str? {
+  text = if field is :length { @length[..] } else { @angle[..] }
+  if text.is_blank() { none } else { text }
+}
+
+pub fn Typing.is_blank(self) -> Bool { @text_of(:length) is none and @text_of(:angle) is none }
+
+// Reads a decimal, a fraction or a mixed number, such as "12.5", "3/8" or "-1 3/8".
+pub fn read_number(text: Str) -> F64? {
+  signed = text.trim()
+  if signed.strip_prefix("-") is some(rest) { return -(try read_unsigned(rest)) }
+  read_unsigned(signed.trim_prefix("+"))
+}
+
+fn read_unsigned(text: Str) -> F64? {
+  number = match text.cut(' ') {
+    (whole, some(fraction)) => (try read_digits(whole)) + (try read_fraction(fraction.trim()))
+    (_, none) => try if text.has('/') { read_fraction(text) } else { read_decimal(text) }
+  }
+
+  if number.is_finite() { number } else { none }
+}
+
+fn read_fraction(text: Str) -> F64? {
+  (numerator, denominator) = text.cut('/')
+  (try read_digits(numerator)) / (try read_digits(try denominator))
+}
+
+// An exponent is refused, since a stray "e" between digits would give a wildly different number.
+fn read_decimal(text: Str) -> F64? {
+  if text.bytes.all(c => c.is_digit() or c == '.') { text.to_float() } else { none }
+}
+
+fn read_digits(text: Str) -> F64? {
+  if text.has('.') { none } else { read_decimal(text) }
+}
