@@ -1,0 +1,112 @@
+// What the typed values demand of the point, and why sometimes no point will do.
+
+import ./plane { Point, cross, direction_at, dot }
+import ./typing { FieldName, Typing, read_number }
+
+// Why there's no point to place.
+pub type Problem =
+  | not_a_number(FieldName)
+  | negative_length
+  | zero_length_with_angle
+  | nothing_to_measure_from
+  | out_of_range
+  | no_pointer
+
+Problem is Shown {
+  fn text(self) -> Text {
+    match self {
+      :not_a_number(field) => "the {field.name} isn't a number"
+      :negative_length => "a length can't be negative"
+      :zero_length_with_angle => "a length of zero has no angle"
+      :nothing_to_measure_from => "there's no start point or reference to measure from"
+      :out_of_range => "the length is too small or too large for the coordinates to hold"
+      :no_pointer => "the pointer hasn't been placed yet"
+    }
+  }
+}
+
+// The Point in each case is the base, which the values are measured from.
+pub type Constraint = free | length(Point, F64) | angle(Point, F64) | both(Point, F64, F64)
+
+pub fn read_constraint(typing: Typing, measured_from: Point?) -> Constraint fails Problem {
+  length = read_field(typing, :length)
+  angle = read_field(typing, :angle)
+  if length is some(distance) {
+    if distance < 0.0 { fail :negative_length }
+    if distance == 0.0 and angle is not none { fail :zero_length_with_angle }
+  }
+
+  match (measured_from, length, angle) {
+    (_, none, none) => :free
+    (none, _, _) => fail :nothing_to_measure_from
+    (some(base), some(distance), none) => :length(base, distance)
+    (some(base), none, some(degrees)) => :angle(base, degrees)
+    (some(base), some(distance), some(degrees)) => :both(base, distance, degrees)
+  }
+}
+
+fn read_field(typing: Typing, field: FieldName) -> F64? fails Problem {
+  text = try typing.text_of(field)
+  read_number(text) else fail :not_a_number(field)
+}
+
+// Returns the point, if the typed values leave just one.
+pub fn Constraint.only_point(self) -> Point? {
+  match self {
+    :both(base, length, degrees) => base + direction_at(degrees) * length
+    :length(base, length) if length == 0.0 => base
+    else => none
+  }
+}
+
+// Returns the point nearest to `target` that has the typed values. It's none if the target gives no
+// direction for a length, or isn't ahead of the base for an angle.
+pub fn Constraint.aim_at(self, target: Point) -> Point? {
+  point = match self {
+    :free => target
+    :length(base, length) => base + (try base.direction_to(target)) * length
+    :angle(base, degrees) =>
+      base + direction_at(degrees) * dot(target - base, direction_at(degrees))
+    :both(..) => try @only_point()
+  }
+
+  if @allows(point) { point } else { none }
+}
+
+// Like `aim_at`, but any pointer will do, since pointing badly mustn't overrule a typed value. With
+// no direction, a length goes along the x axis. An angle's point is at least one reach out.
+pub fn Constraint.follow(self, pointer: Point, reach: F64) -> Point {
+  match self {
+    :free => pointer
+    :length(base, length) => base + (base.direction_to(pointer) else direction_at(0.0)) * length
+    :angle(base, degrees) => {
+      direction = direction_at(degrees)
+      shortest = max(reach, 2.0 * base.tolerance())
+      base + direction * max(dot(pointer - base, direction), shortest)
+    }
+    :both(base, length, degrees) => base + direction_at(degrees) * length
+  }
+}
+
+// Says whether a point has the typed values. Every point has to pass this before it's proposed.
+pub fn Constraint.allows(self, point: Point) -> Bool {
+  point.is_finite() and match self {
+    :free => true
+    :length(base, length) => is_at_length(base, length, point)
+    :angle(base, degrees) => is_at_angle(base, degrees, point)
+    :both(base, length, degrees) =>
+      is_at_length(base, length, point) and is_at_angle(base, degrees, point)
+  }
+}
+
+// The base itself won't do for a tiny length, though it's within the tolerance.
+fn is_at_length(base: Point, length: F64, point: Point) -> Bool {
+  base.distance_to(point).is_near(length, max(base.tolerance(), point.tolerance()))
+    and (length == 0.0 or not base.is_at(point))
+}
+
+fn is_at_angle(base: Point, degrees: F64, point: Point) -> Bool {
+  direction = direction_at(degrees)
+  dot(direction, point - base) > base.tolerance()
+    and cross(direction, point - base).abs() <= max(base.tolerance(), point.tolerance())
+}
