@@ -1,0 +1,51 @@
+// Chooses the point. The pointer picks what to snap to, and the typed values have the last word.
+
+import ./constraint { Constraint, Problem }
+import ./drawing { KeyPoint }
+import ./plane { Point }
+
+// Something that helped to decide the point. Beside a typed value, the point is aimed at a key
+// point, and needn't be on it.
+pub type Clue = typed_length(F64) | typed_angle(F64) | key_point(KeyPoint) | pointer
+
+// The pointer, and everything that's within its reach.
+pub data Surroundings { pointer: Point, reach: F64, key_points: List<KeyPoint> }
+
+// `inferred` supplied what wasn't typed. It's none if the typed values were enough.
+pub data Choice { point: Point, inferred: Clue? }
+
+pub fn choose(constraint: Constraint, near: Surroundings?) -> Choice fails Problem {
+  choice = if constraint.only_point() is some(point) {
+    Choice { point, inferred: none }
+  } else {
+    infer(constraint, near else fail :no_pointer)
+  }
+
+  if not constraint.allows(choice.point) { fail :out_of_range }
+  choice
+}
+
+// Each kind of clue is tried only if no better kind agrees with the typed values.
+fn infer(constraint: Constraint, near: Surroundings) -> Choice {
+  if nearest_key_point(constraint, near) is some(choice) { return choice }
+  Choice { point: constraint.follow(near.pointer, near.reach), inferred: :pointer }
+}
+
+fn nearest_key_point(constraint: Constraint, near: Surroundings) -> Choice? {
+  usable = near.key_points.filter(key => constraint.aim_at(key.at) is not none)
+  key = try usable.min_by(key => near.pointer.distance_to(key.at))
+  Choice { point: try constraint.aim_at(key.at), inferred: :key_point(key) }
+}
+
+// Returns the clues that decided a choice, strongest first.
+pub fn clues_for(constraint: Constraint, choice: Choice) -> List<Clue> {
+  var clues: List<Clue> = match constraint {
+    :free => []
+    :length(_, length) => [:typed_length(length)]
+    :angle(_, degrees) => [:typed_angle(degrees)]
+    :both(_, length, degrees) => [:typed_length(length), :typed_angle(degrees)]
+  }
+
+  if choice.inferred is some(clue) { clues.push(clue) }
+  clues
+}
