@@ -8,7 +8,10 @@ import ./core/constraint { read_constraint }
 import ./core/curves
 import ./core/drawing { Drawing }
 import ./core/plane
+import ./core/references { References }
 import ./core/typing { Typing }
+
+pub type Capacity = references.Capacity
 
 pub type Point = plane.Point
 pub type Line = drawing.Line
@@ -24,6 +27,13 @@ pub type Problem = constraint.Problem
 // How near the pointer has to come to something to snap to it, in the drawing's units.
 pub type Reach = F64 where it > 0.0 and it.is_finite()
 
+pub data Settings {
+  // How long the pointer has to stay over an endpoint or a center to adopt it.
+  pause: Duration = 400ms,
+  // Each reference adds guides, so past this many the oldest is dropped.
+  max_references: Capacity = 4,
+}
+
 // A point that was passed in has a coordinate that's infinite or NaN.
 pub data NotFinite {}
 
@@ -38,6 +48,10 @@ pub data Proposal {
   outcome: Outcome,
   // What decided the point, strongest first. It's empty if there's a problem.
   clues: List<Clue>,
+  // The adopted points, oldest first.
+  references: List<KeyPoint>,
+  // Where lengths and angles are measured from: the start, or else a reference.
+  base: Point?,
 }
 
 // The state of one drafter's point entry.
@@ -48,17 +62,34 @@ pub type Entry {
   pub readonly start: Point? = none,
   pointer: Point? = none,
   typing: Typing = Typing.new(),
+  references: References,
+  // The base of what's been typed, which pausing over another reference mustn't move.
+  pinned_base: Point? = none,
 }
 
-pub fn Entry.new(shapes: [Shape], reach: Reach) -> Entry fails BadShape {
-  Entry { drawing: Drawing.new(shapes), reach }
+pub fn Entry.new(shapes: [Shape], reach: Reach, settings: Settings = Settings {}) -> Entry
+    fails BadShape {
+  Entry {
+    drawing: Drawing.new(shapes),
+    reach,
+    references: References.new(settings.pause, settings.max_references),
+  }
 }
 
 // Adds a shape to the drawing, and returns the position by which clues refer to it.
 pub fn Entry.add_shape(edit self, shape: Shape) -> Size fails BadShape { @drawing.add(shape) }
 
+// Replaces the drawing, as after an undo, and forgets the references into the old one.
+pub fn Entry.set_shapes(edit self, shapes: [Shape]) fails BadShape {
+  @drawing = Drawing.new(shapes)
+  @references = References.new(@references.pause, @references.capacity)
+}
+
 // Call this when the view is zoomed, so that the reach stays the same size on the screen.
-pub fn Entry.set_reach(edit self, reach: Reach) { @reach = reach }
+pub fn Entry.set_reach(edit self, reach: Reach) {
+  @reach = reach
+  @references.leave_unless_over(@key_point_under_pointer())
+}
 
 // Begins afresh from a point, or with none, from nowhere.
 pub fn Entry.start_from(edit self, start: Point?) fails NotFinite {
@@ -66,22 +97,49 @@ pub fn Entry.start_from(edit self, start: Point?) fails NotFinite {
   @restart(start)
 }
 
-pub fn Entry.move_pointer(edit self, to: Point) fails NotFinite {
+// `now` is the time on any clock that doesn't go back, such as the one that stamps your events.
+pub fn Entry.move_pointer(edit self, to: Point, now: Duration) fails NotFinite {
   if not to.is_finite() { fail NotFinite {} }
+
+  // The pointer has been resting where it was until now.
+  @tick(now)
   @pointer = to
+  @references.hover(@key_point_under_pointer(), now)
 }
+
+// Lets time pass with the pointer at rest. Call it on each frame, or at `next_tick`.
+pub fn Entry.tick(edit self, now: Duration) {
+  @references.wait_until(now)
+  @pin_base()
+}
+
+// Returns when a resting pointer will adopt a reference, or none if no timer is needed.
+pub fn Entry.next_tick(self) -> Duration? { @references.due() }
+
+pub fn Entry.forget_references(edit self) { @references.forget() }
 
 // Types characters into the field in focus. Tab goes to the other field and "<" to the angle,
 // Backspace deletes a character, and Escape clears both fields. For Enter, call `place`.
 pub fn Entry.type_keys(edit self, keys: Str) {
-  for key in keys.chars { @typing.press(key) }
+  for key in keys.chars {
+    @typing.press(key)
+    @pin_base()
+  }
 }
 
 pub fn Entry.propose(self) -> Proposal {
-  @try_to_propose() catch problem { Proposal { outcome: :problem(problem), clues: [] } }
+  @try_to_propose() catch problem {
+    Proposal {
+      outcome: :problem(problem),
+      clues: [],
+      references: @references.adopted,
+      base: @base(),
+    }
+  }
 }
 
-// Places the proposed point, which becomes the next start. If there's a problem, nothing changes.
+// Places the proposed point, which becomes the next start, and clears the fields and references.
+// If there's a problem, nothing changes.
 pub fn Entry.place(edit self) -> Point fails Problem {
   match @propose().outcome {
     :point(point) => {
@@ -93,9 +151,14 @@ pub fn Entry.place(edit self) -> Point fails Problem {
 }
 
 fn Entry.try_to_propose(self) -> Proposal fails Problem {
-  typed = read_constraint(@typing, @start)
+  typed = read_constraint(@typing, @base())
   chosen = choose(typed, @surroundings())
-  Proposal { outcome: :point(chosen.point), clues: clues_for(typed, chosen) }
+  Proposal {
+    outcome: :point(chosen.point),
+    clues: clues_for(typed, chosen),
+    references: @references.adopted,
+    base: @base(),
+  }
 }
 
 fn Entry.surroundings(self) -> Surroundings? {
@@ -103,7 +166,20 @@ fn Entry.surroundings(self) -> Surroundings? {
   Surroundings { pointer, reach: @reach, key_points: @drawing.key_points_near(pointer, @reach) }
 }
 
+fn Entry.key_point_under_pointer(self) -> KeyPoint? {
+  pointer = try @pointer
+  @drawing.key_points_near(pointer, @reach).min_by(key => pointer.distance_to(key.at))
+}
+
+fn Entry.base(self) -> Point? { @start else @pinned_base else @references.adopted.last()?.at }
+
+fn Entry.pin_base(edit self) {
+  @pinned_base = if @typing.is_blank() { none } else { @base() }
+}
+
 fn Entry.restart(edit self, start: Point?) {
   @start = start
   @typing = Typing.new()
+  @pinned_base = none
+  @references.forget()
 }

@@ -12,3 +12,11 @@ pub fn entry_on(shapes: [Shape], start: Point? = none) -> Entry {
 pub fn proposed(entry: Entry) -> Point? {
   if entry.propose().outcome is :point(point) { point } else { none }
 }
+
+// Rests the pointer over each point in turn, for long enough to adopt it.
+pub fn pause_over(edit entry: Entry, points: [Point]) {
+  for point in points {
+    entry.move_pointer(point, 0s)
+    entry.tick(entry.next_tick() else panic("there's nothing to adopt there"))
+  }
+}

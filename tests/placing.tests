@@ -5,7 +5,7 @@ import ./drafting { entry_on, proposed }
 test "with nothing near, the point is the pointer's" {
   var entry = entry_on([line_from(at(0, 0), at(10, 0))])
   expect entry.place() fails :no_pointer
-  entry.move_pointer(at(33.3, 44.4))
+  entry.move_pointer(at(33.3, 44.4), 0s)
   expect entry.propose().clues == [:pointer]
   expect entry.place() == at(33.3, 44.4)
 }
@@ -13,9 +13,9 @@ test "with nothing near, the point is the pointer's" {
 test "the nearest endpoint or center within reach is snapped to" {
   var entry = entry_on([line_from(at(0, 0), at(10, 0))])
   expect entry.add_shape(arc_around(at(10, 1), 5)) == 1
-  entry.move_pointer(at(10.2, 0.4))
+  entry.move_pointer(at(10.2, 0.4), 0s)
   expect proposed(entry) == at(10, 0)
-  entry.move_pointer(at(10.2, 0.6))
+  entry.move_pointer(at(10.2, 0.6), 0s)
   expect entry.propose().clues == [:key_point(KeyPoint { at: at(10, 1), kind: :center, shape: 1 })]
   entry.set_reach(0.25)
   expect proposed(entry) == at(10.2, 0.6)
@@ -32,7 +32,7 @@ test "a length and an angle need no pointer, and each point starts the next" {
 
 test "a typed value outranks an endpoint under the pointer, which only supplies the rest" {
   var entry = entry_on([line_from(at(30, 40), at(90, 90))], at(0, 0))
-  entry.move_pointer(at(30.3, 39.8))
+  entry.move_pointer(at(30.3, 39.8), 0s)
   (keys, point) = each(("5", at(3, 4)), ("<90", at(0, 40)), ("5<180", at(-5, 0)), ("0", at(0, 0)))
   entry.type_keys(keys)
   expect entry.place() == point
@@ -40,7 +40,7 @@ test "a typed value outranks an endpoint under the pointer, which only supplies 
 
 test "a typed angle holds when the pointer is on the other side" {
   var entry = entry_on([line_from(at(30, -40), at(90, -90))], at(0, 0))
-  entry.move_pointer(at(30, -40))
+  entry.move_pointer(at(30, -40), 0s)
   entry.type_keys("<90")
   expect entry.propose().clues == [:typed_angle(90), :pointer]
   expect entry.place() == at(0, 1)
@@ -48,7 +48,7 @@ test "a typed angle holds when the pointer is on the other side" {
 
 test "values that no point can satisfy are reported, and place nothing" {
   var entry = entry_on([], at(0, 0))
-  entry.move_pointer(at(7, 5))
+  entry.move_pointer(at(7, 5), 0s)
   (keys, problem) = each(
     ("-5", Problem.negative_length),
     ("0<30", Problem.zero_length_with_angle),
@@ -74,7 +74,7 @@ test "a length that's lost in the coordinates, or overflows them, is reported" {
 
 test "a point that isn't finite is refused" {
   var entry = entry_on([], at(1, 2))
-  expect entry.move_pointer(at(F64.nan(), 0)) fails NotFinite {}
+  expect entry.move_pointer(at(F64.nan(), 0), 0s) fails NotFinite {}
   expect entry.start_from(at(0, F64.infinity())) fails NotFinite {}
   expect entry.start == at(1, 2)
 }

@@ -1,0 +1,54 @@
+// Adopts the endpoints and centers that the pointer pauses over.
+
+import ./drawing { KeyPoint }
+
+pub type Capacity = Int where it >= 1
+
+// One stay of the pointer over a key point. It's spent once it can't lead to an adoption.
+pub data Stay { over: KeyPoint, since: Duration, is_spent: Bool = false }
+
+pub type References {
+  pub readonly pause: Duration,
+  pub readonly capacity: Capacity,
+  // The oldest is first.
+  pub readonly adopted: List<KeyPoint> = [],
+  pub readonly stay: Stay? = none,
+}
+
+pub fn References.new(pause: Duration, capacity: Capacity) -> References {
+  References { pause, capacity }
+}
+
+// Notes what the pointer has moved over. Trembling over one place doesn't restart the pause.
+pub fn References.hover(edit self, over: KeyPoint?, now: Duration) {
+  @leave_unless_over(over)
+  if @stay is none and over is some(key) { @stay = Stay { over: key, since: now } }
+}
+
+pub fn References.leave_unless_over(edit self, over: KeyPoint?) {
+  stay = @stay else return
+  if not (over is some(key) and key.at.is_at(stay.over.at)) { @stay = none }
+}
+
+// Returns when the point under the pointer will be adopted, if the pointer stays there.
+pub fn References.due(self) -> Duration? {
+  stay = try @stay
+  if stay.is_spent { none } else { stay.since + @pause }
+}
+
+// Adopts the point under the pointer if its pause is over. It becomes the newest reference, even if
+// it was one already, and the oldest makes room for it.
+pub fn References.wait_until(edit self, now: Duration) {
+  stay = @stay else return
+  if stay.is_spent or now < stay.since + @pause { return }
+  @stay = Stay { ..stay, is_spent: true }
+  @adopted.retain(key => not key.at.is_at(stay.over.at))
+  if @adopted.size >= @capacity { _ = @adopted.remove(0) }
+  @adopted.push(stay.over)
+}
+
+// The pointer has to leave the point that it's over before that can be adopted again.
+pub fn References.forget(edit self) {
+  @adopted.clear()
+  if edit @stay is some(stay) { stay.is_spent = true }
+}

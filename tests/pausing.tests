@@ -1,0 +1,79 @@
+import pointentry { Entry, Point, Settings, Shape }
+import ../core/helpers { arc_around, at, line_from }
+import ./drafting { entry_on, pause_over }
+
+fn shapes() -> List<Shape> { [line_from(at(0, 0), at(10, 0)), arc_around(at(30, 30), 5)] }
+
+fn adopted(entry: Entry) -> List<Point> { entry.propose().references.map(key => key.at) }
+
+test "a pause adopts the point, even if the hand trembles" {
+  var entry = entry_on(shapes())
+  entry.move_pointer(at(10.3, 0.2), 1s)
+  entry.move_pointer(at(9.8, -0.1), 1300ms)
+  expect entry.next_tick() == 1400ms
+  entry.tick(1399ms)
+  expect adopted(entry).is_empty()
+  entry.tick(1400ms)
+  expect adopted(entry) == [at(10, 0)]
+  expect entry.next_tick() is none
+}
+
+test "a pause counts when it's only noticed as the pointer moves on" {
+  var entry = entry_on(shapes())
+  entry.move_pointer(at(30, 30), 0s)
+  entry.move_pointer(at(0, 0), 2s)
+  expect adopted(entry) == [at(30, 30)]
+}
+
+test "passing over points, or resting elsewhere, adopts nothing" {
+  var entry = entry_on(shapes())
+  for step, point in [at(0, 0), at(10, 0), at(0, 0), at(5, 0), at(0, 0), at(35, 30)] {
+    entry.move_pointer(point, 300ms * step)
+  }
+
+  entry.tick(1h)
+  expect adopted(entry).is_empty()
+}
+
+test "a point that's no longer under the pointer isn't adopted" {
+  var entry = entry_on(shapes())
+  entry.move_pointer(at(10.5, 0), 0s)
+  if each(true, false) { entry.set_reach(0.1) } else { entry.set_shapes([]) }
+  entry.tick(1s)
+  expect adopted(entry).is_empty()
+}
+
+test "the reference that was paused over longest ago makes room" {
+  var entry = Entry.new(shapes(), 1.0, Settings { pause: 1s, max_references: 2 })
+  pause_over(edit entry, [at(0, 0), at(10, 0), at(0, 0)])
+  expect adopted(entry) == [at(10, 0), at(0, 0)]
+  pause_over(edit entry, [at(30, 30)])
+  expect adopted(entry) == [at(0, 0), at(30, 30)]
+}
+
+test "forgotten references don't come back under a resting pointer" {
+  var entry = entry_on(shapes())
+  pause_over(edit entry, [at(0, 0)])
+  entry.move_pointer(at(10, 0), 1s)
+  if each(true, false) { entry.forget_references() } else { _ = entry.place() }
+  entry.tick(1h)
+  expect adopted(entry).is_empty()
+}
+
+test "with no start, typed values are measured from the reference that was newest at the time" {
+  var entry = entry_on(shapes())
+  pause_over(edit entry, [at(0, 0), at(10, 0)])
+  entry.type_keys("5<90")
+  pause_over(edit entry, [at(30, 30)])
+  expect entry.propose().outcome == :point(at(10, 5))
+  entry.type_keys("\u{1b}5<90")
+  expect entry.place() == at(30, 35)
+}
+
+test "values that were typed too early are measured from the first reference" {
+  var entry = entry_on(shapes())
+  entry.type_keys("5<90")
+  expect entry.place() fails :nothing_to_measure_from
+  pause_over(edit entry, [at(10, 0), at(0, 0)])
+  expect entry.place() == at(10, 5)
+}
