@@ -1,0 +1,83 @@
+// Extends guides from the start point and the references.
+
+import ./curves { Arc, Curve, Straight, crossings }
+import ./drawing { Drawing }
+import ./plane { Point, quarter_turn }
+
+// Something to snap to. A Point is where the guide was extended from, and a Size is the position of
+// the shape that gave it its direction.
+pub type Guide =
+  | on_shape(Size)
+  | extension(Point, Size)
+  | parallel(Point, Size)
+  | perpendicular(Point, Size)
+  | tangent(Point, Size)
+  | horizontal(Point)
+  | vertical(Point)
+
+// A guide, and the curve that it follows.
+pub data Track { guide: Guide, curve: Curve }
+
+pub fn Track.distance_to(self, point: Point) -> F64 { point.distance_to(@curve.nearest_to(point)) }
+
+// Returns the guides within reach of the pointer. Several often lie along one line, so those that
+// tell the drafter most come first: the drawing's own shapes, then what they imply, then the axes.
+pub fn tracks_near(drawing: Drawing, origins: [Point], pointer: Point, reach: F64) -> List<Track> {
+  var tracks = drawing.shapes_around(pointer, reach)
+    .filter_map(shape => Track { guide: :on_shape(shape), curve: try drawing.curve_of(shape) })
+
+  // Every shape that ends or is centered at one origin lends its directions to all of them.
+  sources = Set.of(origins.flat_map(origin => shapes_at(drawing, origin)))
+  for origin in origins {
+    for shape in sources { tracks.append(tracks_from(origin, drawing, shape)) }
+  }
+
+  for origin in origins {
+    tracks.push(track(:horizontal(origin), origin, Point { x: 1.0, y: 0.0 }))
+    tracks.push(track(:vertical(origin), origin, Point { x: 0.0, y: 1.0 }))
+  }
+
+  tracks.retain(candidate => candidate.distance_to(pointer) <= reach)
+  tracks
+}
+
+fn shapes_at(drawing: Drawing, point: Point) -> List<Size> {
+  drawing.key_points_near(point, point.tolerance()).map(key => key.shape)
+}
+
+fn tracks_from(origin: Point, drawing: Drawing, shape: Size) -> List<Track> {
+  match drawing.curve_of(shape) {
+    some(:straight(line)) => {
+      is_in_line = origin.is_at(line.foot_of(origin))
+      along: Guide = if is_in_line { :extension(origin, shape) } else { :parallel(origin, shape) }
+      [
+        track(along, origin, line.direction),
+        track(:perpendicular(origin, shape), origin, quarter_turn(line.direction)),
+      ]
+    }
+    some(:round(arc)) => arc_tracks(origin, arc, shape)
+    none => []
+  }
+}
+
+// Leaves out the lines that would only meet the part of the circle that isn't drawn.
+fn arc_tracks(origin: Point, arc: Arc, shape: Size) -> List<Track> {
+  inward = origin.direction_to(arc.center) else return []
+  var tracks = tangent_directions(origin, inward, arc)
+    .map(direction => track(:tangent(origin, shape), origin, direction))
+  tracks.push(track(:perpendicular(origin, shape), origin, inward))
+  tracks.filter(candidate => not crossings(candidate.curve, :round(arc)).is_empty())
+}
+
+fn tangent_directions(origin: Point, inward: Point, circle: Arc) -> List<Point> {
+  distance = origin.distance_to(circle.center)
+  if distance.is_near(circle.radius, origin.tolerance()) { return [quarter_turn(inward)] }
+  if distance < circle.radius { return [] }
+  ahead = inward * (((distance - circle.radius) * (distance + circle.radius)).sqrt() / distance)
+  aside = quarter_turn(inward) * (circle.radius / distance)
+  [ahead + aside, ahead - aside]
+}
+
+fn track(guide: Guide, origin: Point, direction: Point) -> Track {
+  Track { guide, curve: :straight(Straight { origin, direction }) }
+}
