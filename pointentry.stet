@@ -7,6 +7,7 @@ import ./core/choice { Surroundings, choose, clues_for }
 import ./core/constraint { read_constraint }
 import ./core/curves
 import ./core/drawing { Drawing }
+import ./core/guides { tracks_near }
 import ./core/plane
 import ./core/references { References }
 import ./core/typing { Typing }
@@ -20,6 +21,7 @@ pub type Shape = drawing.Shape
 pub type BadShape = drawing.BadShape
 pub type KeyPoint = drawing.KeyPoint
 pub type KeyKind = drawing.KeyKind
+pub type Guide = guides.Guide
 pub type Clue = choice.Clue
 pub type FieldName = typing.FieldName
 pub type Problem = constraint.Problem
@@ -163,7 +165,19 @@ fn Entry.try_to_propose(self) -> Proposal fails Problem {
 
 fn Entry.surroundings(self) -> Surroundings? {
   pointer = try @pointer
-  Surroundings { pointer, reach: @reach, key_points: @drawing.key_points_near(pointer, @reach) }
+  Surroundings {
+    pointer,
+    reach: @reach,
+    key_points: @drawing.key_points_near(pointer, @reach),
+    tracks: tracks_near(@drawing, @origins(), pointer, @reach),
+  }
+}
+
+// Returns the points that guides extend from: the start, and then the references, newest first.
+fn Entry.origins(self) -> List<Point> {
+  var origins = @references.adopted.reversed().map(key => key.at)
+  if @start is some(start) { origins.insert(0, start) }
+  origins
 }
 
 fn Entry.key_point_under_pointer(self) -> KeyPoint? {

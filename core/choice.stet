@@ -2,14 +2,20 @@
 
 import ./constraint { Constraint, Problem }
 import ./drawing { KeyPoint }
+import ./guides { Guide, Track }
 import ./plane { Point }
 
 // Something that helped to decide the point. Beside a typed value, the point is aimed at a key
 // point, and needn't be on it.
-pub type Clue = typed_length(F64) | typed_angle(F64) | key_point(KeyPoint) | pointer
+pub type Clue = typed_length(F64) | typed_angle(F64) | key_point(KeyPoint) | guide(Guide) | pointer
 
 // The pointer, and everything that's within its reach.
-pub data Surroundings { pointer: Point, reach: F64, key_points: List<KeyPoint> }
+pub data Surroundings {
+  pointer: Point,
+  reach: F64,
+  key_points: List<KeyPoint>,
+  tracks: List<Track>,
+}
 
 // `inferred` supplied what wasn't typed. It's none if the typed values were enough.
 pub data Choice { point: Point, inferred: Clue? }
@@ -28,6 +34,7 @@ pub fn choose(constraint: Constraint, near: Surroundings?) -> Choice fails Probl
 // Each kind of clue is tried only if no better kind agrees with the typed values.
 fn infer(constraint: Constraint, near: Surroundings) -> Choice {
   if nearest_key_point(constraint, near) is some(choice) { return choice }
+  if nearest_guide(constraint, near) is some(choice) { return choice }
   Choice { point: constraint.follow(near.pointer, near.reach), inferred: :pointer }
 }
 
@@ -35,6 +42,27 @@ fn nearest_key_point(constraint: Constraint, near: Surroundings) -> Choice? {
   usable = near.key_points.filter(key => constraint.aim_at(key.at) is not none)
   key = try usable.min_by(key => near.pointer.distance_to(key.at))
   Choice { point: try constraint.aim_at(key.at), inferred: :key_point(key) }
+}
+
+fn nearest_guide(constraint: Constraint, near: Surroundings) -> Choice? {
+  var best: Candidate? = none
+  for track in near.tracks {
+    distance = track.distance_to(near.pointer)
+    if not improves(best, distance, near.pointer) { continue }
+    point = constraint.meet(track.curve, near.pointer) else continue
+    best = Candidate { choice: Choice { point, inferred: :guide(track.guide) }, distance }
+  }
+
+  best?.choice
+}
+
+// A choice, and how far the pointer is from what suggested it.
+type Candidate { choice: Choice, distance: F64 }
+
+// A tie goes to the earlier candidate, so rounding doesn't make the clue flicker between guides
+// that lie along one line.
+fn improves(best: Candidate?, distance: F64, pointer: Point) -> Bool {
+  if best is some(earlier) { distance < earlier.distance - pointer.tolerance() } else { true }
 }
 
 // Returns the clues that decided a choice, strongest first.

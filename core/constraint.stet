@@ -1,5 +1,6 @@
 // What the typed values demand of the point, and why sometimes no point will do.
 
+import ./curves { Arc, Curve, Straight, crossings }
 import ./plane { Point, cross, direction_at, dot }
 import ./typing { FieldName, Typing, read_number }
 
@@ -71,6 +72,23 @@ pub fn Constraint.aim_at(self, target: Point) -> Point? {
   }
 
   if @allows(point) { point } else { none }
+}
+
+// Returns the point of a curve that has the typed values and is nearest to the pointer, if any
+// does.
+pub fn Constraint.meet(self, curve: Curve, pointer: Point) -> Point? {
+  points: List<Point> = match self {
+    :free => [curve.nearest_to(pointer)]
+    // A shape may only be long enough on the far side of the base, which isn't where the drafter
+    // is pointing.
+    :length(base, length) => crossings(curve, :round(Arc { center: base, radius: length }))
+      .filter(point => dot(point - base, pointer - base) >= 0.0)
+    :angle(base, degrees) =>
+      crossings(curve, :straight(Straight { origin: base, direction: direction_at(degrees) }))
+    :both(..) => []
+  }
+
+  points.filter(point => @allows(point)).min_by(point => pointer.distance_to(point))
 }
 
 // Like `aim_at`, but any pointer will do, since pointing badly mustn't overrule a typed value. With

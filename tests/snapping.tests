@@ -1,0 +1,57 @@
+import ../core/helpers { arc_around, at, is_close, line_from }
+import ./drafting { entry_on, pause_over, proposed }
+
+test "the nearest guide within reach is snapped to" {
+  var entry = entry_on([line_from(at(0, 10), at(-5, 11.5))])
+  pause_over(edit entry, [at(0, 10), at(-5, 11.5)])
+  entry.move_pointer(at(50, 10.7), 1s)
+  expect proposed(entry) == at(50, 10)
+  expect entry.propose().clues == [:guide(:horizontal(at(0, 10)))]
+  entry.move_pointer(at(50, 10.8), 1s)
+  expect proposed(entry) == at(50, 11.5)
+  entry.move_pointer(at(50, 12.6), 1s)
+  expect entry.propose().clues == [:pointer]
+}
+
+test "a line that starts at an arc's end can leave along its tangent" {
+  var entry = entry_on([arc_around(at(0, 0), 10, 0, 60)], at(5, 75.0.sqrt()))
+  entry.move_pointer(at(-12, 19), 0s)
+  entry.type_keys("10")
+  expect entry.propose().clues is [:typed_length(_), :guide(:tangent(_, 0))]
+  expect is_close(entry.place(), at(5.0 - 75.0.sqrt(), 5.0 + 75.0.sqrt()))
+}
+
+test "guides along one line always give the same clue" {
+  var entry = entry_on([line_from(at(0.1, 0.3), at(7.7, 9.1))])
+  pause_over(edit entry, [at(0.1, 0.3), at(7.7, 9.1)])
+  for step in 3..200 {
+    entry.move_pointer(at(7.6, 8.8) * F64(step) + at(0.3, 0), 1s)
+    expect entry.propose().clues == [:guide(:extension(at(7.7, 9.1), 0))]
+  }
+}
+
+test "a typed value picks the place along the guide that the pointer is near" {
+  var entry = entry_on([line_from(at(-100, 30), at(100, 30))], at(0, 0))
+  entry.move_pointer(at(-12, 30.5), 0s)
+  (keys, point) = each(("50", at(-40, 30)), ("<45", at(30, 30)))
+  entry.type_keys(keys)
+  expect entry.propose().clues is [_, :guide(:on_shape(0))]
+  expect is_close(entry.place(), point)
+}
+
+test "a guide that a typed value can't meet is dropped" {
+  var entry = entry_on([line_from(at(-100, 30), at(100, 30))], at(0, 0))
+  entry.move_pointer(at(40, 30), 0s)
+  (keys, point) =
+    each(("5", at(4, 3)), ("500", at(400, 300)), ("<0", at(40, 0)), ("<-90", at(0, -1)))
+  entry.type_keys(keys)
+  expect entry.propose().clues is [_, :pointer]
+  expect is_close(entry.place(), point)
+}
+
+test "a typed length doesn't turn back to stay on a line that's too short ahead" {
+  var entry = entry_on([line_from(at(-300, -400), at(6, 8))], at(0, 0))
+  entry.move_pointer(at(3, 4), 0s)
+  entry.type_keys("50")
+  expect is_close(entry.place(), at(30, 40))
+}
