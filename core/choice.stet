@@ -1,13 +1,20 @@
 // Chooses the point. The pointer picks what to snap to, and the typed values have the last word.
 
 import ./constraint { Constraint, Problem }
+import ./curves { crossings }
 import ./drawing { KeyPoint }
 import ./guides { Guide, Track }
 import ./plane { Point }
 
 // Something that helped to decide the point. Beside a typed value, the point is aimed at a key
-// point, and needn't be on it.
-pub type Clue = typed_length(F64) | typed_angle(F64) | key_point(KeyPoint) | guide(Guide) | pointer
+// point or a crossing, and needn't be on it.
+pub type Clue =
+  | typed_length(F64)
+  | typed_angle(F64)
+  | key_point(KeyPoint)
+  | crossing(Guide, Guide)
+  | guide(Guide)
+  | pointer
 
 // The pointer, and everything that's within its reach.
 pub data Surroundings {
@@ -34,6 +41,7 @@ pub fn choose(constraint: Constraint, near: Surroundings?) -> Choice fails Probl
 // Each kind of clue is tried only if no better kind agrees with the typed values.
 fn infer(constraint: Constraint, near: Surroundings) -> Choice {
   if nearest_key_point(constraint, near) is some(choice) { return choice }
+  if nearest_crossing(constraint, near) is some(choice) { return choice }
   if nearest_guide(constraint, near) is some(choice) { return choice }
   Choice { point: constraint.follow(near.pointer, near.reach), inferred: :pointer }
 }
@@ -42,6 +50,44 @@ fn nearest_key_point(constraint: Constraint, near: Surroundings) -> Choice? {
   usable = near.key_points.filter(key => constraint.aim_at(key.at) is not none)
   key = try usable.min_by(key => near.pointer.distance_to(key.at))
   Choice { point: try constraint.aim_at(key.at), inferred: :key_point(key) }
+}
+
+fn nearest_crossing(constraint: Constraint, near: Surroundings) -> Choice? {
+  // A crossing is no nearer than either of its guides, which rules out most pairs in a crowd.
+  distances = near.tracks.map(track => track.distance_to(near.pointer))
+  var best: Candidate? = none
+  for i, first in near.tracks {
+    if not improves(best, distances[i], near.pointer) { continue }
+    for j in i + 1..near.tracks.size {
+      if not improves(best, distances[j], near.pointer) { continue }
+      second = near.tracks[j]
+      crossing = usable_crossing(constraint, near, first, second) else continue
+      distance = near.pointer.distance_to(crossing)
+      if not improves(best, distance, near.pointer) { continue }
+      point = constraint.aim_at(crossing) else continue
+      best = Candidate {
+        choice: Choice { point, inferred: :crossing(first.guide, second.guide) },
+        distance,
+      }
+    }
+  }
+
+  best?.choice
+}
+
+// Returns the nearest place within reach where two guides cross, of those that can be aimed at.
+fn usable_crossing(
+  constraint: Constraint,
+  near: Surroundings,
+  first: Track,
+  second: Track,
+) -> Point? {
+  crossings(first.curve, second.curve)
+    .filter(
+      point => near.pointer.distance_to(point) <= near.reach
+        and constraint.aim_at(point) is not none
+    )
+    .min_by(point => near.pointer.distance_to(point))
 }
 
 fn nearest_guide(constraint: Constraint, near: Surroundings) -> Choice? {
