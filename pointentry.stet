@@ -7,11 +7,13 @@ import ./core/choice { Surroundings, choose, clues_for }
 import ./core/constraint { read_constraint }
 import ./core/curves
 import ./core/drawing { Drawing }
+import ./core/fields { measured_fields, refused_fields }
 import ./core/guides { tracks_near }
 import ./core/plane
 import ./core/references { References }
 import ./core/typing { Typing }
 
+pub type DecimalPlaces = fields.DecimalPlaces
 pub type Capacity = references.Capacity
 
 pub type Point = plane.Point
@@ -23,6 +25,7 @@ pub type KeyPoint = drawing.KeyPoint
 pub type KeyKind = drawing.KeyKind
 pub type Guide = guides.Guide
 pub type Clue = choice.Clue
+pub type Field = fields.Field
 pub type FieldName = typing.FieldName
 pub type Problem = constraint.Problem
 
@@ -34,6 +37,8 @@ pub data Settings {
   pause: Duration = 400ms,
   // Each reference adds guides, so past this many the oldest is dropped.
   max_references: Capacity = 4,
+  // This only affects what the fields show. The point itself is never rounded.
+  decimal_places: DecimalPlaces = 2,
 }
 
 // A point that was passed in has a coordinate that's infinite or NaN.
@@ -50,6 +55,8 @@ pub data Proposal {
   outcome: Outcome,
   // What decided the point, strongest first. It's empty if there's a problem.
   clues: List<Clue>,
+  // The length, and then the angle.
+  fields: List<Field>,
   // The adopted points, oldest first.
   references: List<KeyPoint>,
   // Where lengths and angles are measured from: the start, or else a reference.
@@ -60,6 +67,7 @@ pub data Proposal {
 pub type Entry {
   drawing: Drawing,
   reach: Reach,
+  decimal_places: DecimalPlaces,
   // The point that the next one follows, such as the first end of the line that's being drawn.
   pub readonly start: Point? = none,
   pointer: Point? = none,
@@ -74,6 +82,7 @@ pub fn Entry.new(shapes: [Shape], reach: Reach, settings: Settings = Settings {}
   Entry {
     drawing: Drawing.new(shapes),
     reach,
+    decimal_places: settings.decimal_places,
     references: References.new(settings.pause, settings.max_references),
   }
 }
@@ -134,6 +143,7 @@ pub fn Entry.propose(self) -> Proposal {
     Proposal {
       outcome: :problem(problem),
       clues: [],
+      fields: refused_fields(@typing, problem),
       references: @references.adopted,
       base: @base(),
     }
@@ -158,6 +168,7 @@ fn Entry.try_to_propose(self) -> Proposal fails Problem {
   Proposal {
     outcome: :point(chosen.point),
     clues: clues_for(typed, chosen),
+    fields: measured_fields(@typing, @base(), chosen.point, @decimal_places),
     references: @references.adopted,
     base: @base(),
   }

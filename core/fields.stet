@@ -1,0 +1,69 @@
+// The length and angle fields that are shown beside the cursor.
+
+import ./constraint { Problem }
+import ./plane { Point }
+import ./typing { FieldName, Typing }
+
+pub type DecimalPlaces = Int where 0 <= it <= 15
+
+pub data Field {
+  name: FieldName,
+  // What was typed, or else the proposed point's own value, or else nothing.
+  text: Text,
+  is_typed: Bool,
+  has_focus: Bool,
+  // Whether the problem lies in what was typed here.
+  is_at_fault: Bool,
+}
+
+// Returns the fields for a point that's being proposed.
+pub fn measured_fields(
+  typing: Typing,
+  base: Point?,
+  point: Point,
+  places: DecimalPlaces,
+) -> List<Field> {
+  FieldName.all.map(name => {
+    var field = typed_field(typing, name)
+    if not field.is_typed and base is some(from) { field.text = measure(name, from, point, places) }
+    field
+  })
+}
+
+// Returns the fields when there's a problem, and so no point to measure.
+pub fn refused_fields(typing: Typing, problem: Problem) -> List<Field> {
+  FieldName.all.map(name => {
+    var field = typed_field(typing, name)
+    field.is_at_fault = field.is_typed and blames(problem, name)
+    field
+  })
+}
+
+fn typed_field(typing: Typing, name: FieldName) -> Field {
+  text = typing.text_of(name)
+  Field {
+    name,
+    text: text else "",
+    is_typed: text is not none,
+    has_focus: typing.focus == name,
+    is_at_fault: false,
+  }
+}
+
+fn measure(name: FieldName, base: Point, point: Point, places: DecimalPlaces) -> Text {
+  match name {
+    :length => base.distance_to(point).to_fixed(places)
+    :angle if base.is_at(point) => ""
+    // Rounding comes first, so that 359.999 is shown as 0.00.
+    :angle => base.angle_to(point).round_to(places).floor_mod(360.0).to_fixed(places)
+  }
+}
+
+fn blames(problem: Problem, name: FieldName) -> Bool {
+  match problem {
+    :not_a_number(field) => field == name
+    :negative_length | :out_of_range => name == :length
+    :zero_length_with_angle | :nothing_to_measure_from => true
+    :no_pointer => false
+  }
+}
