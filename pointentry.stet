@@ -5,6 +5,7 @@ pub module
 
 import ./core/choice { Surroundings, choose, clues_for }
 import ./core/constraint { read_constraint }
+import ./core/construction { construction_lines }
 import ./core/curves
 import ./core/drawing { Drawing }
 import ./core/fields { measured_fields, refused_fields }
@@ -25,6 +26,8 @@ pub type KeyPoint = drawing.KeyPoint
 pub type KeyKind = drawing.KeyKind
 pub type Guide = guides.Guide
 pub type Clue = choice.Clue
+pub type ConstructionLine = construction.ConstructionLine
+pub type LineRole = construction.LineRole
 pub type Field = fields.Field
 pub type FieldName = typing.FieldName
 pub type Problem = constraint.Problem
@@ -55,6 +58,7 @@ pub data Proposal {
   outcome: Outcome,
   // What decided the point, strongest first. It's empty if there's a problem.
   clues: List<Clue>,
+  construction_lines: List<ConstructionLine>,
   // The length, and then the angle.
   fields: List<Field>,
   // The adopted points, oldest first.
@@ -143,6 +147,7 @@ pub fn Entry.propose(self) -> Proposal {
     Proposal {
       outcome: :problem(problem),
       clues: [],
+      construction_lines: [],
       fields: refused_fields(@typing, problem),
       references: @references.adopted,
       base: @base(),
@@ -168,6 +173,7 @@ fn Entry.try_to_propose(self) -> Proposal fails Problem {
   Proposal {
     outcome: :point(chosen.point),
     clues: clues_for(typed, chosen),
+    construction_lines: construction_lines(typed, chosen),
     fields: measured_fields(@typing, @base(), chosen.point, @decimal_places),
     references: @references.adopted,
     base: @base(),

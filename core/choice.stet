@@ -24,12 +24,17 @@ pub data Surroundings {
   tracks: List<Track>,
 }
 
-// `inferred` supplied what wasn't typed. It's none if the typed values were enough.
-pub data Choice { point: Point, inferred: Clue? }
+pub data Choice {
+  point: Point,
+  // The key point or crossing that the point is aimed at, or else the point itself.
+  target: Point,
+  // What supplied the values that weren't typed. It's none if the typed ones were enough.
+  inferred: Clue?,
+}
 
 pub fn choose(constraint: Constraint, near: Surroundings?) -> Choice fails Problem {
   choice = if constraint.only_point() is some(point) {
-    Choice { point, inferred: none }
+    Choice { point, target: point, inferred: none }
   } else {
     infer(constraint, near else fail :no_pointer)
   }
@@ -43,13 +48,14 @@ fn infer(constraint: Constraint, near: Surroundings) -> Choice {
   if nearest_key_point(constraint, near) is some(choice) { return choice }
   if nearest_crossing(constraint, near) is some(choice) { return choice }
   if nearest_guide(constraint, near) is some(choice) { return choice }
-  Choice { point: constraint.follow(near.pointer, near.reach), inferred: :pointer }
+  point = constraint.follow(near.pointer, near.reach)
+  Choice { point, target: point, inferred: :pointer }
 }
 
 fn nearest_key_point(constraint: Constraint, near: Surroundings) -> Choice? {
   usable = near.key_points.filter(key => constraint.aim_at(key.at) is not none)
   key = try usable.min_by(key => near.pointer.distance_to(key.at))
-  Choice { point: try constraint.aim_at(key.at), inferred: :key_point(key) }
+  Choice { point: try constraint.aim_at(key.at), target: key.at, inferred: :key_point(key) }
 }
 
 fn nearest_crossing(constraint: Constraint, near: Surroundings) -> Choice? {
@@ -66,7 +72,7 @@ fn nearest_crossing(constraint: Constraint, near: Surroundings) -> Choice? {
       if not improves(best, distance, near.pointer) { continue }
       point = constraint.aim_at(crossing) else continue
       best = Candidate {
-        choice: Choice { point, inferred: :crossing(first.guide, second.guide) },
+        choice: Choice { point, target: crossing, inferred: :crossing(first.guide, second.guide) },
         distance,
       }
     }
@@ -96,7 +102,10 @@ fn nearest_guide(constraint: Constraint, near: Surroundings) -> Choice? {
     distance = track.distance_to(near.pointer)
     if not improves(best, distance, near.pointer) { continue }
     point = constraint.meet(track.curve, near.pointer) else continue
-    best = Candidate { choice: Choice { point, inferred: :guide(track.guide) }, distance }
+    best = Candidate {
+      choice: Choice { point, target: point, inferred: :guide(track.guide) },
+      distance,
+    }
   }
 
   best?.choice

@@ -51,6 +51,13 @@ fn read_field(typing: Typing, field: FieldName) -> F64? fails Problem {
   read_number(text) else fail :not_a_number(field)
 }
 
+pub fn Constraint.base(self) -> Point? {
+  match self {
+    :free => none
+    :length(base, _) | :angle(base, _) | :both(base, _, _) => base
+  }
+}
+
 // Returns the point, if the typed values leave just one.
 pub fn Constraint.only_point(self) -> Point? {
   match self {

@@ -15,6 +15,18 @@ pub type Guide =
   | horizontal(Point)
   | vertical(Point)
 
+// Returns the point that the guide was extended from, or none if it's a shape of the drawing.
+pub fn Guide.origin(self) -> Point? {
+  match self {
+    :on_shape(_) => none
+    :extension(origin, _)
+      | :parallel(origin, _)
+      | :perpendicular(origin, _)
+      | :tangent(origin, _) => origin
+    :horizontal(origin) | :vertical(origin) => origin
+  }
+}
+
 // A guide, and the curve that it follows.
 pub data Track { guide: Guide, curve: Curve }
 

@@ -1,6 +1,6 @@
-import pointentry { Entry, Field, Settings }
-import ../core/helpers { at }
-import ./drafting { entry_on }
+import pointentry { ConstructionLine, Entry, Field, Settings }
+import ../core/helpers { arc_around, at, line_from }
+import ./drafting { entry_on, pause_over }
 
 fn texts(entry: Entry) -> List<Text> { entry.propose().fields.map(field => field.text) }
 
@@ -46,4 +46,32 @@ test "the field that's at fault is marked" {
 
   entry.type_keys(keys)
   expect entry.propose().fields.map(field => field.is_at_fault) == marks
+}
+
+test "each guide that decided the point is drawn from its origin, and so is a typed value" {
+  var entry = entry_on([arc_around(at(30, 40), 2)], at(0, 0))
+  pause_over(edit entry, [at(30, 40)])
+  entry.move_pointer(at(0.5, 40.5), 1s)
+  guides = [
+    ConstructionLine { role: :guide(:vertical(at(0, 0))), from: at(0, 0), to: at(0, 40) },
+    ConstructionLine { role: :guide(:horizontal(at(30, 40))), from: at(30, 40), to: at(0, 40) },
+  ]
+
+  expect entry.propose().construction_lines == guides
+  entry.type_keys("25")
+  expect entry.propose().construction_lines == [
+    ConstructionLine { role: :typed, from: at(0, 0), to: at(0, 25) },
+    guides[0],
+    guides[1],
+    ConstructionLine { role: :aim, from: at(0, 25), to: at(0, 40) },
+  ]
+}
+
+test "an endpoint, a shape, the bare pointer and a problem have no construction lines" {
+  var entry = entry_on([line_from(at(10, 20), at(30, 20))], at(0, 0))
+  (pointer, keys) =
+    each((at(10, 20.5), ""), (at(20, 20.5), ""), (at(70, 20), ""), (at(70, 0), "-1"))
+  entry.move_pointer(pointer, 0s)
+  entry.type_keys(keys)
+  expect entry.propose().construction_lines.is_empty()
 }
