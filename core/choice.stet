@@ -101,7 +101,7 @@ fn nearest_guide(constraint: Constraint, near: Surroundings) -> Choice? {
   for track in near.tracks {
     distance = track.distance_to(near.pointer)
     if not improves(best, distance, near.pointer) { continue }
-    point = constraint.meet(track.curve, near.pointer) else continue
+    point = constraint.meet(track.curve, near.pointer, near.reach) else continue
     best = Candidate {
       choice: Choice { point, target: point, inferred: :guide(track.guide) },
       distance,

@@ -83,19 +83,28 @@ pub fn Constraint.aim_at(self, target: Point) -> Point? {
 
 // Returns the point of a curve that has the typed values and is nearest to the pointer, if any
 // does.
-pub fn Constraint.meet(self, curve: Curve, pointer: Point) -> Point? {
+pub fn Constraint.meet(self, curve: Curve, pointer: Point, reach: F64) -> Point? {
   points: List<Point> = match self {
     :free => [curve.nearest_to(pointer)]
     // A shape may only be long enough on the far side of the base, which isn't where the drafter
     // is pointing.
     :length(base, length) => crossings(curve, :round(Arc { center: base, radius: length }))
       .filter(point => dot(point - base, pointer - base) >= 0.0)
-    :angle(base, degrees) =>
-      crossings(curve, :straight(Straight { origin: base, direction: direction_at(degrees) }))
+    :angle(base, degrees) => {
+      direction = direction_at(degrees)
+      crossings(curve, :straight(Straight { origin: base, direction }))
+        .filter(point => not runs_along(curve, direction) or pointer.distance_to(point) <= reach)
+    }
     :both(..) => []
   }
 
   points.filter(point => @allows(point)).min_by(point => pointer.distance_to(point))
+}
+
+// Says whether a curve is a line within a degree of a direction. It was probably meant to be
+// parallel, and then the two meet miles away, at a place that only rounding chose.
+fn runs_along(curve: Curve, direction: Point) -> Bool {
+  curve is :straight(line) and cross(line.direction, direction).abs() < direction_at(1.0).y
 }
 
 // Like `aim_at`, but any pointer will do, since pointing badly mustn't overrule a typed value. With

@@ -55,3 +55,20 @@ test "a typed length doesn't turn back to stay on a line that's too short ahead"
   entry.type_keys("50")
   expect is_close(entry.place(), at(30, 40))
 }
+
+test "a guide that runs along a typed angle doesn't throw the point far away" {
+  // This wall is at 30 degrees, as nearly as six decimals can say.
+  var entry = entry_on([line_from(at(0, 0), at(86.602540, 50))], at(0, each(0.5, -0.5)))
+  pause_over(edit entry, [at(0, 0)])
+  entry.move_pointer(at(173.2, 100), 1s)
+  entry.type_keys("<30")
+  expect entry.propose().clues == [:typed_angle(30), :pointer]
+  expect entry.place().distance_to(at(173.2, 100)) < 1.0
+}
+
+test "a shallow slope still meets a guide where the pointer is" {
+  var entry = entry_on([line_from(at(-900, 0), at(900, 0))], at(0, 2))
+  entry.move_pointer(at(458, 0.3), 0s)
+  entry.type_keys("<-0.25")
+  expect is_close(entry.place(), at(2.0 / 0.25.to_radians().tan(), 0))
+}
