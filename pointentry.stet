@@ -3,16 +3,16 @@
 
 pub module
 
-import ./core/choice { Surroundings, choose, clues_for }
+import ./core/choice { Surroundings, choose, clues_for, has_no_crossing }
 import ./core/constraint { read_constraint }
 import ./core/construction { construction_lines }
 import ./core/curves
 import ./core/drawing { Drawing }
 import ./core/fields { measured_fields, refused_fields }
 import ./core/guides { tracks_near }
-import ./core/plane
+import ./core/plane { cross, direction_at, dot }
 import ./core/references { References }
-import ./core/typing { Typing }
+import ./core/typing { Typing, read_number }
 
 pub type DecimalPlaces = fields.DecimalPlaces
 pub type Capacity = references.Capacity
@@ -143,6 +143,12 @@ pub fn Entry.type_keys(edit self, keys: Str) {
 }
 
 pub fn Entry.propose(self) -> Proposal {
+  claim if result.outcome is :point(point) {
+    point.is_finite() and @has_typed_length(point) and @has_typed_angle(point)
+  }
+
+  claim if result.clues.last() is some(:guide(_) | :pointer) { @has_no_crossing_in_reach() }
+
   @try_to_propose() catch problem {
     Proposal {
       outcome: :problem(problem),
@@ -158,6 +164,15 @@ pub fn Entry.propose(self) -> Proposal {
 // Places the proposed point, which becomes the next start, and clears the fields and references.
 // If there's a problem, nothing changes.
 pub fn Entry.place(edit self) -> Point fails Problem {
+  spec shown = (old self).propose().outcome
+
+  claim fails == (shown is :problem(_))
+  claim if shown is :point(point) {
+    succeeds and identical(result, point) and identical(@start, some(point))
+  }
+
+  claim if shown is :problem(problem) { fails problem and identical(self, old self) }
+
   match @propose().outcome {
     :point(point) => {
       @restart(point)
@@ -165,6 +180,28 @@ pub fn Entry.place(edit self) -> Point fails Problem {
     }
     :problem(problem) => fail problem
   }
+}
+
+spec fn Entry.has_typed_length(self, point: Point) -> Bool {
+  text = @typing.text_of(:length) else return true
+  length = read_number(text) else return false
+  base = @base() else return false
+  not length < 0.0
+    and (base.distance_to(point) - length).abs() <= max(base.tolerance(), point.tolerance())
+}
+
+// The point is ahead of the base along the typed angle, and not off to either side.
+spec fn Entry.has_typed_angle(self, point: Point) -> Bool {
+  text = @typing.text_of(:angle) else return true
+  degrees = read_number(text) else return false
+  base = @base() else return false
+  dot(direction_at(degrees), point - base) > base.tolerance()
+    and cross(direction_at(degrees), point - base).abs() <= max(base.tolerance(), point.tolerance())
+}
+
+spec fn Entry.has_no_crossing_in_reach(self) -> Bool {
+  typed = read_constraint(@typing, @base()) catch _ { return false }
+  @surroundings() is some(near) and has_no_crossing(typed, near)
 }
 
 fn Entry.try_to_propose(self) -> Proposal fails Problem {

@@ -33,6 +33,8 @@ pub data Choice {
 }
 
 pub fn choose(constraint: Constraint, near: Surroundings?) -> Choice fails Problem {
+  claim if succeeds { constraint.allows(result.point) }
+
   choice = if constraint.only_point() is some(point) {
     Choice { point, target: point, inferred: none }
   } else {
@@ -43,8 +45,32 @@ pub fn choose(constraint: Constraint, near: Surroundings?) -> Choice fails Probl
   choice
 }
 
+// No two of the guides cross within reach of the pointer, at a place that the point can be aimed
+// at.
+pub spec fn has_no_crossing(constraint: Constraint, near: Surroundings) -> Bool {
+  every i in 0..near.tracks.size { crosses_none_until(constraint, near, i, near.tracks.size) }
+}
+
+// Guide i has no such crossing with the guides that come after it and before `end`.
+spec fn crosses_none_until(constraint: Constraint, near: Surroundings, i: Int, end: Int) -> Bool {
+  every j in i + 1..end { stay_apart(constraint, near, near.tracks[i], near.tracks[j]) }
+}
+
+spec fn stay_apart(
+  constraint: Constraint,
+  near: Surroundings,
+  first: Track,
+  second: Track,
+) -> Bool {
+  every point in crossings(first.curve, second.curve) {
+    not (near.pointer.distance_to(point) <= near.reach and constraint.aim_at(point) is not none)
+  }
+}
+
 // Each kind of clue is tried only if no better kind agrees with the typed values.
 fn infer(constraint: Constraint, near: Surroundings) -> Choice {
+  claim if result.inferred is some(:guide(_) | :pointer) { has_no_crossing(constraint, near) }
+
   if nearest_key_point(constraint, near) is some(choice) { return choice }
   if nearest_crossing(constraint, near) is some(choice) { return choice }
   if nearest_guide(constraint, near) is some(choice) { return choice }
@@ -59,12 +85,30 @@ fn nearest_key_point(constraint: Constraint, near: Surroundings) -> Choice? {
 }
 
 fn nearest_crossing(constraint: Constraint, near: Surroundings) -> Choice? {
+  claim if result is some(choice) {
+    choice.inferred is some(:crossing(..))
+  } else {
+    has_no_crossing(constraint, near)
+  }
+
   // A crossing is no nearer than either of its guides, which rules out most pairs in a crowd.
   distances = near.tracks.map(track => track.distance_to(near.pointer))
   var best: Candidate? = none
   for i, first in near.tracks {
+    invariant if best is some(found) { found.choice.inferred is some(:crossing(..)) }
+    invariant if best is none {
+      every done in 0..i { crosses_none_until(constraint, near, done, near.tracks.size) }
+    }
+
     if not improves(best, distances[i], near.pointer) { continue }
     for j in i + 1..near.tracks.size {
+      invariant if best is some(found) { found.choice.inferred is some(:crossing(..)) }
+      invariant if best is none {
+        every done in 0..i { crosses_none_until(constraint, near, done, near.tracks.size) }
+      }
+
+      invariant if best is none { crosses_none_until(constraint, near, i, j) }
+
       if not improves(best, distances[j], near.pointer) { continue }
       second = near.tracks[j]
       crossing = usable_crossing(constraint, near, first, second) else continue
@@ -88,6 +132,12 @@ fn usable_crossing(
   first: Track,
   second: Track,
 ) -> Point? {
+  claim if result is some(point) {
+    constraint.aim_at(point) is not none
+  } else {
+    stay_apart(constraint, near, first, second)
+  }
+
   crossings(first.curve, second.curve)
     .filter(
       point => near.pointer.distance_to(point) <= near.reach
