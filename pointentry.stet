@@ -147,6 +147,11 @@ pub fn Entry.propose(self) -> Proposal {
     point.is_finite() and @has_typed_length(point) and @has_typed_angle(point)
   }
 
+  claim if result.outcome is :point(point) { @is_exactly_as_typed(point) }
+  claim if @typing.is_blank() and @pointer is some(pointer) and pointer.is_finite() {
+    result.outcome is :point(_)
+  }
+
   claim if result.clues.last() is some(:guide(_) | :pointer) { @has_no_crossing_in_reach() }
 
   @try_to_propose() catch problem {
@@ -197,6 +202,15 @@ spec fn Entry.has_typed_angle(self, point: Point) -> Bool {
   base = @base() else return false
   dot(direction_at(degrees), point - base) > base.tolerance()
     and cross(direction_at(degrees), point - base).abs() <= max(base.tolerance(), point.tolerance())
+}
+
+// With both values typed, nothing else has any part in the point.
+spec fn Entry.is_exactly_as_typed(self, point: Point) -> Bool {
+  length_text = @typing.text_of(:length) else return true
+  angle_text = @typing.text_of(:angle) else return true
+  length = read_number(length_text) else return false
+  degrees = read_number(angle_text) else return false
+  @base() is some(base) and identical(point, base + direction_at(degrees) * length)
 }
 
 spec fn Entry.has_no_crossing_in_reach(self) -> Bool {

@@ -34,6 +34,7 @@ pub data Choice {
 
 pub fn choose(constraint: Constraint, near: Surroundings?) -> Choice fails Problem {
   claim if succeeds { constraint.allows(result.point) }
+  claim if constraint is :free and near is some(around) and around.pointer.is_finite() { succeeds }
 
   choice = if constraint.only_point() is some(point) {
     Choice { point, target: point, inferred: none }
@@ -69,6 +70,7 @@ spec fn stay_apart(
 
 // Each kind of clue is tried only if no better kind agrees with the typed values.
 fn infer(constraint: Constraint, near: Surroundings) -> Choice {
+  claim if result.inferred is not some(:pointer) { constraint.allows(result.point) }
   claim if result.inferred is some(:guide(_) | :pointer) { has_no_crossing(constraint, near) }
 
   if nearest_key_point(constraint, near) is some(choice) { return choice }
@@ -86,7 +88,7 @@ fn nearest_key_point(constraint: Constraint, near: Surroundings) -> Choice? {
 
 fn nearest_crossing(constraint: Constraint, near: Surroundings) -> Choice? {
   claim if result is some(choice) {
-    choice.inferred is some(:crossing(..))
+    choice.inferred is some(:crossing(..)) and constraint.allows(choice.point)
   } else {
     has_no_crossing(constraint, near)
   }
@@ -95,14 +97,20 @@ fn nearest_crossing(constraint: Constraint, near: Surroundings) -> Choice? {
   distances = near.tracks.map(track => track.distance_to(near.pointer))
   var best: Candidate? = none
   for i, first in near.tracks {
-    invariant if best is some(found) { found.choice.inferred is some(:crossing(..)) }
+    invariant if best is some(found) {
+      found.choice.inferred is some(:crossing(..)) and constraint.allows(found.choice.point)
+    }
+
     invariant if best is none {
       every done in 0..i { crosses_none_until(constraint, near, done, near.tracks.size) }
     }
 
     if not improves(best, distances[i], near.pointer) { continue }
     for j in i + 1..near.tracks.size {
-      invariant if best is some(found) { found.choice.inferred is some(:crossing(..)) }
+      invariant if best is some(found) {
+        found.choice.inferred is some(:crossing(..)) and constraint.allows(found.choice.point)
+      }
+
       invariant if best is none {
         every done in 0..i { crosses_none_until(constraint, near, done, near.tracks.size) }
       }
@@ -147,8 +155,16 @@ fn usable_crossing(
 }
 
 fn nearest_guide(constraint: Constraint, near: Surroundings) -> Choice? {
+  claim if result is some(choice) {
+    choice.inferred is some(:guide(_)) and constraint.allows(choice.point)
+  }
+
   var best: Candidate? = none
   for track in near.tracks {
+    invariant if best is some(found) {
+      found.choice.inferred is some(:guide(_)) and constraint.allows(found.choice.point)
+    }
+
     distance = track.distance_to(near.pointer)
     if not improves(best, distance, near.pointer) { continue }
     point = constraint.meet(track.curve, near.pointer, near.reach) else continue

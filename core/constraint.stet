@@ -84,6 +84,8 @@ pub fn Constraint.aim_at(self, target: Point) -> Point? {
 // Returns the point of a curve that has the typed values and is nearest to the pointer, if any
 // does.
 pub fn Constraint.meet(self, curve: Curve, pointer: Point, reach: F64) -> Point? {
+  claim if result is some(point) { @allows(point) }
+
   points: List<Point> = match self {
     :free => [curve.nearest_to(pointer)]
     // A shape may only be long enough on the far side of the base, which isn't where the drafter

@@ -14,6 +14,7 @@ pub type References {
   pub readonly adopted: List<KeyPoint> = [],
   pub readonly stay: Stay? = none,
 }
+  claim @adopted.size <= @capacity
 
 pub fn References.new(pause: Duration, capacity: Capacity) -> References {
   References { pause, capacity }
@@ -21,6 +22,8 @@ pub fn References.new(pause: Duration, capacity: Capacity) -> References {
 
 // Notes what the pointer has moved over. Trembling over one place doesn't restart the pause.
 pub fn References.hover(edit self, over: KeyPoint?, now: Duration) {
+  claim identical(@adopted, old @adopted)
+
   @leave_unless_over(over)
   if @stay is none and over is some(key) { @stay = Stay { over: key, since: now } }
 }
@@ -39,6 +42,12 @@ pub fn References.due(self) -> Duration? {
 // Adopts the point under the pointer if its pause is over. It becomes the newest reference, even if
 // it was one already, and the oldest makes room for it.
 pub fn References.wait_until(edit self, now: Duration) {
+  claim if old @stay is some(held) and not held.is_spent and now >= held.since + @pause {
+    identical(@adopted.last(), some(held.over))
+  } else {
+    identical(@adopted, old @adopted)
+  }
+
   stay = @stay else return
   if stay.is_spent or now < stay.since + @pause { return }
   @stay = Stay { ..stay, is_spent: true }
