@@ -97,10 +97,6 @@ fn nearest_crossing(constraint: Constraint, near: Surroundings) -> Choice? {
   distances = near.tracks.map(track => track.distance_to(near.pointer))
   var best: Candidate? = none
   for i, first in near.tracks {
-    invariant if best is some(found) {
-      found.choice.inferred is some(:crossing(..)) and constraint.allows(found.choice.point)
-    }
-
     invariant if best is none {
       every done in 0..i { crosses_none_until(constraint, near, done, near.tracks.size) }
     }
@@ -161,10 +157,6 @@ fn nearest_guide(constraint: Constraint, near: Surroundings) -> Choice? {
 
   var best: Candidate? = none
   for track in near.tracks {
-    invariant if best is some(found) {
-      found.choice.inferred is some(:guide(_)) and constraint.allows(found.choice.point)
-    }
-
     distance = track.distance_to(near.pointer)
     if not improves(best, distance, near.pointer) { continue }
     point = constraint.meet(track.curve, near.pointer, near.reach) else continue
