@@ -16,6 +16,20 @@ pub type Clue =
   | guide(Guide)
   | pointer
 
+// A short label for a tooltip.
+Clue is Shown {
+  fn text(self) -> Text {
+    match self {
+      :typed_length(_) => "typed length"
+      :typed_angle(_) => "typed angle"
+      :key_point(key) => key.kind.name
+      :crossing(first, second) => "{first} × {second}"
+      :guide(guide) => "{guide}"
+      :pointer => "pointer"
+    }
+  }
+}
+
 // The pointer, and everything that's within its reach.
 pub data Surroundings {
   pointer: Point,

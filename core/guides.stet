@@ -15,6 +15,20 @@ pub type Guide =
   | horizontal(Point)
   | vertical(Point)
 
+Guide is Shown {
+  fn text(self) -> Text {
+    match self {
+      :on_shape(_) => "on shape"
+      :extension(..) => "extension"
+      :parallel(..) => "parallel"
+      :perpendicular(..) => "perpendicular"
+      :tangent(..) => "tangent"
+      :horizontal(_) => "horizontal"
+      :vertical(_) => "vertical"
+    }
+  }
+}
+
 // Returns the point that the guide was extended from, or none if it's a shape of the drawing.
 pub fn Guide.origin(self) -> Point? {
   match self {
