@@ -20,3 +20,28 @@
 5. The clues are true: the point is where they say, and nothing out of reach pulls on it.
 6. Only an endpoint or a center that I paused over becomes a reference.
 7. A slip in my typing is never read as some other number.
+
+## Other rules
+- A pause goes on while the same endpoint or center is the nearest within reach, even if the pointer
+  trembles.
+- Pausing over a reference again makes it the newest, and doesn't release it. When there are too
+  many, the oldest is dropped.
+- Placing a point or calling `start_from` clears the fields and the references. `set_shapes` clears
+  only the references.
+- With no start, typing pins the base to the newest reference, until both fields are blank again.
+- A typed length with the pointer on the base goes along the x axis. A length of zero gives the
+  base, and one above zero but within the tolerance is reported.
+- A typed angle's point is never behind the base. With only the pointer to go by, it's at least one
+  reach out.
+- An endpoint, center or crossing is passed over if it isn't ahead along a typed angle, or if it's at
+  the base of a typed length.
+- A typed length meets a guide only on the pointer's side of the base.
+- A straight guide within a degree of a typed angle counts only if they meet within reach.
+- A tangent or a perpendicular to an arc has to meet the part that's drawn. A whole circle has no
+  endpoints.
+- Of guides along one line, the clue names a shape of the drawing first, then a guide that a shape
+  implies, then an axis. The start's guides come before a reference's.
+- A character that belongs in no number, such as a comma, a unit or an exponent's "e", stays in the
+  field and is reported. CR and LF are ignored.
+- A line of no length, or an arc of no radius, can be snapped to and adopted, but gives no direction.
+  A number that isn't finite, or a negative radius, is refused.

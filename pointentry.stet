@@ -14,9 +14,6 @@ import ./core/plane { cross, direction_at, dot }
 import ./core/references { References }
 import ./core/typing { Typing, read_number }
 
-pub type DecimalPlaces = fields.DecimalPlaces
-pub type Capacity = references.Capacity
-
 pub type Point = plane.Point
 pub type Line = drawing.Line
 pub type Arc = curves.Arc
@@ -31,6 +28,8 @@ pub type LineRole = construction.LineRole
 pub type Field = fields.Field
 pub type FieldName = typing.FieldName
 pub type Problem = constraint.Problem
+pub type Capacity = references.Capacity
+pub type DecimalPlaces = fields.DecimalPlaces
 
 // How near the pointer has to come to something to snap to it, in the drawing's units.
 pub type Reach = F64 where it > 0.0 and it.is_finite()
