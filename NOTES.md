@@ -11,6 +11,8 @@
 - **Are the drawing's own lines and arcs guides?** They're taken to be, so that a guide can be
   followed up to a wall.
 - **Does an endpoint or a center beat a crossing?** It's taken to, even if the crossing is nearer.
+- **Does anything turn a typed length while the pointer is on the base?** It's taken not to, even an
+  endpoint or a crossing within reach, since the drafter hasn't pointed any way yet.
 
 ## Rules that must always hold
 1. If I type a length or an angle, the point has it, wherever the pointer is and whatever is near.

@@ -60,15 +60,17 @@ the pointer supplies the rest, and the nearest wins among its own kind:
 | 3. A guide | on it | on it. A guide that can't be met is dropped. |
 | 4. The pointer | there | as near to there as it can be |
 
+A typed length with the pointer on the base snaps to nothing, and goes along the x axis.
+
 Places less than the *tolerance* apart are the same place. That's a millionth of a unit, plus 1e-14
 of the larger coordinate.
 
 ## How sure it is
 Proved, for calls that return:
 - With both values typed, the point is worked out from them and the base alone.
-- A single guide, or the bare pointer, is chosen only if no two of the guides that were found cross
-  within reach at a place that a typed value can be aimed at. Finding guides and their crossings is
-  only tested.
+- A single guide is chosen only if no two of the guides that were found cross within reach at a
+  place that a typed value can be aimed at. So is the bare pointer, unless it's on the base of a
+  typed length. Finding guides and their crossings is only tested.
 - No point is proposed while a field holds text that isn't read as a number, a negative length, or a
   value with nothing to measure from. Reading the numbers is only tested.
 - `place` returns exactly the point that `propose` shows. If that shows a problem, `place` fails with

@@ -151,7 +151,14 @@ pub fn Entry.propose(self) -> Proposal {
     result.outcome is :point(_)
   }
 
-  claim if result.clues.last() is some(:guide(_) | :pointer) { @has_no_crossing_in_reach() }
+  claim if result.clues.last() is some(:guide(_)) { @has_no_crossing_in_reach() }
+  claim if result.clues.last() is some(:pointer) {
+    @has_no_crossing_in_reach() or @length_without_direction() is not none
+  }
+
+  claim if result.outcome is :point(point) and @length_without_direction() is some(length) {
+    @base() is some(base) and identical(point, base + Point { x: 1.0, y: 0.0 } * length)
+  }
 
   @try_to_propose() catch problem {
     Proposal {
@@ -210,6 +217,13 @@ spec fn Entry.is_exactly_as_typed(self, point: Point) -> Bool {
   length = read_number(length_text) else return false
   degrees = read_number(angle_text) else return false
   @base() is some(base) and identical(point, base + direction_at(degrees) * length)
+}
+
+// The length, if it's above zero and is all that's typed, and the pointer is on the base.
+spec fn Entry.length_without_direction(self) -> F64? {
+  length = try read_number(try @typing.text_of(:length))
+  is_on_base = (try @base()).is_at(try @pointer)
+  if length > 0.0 and @typing.text_of(:angle) is none and is_on_base { length } else { none }
 }
 
 spec fn Entry.has_no_crossing_in_reach(self) -> Bool {

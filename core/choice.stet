@@ -85,11 +85,19 @@ spec fn stay_apart(
 // Each kind of clue is tried only if no better kind agrees with the typed values.
 fn infer(constraint: Constraint, near: Surroundings) -> Choice {
   claim if result.inferred is not some(:pointer) { constraint.allows(result.point) }
-  claim if result.inferred is some(:guide(_) | :pointer) { has_no_crossing(constraint, near) }
+  claim if result.inferred is some(:guide(_)) { has_no_crossing(constraint, near) }
+  claim if result.inferred is some(:pointer) {
+    has_no_crossing(constraint, near) or constraint.lacks_direction(near.pointer)
+  }
 
-  if nearest_key_point(constraint, near) is some(choice) { return choice }
-  if nearest_crossing(constraint, near) is some(choice) { return choice }
-  if nearest_guide(constraint, near) is some(choice) { return choice }
+  // On the base, the pointer is on all of the base's guides and favors neither end of any, so
+  // snapping would leave the direction to their order and to rounding.
+  if not constraint.lacks_direction(near.pointer) {
+    if nearest_key_point(constraint, near) is some(choice) { return choice }
+    if nearest_crossing(constraint, near) is some(choice) { return choice }
+    if nearest_guide(constraint, near) is some(choice) { return choice }
+  }
+
   point = constraint.follow(near.pointer, near.reach)
   Choice { point, target: point, inferred: :pointer }
 }

@@ -67,6 +67,11 @@ pub fn Constraint.only_point(self) -> Point? {
   }
 }
 
+// Says whether only a length is typed, and the pointer is on its base.
+pub fn Constraint.lacks_direction(self, pointer: Point) -> Bool {
+  self is :length(base, _) and base.is_at(pointer)
+}
+
 // Returns the point nearest to `target` that has the typed values. It's none if the target gives no
 // direction for a length, or isn't ahead of the base for an angle.
 pub fn Constraint.aim_at(self, target: Point) -> Point? {
@@ -114,7 +119,8 @@ fn runs_along(curve: Curve, direction: Point) -> Bool {
 pub fn Constraint.follow(self, pointer: Point, reach: F64) -> Point {
   match self {
     :free => pointer
-    :length(base, length) => base + (base.direction_to(pointer) else direction_at(0.0)) * length
+    :length(base, length) =>
+      base + (base.direction_to(pointer) else Point { x: 1.0, y: 0.0 }) * length
     :angle(base, degrees) => {
       direction = direction_at(degrees)
       shortest = max(reach, 2.0 * base.tolerance())

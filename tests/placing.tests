@@ -1,4 +1,4 @@
-import pointentry { KeyPoint, NotFinite, Problem }
+import pointentry { Entry, KeyPoint, NotFinite, Problem }
 import ../core/helpers { arc_around, at, line_from }
 import ./drafting { entry_on, proposed }
 
@@ -77,4 +77,38 @@ test "a point that isn't finite is refused" {
   expect entry.move_pointer(at(F64.nan(), 0), 0s) fails NotFinite {}
   expect entry.start_from(at(0, F64.infinity())) fails NotFinite {}
   expect entry.start == at(1, 2)
+}
+
+test "a typed length with the pointer on the base goes along the x axis, and not along a guide" {
+  var entry = Entry.new([line_from(at(0, 0), at(80, 60))], 2.0)
+  entry.move_pointer(at(80, 60), 0s)
+  _ = entry.place()
+  entry.type_keys("50")
+  expect entry.propose().clues == [:typed_length(50), :pointer]
+  expect entry.place() == at(130, 60)
+}
+
+test "rounding never turns that length to the left" {
+  var entry = entry_on([])
+  for step in 0..1000 {
+    base = at(100.3, 30.2) + at(0.7, -1.3) * F64(step)
+    entry.start_from(base)
+    entry.move_pointer(base, 0s)
+    entry.type_keys("50")
+    expect entry.place() == base + at(50, 0)
+  }
+}
+
+test "an endpoint, a center or a crossing beside the base only turns it once the pointer moves" {
+  neighbor = each(
+    line_from(at(0, 0), at(0, 0.5)),
+    arc_around(at(0, 0.5), 9),
+    line_from(at(-9, 0.5), at(9, 0.5)),
+  )
+  var entry = entry_on([neighbor], at(0, 0))
+  entry.type_keys("50")
+  entry.move_pointer(at(0, each(0.0, 1e-7)), 0s)
+  expect proposed(entry) == at(50, 0)
+  entry.move_pointer(at(0.001, 0), 0s)
+  expect proposed(entry) == at(0, 50)
 }
