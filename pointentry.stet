@@ -142,11 +142,11 @@ pub fn Entry.type_keys(edit self, keys: Str) {
 }
 
 pub fn Entry.propose(self) -> Proposal {
-  claim if result.outcome is :point(point) {
-    point.is_finite() and @has_typed_length(point) and @has_typed_angle(point)
-  }
-
+  claim if result.outcome is :point(point) { point.is_finite() }
+  claim if result.outcome is :point(point) { @has_typed_length(point) }
+  claim if result.outcome is :point(point) { @has_typed_angle(point) }
   claim if result.outcome is :point(point) { @is_exactly_as_typed(point) }
+  claim if result.outcome is :problem(problem) { @has_problem(problem) }
   claim if @typing.is_blank() and @pointer is some(pointer) and pointer.is_finite() {
     result.outcome is :point(_)
   }
@@ -197,7 +197,11 @@ spec fn Entry.has_typed_length(self, point: Point) -> Bool {
   text = @typing.text_of(:length) else return true
   length = read_number(text) else return false
   base = @base() else return false
-  not length < 0.0
+  if length == 0.0 {
+    return identical(point, base) and @typing.text_of(:angle) is none
+  }
+
+  length > base.tolerance()
     and (base.distance_to(point) - length).abs() <= max(base.tolerance(), point.tolerance())
 }
 
@@ -219,9 +223,27 @@ spec fn Entry.is_exactly_as_typed(self, point: Point) -> Bool {
   @base() is some(base) and identical(point, base + direction_at(degrees) * length)
 }
 
+// The reason that's given for a refusal is so.
+spec fn Entry.has_problem(self, problem: Problem) -> Bool {
+  match problem {
+    :not_a_number(field) => @typing.text_of(field) is not none and @typed_number(field) is none
+    :negative_length => @typed_number(:length) is some(length) and length < 0.0
+    :zero_length_with_angle => @typed_number(:length) == 0.0 and @typed_number(:angle) is not none
+    :nothing_to_measure_from => not @typing.is_blank() and @base() is none
+    :no_pointer =>
+      @pointer is none and (@typed_number(:length) is none or @typed_number(:angle) is none)
+    // Whether the coordinates could have held the point is left to the tests.
+    :out_of_range => true
+  }
+}
+
+spec fn Entry.typed_number(self, field: FieldName) -> F64? {
+  read_number(try @typing.text_of(field))
+}
+
 // The length, if it's above zero and is all that's typed, and the pointer is on the base.
 spec fn Entry.length_without_direction(self) -> F64? {
-  length = try read_number(try @typing.text_of(:length))
+  length = try @typed_number(:length)
   is_on_base = (try @base()).is_at(try @pointer)
   if length > 0.0 and @typing.text_of(:angle) is none and is_on_base { length } else { none }
 }

@@ -48,6 +48,7 @@ pub data Choice {
 
 pub fn choose(constraint: Constraint, near: Surroundings?) -> Choice fails Problem {
   claim if succeeds { constraint.allows(result.point) }
+  claim if succeeds and constraint.only_point() is some(only) { identical(result.point, only) }
   claim if constraint is :free and near is some(around) and around.pointer.is_finite() { succeeds }
 
   choice = if constraint.only_point() is some(point) {

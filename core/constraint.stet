@@ -141,10 +141,10 @@ pub fn Constraint.allows(self, point: Point) -> Bool {
   }
 }
 
-// The base itself won't do for a tiny length, though it's within the tolerance.
+// A length within the tolerance can't be told from zero, so no point has it, not even the base.
 fn is_at_length(base: Point, length: F64, point: Point) -> Bool {
   base.distance_to(point).is_near(length, max(base.tolerance(), point.tolerance()))
-    and (length == 0.0 or not base.is_at(point))
+    and (length == 0.0 or (length > base.tolerance() and not base.is_at(point)))
 }
 
 fn is_at_angle(base: Point, degrees: F64, point: Point) -> Bool {

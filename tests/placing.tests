@@ -112,3 +112,29 @@ test "an endpoint, a center or a crossing beside the base only turns it once the
   entry.move_pointer(at(0.001, 0), 0s)
   expect proposed(entry) == at(0, 50)
 }
+
+test "a length within the tolerance is reported, even if a guide passes just beyond that" {
+  var entry = entry_on([line_from(at(-5, 1.5e-6), at(5, 1.5e-6))], at(0, 0))
+  entry.move_pointer(at(0, 1.5e-6), 0s)
+  entry.type_keys("0.0000009")
+  expect entry.place() fails :out_of_range
+}
+
+test "a length just above the tolerance gives a point" {
+  var entry = entry_on([], at(0, 0))
+  entry.type_keys("0.0000011<90")
+  expect entry.place() == at(0, 1.1e-6)
+}
+
+test "each problem says what's wrong" {
+  (problem, text) = each(
+    (Problem.not_a_number(:angle), "the angle isn't a number"),
+    (Problem.negative_length, "a length can't be negative"),
+    (Problem.zero_length_with_angle, "a length of zero has no angle"),
+    (Problem.nothing_to_measure_from, "there's no start point or reference to measure from"),
+    (Problem.out_of_range, "the length is too small or too large for the coordinates to hold"),
+    (Problem.no_pointer, "the pointer hasn't been placed yet"),
+  )
+
+  expect "{problem}" == text
+}
