@@ -79,9 +79,26 @@ pub type Entry {
   // The base of what's been typed, which pausing over another reference mustn't move.
   pinned_base: Point? = none,
 }
+  claim every pub method {
+    if (old self).is_pinned_while_typing() { @is_pinned_while_typing() }
+  }
+
+  // Only the drafter's own keys, or beginning afresh, change what's typed or what it's measured
+  // from.
+  claim every pub method except [type_keys, start_from, place] {
+    identical(@typing, (old self).typing)
+      and identical(@start, (old self).start)
+      and if (old self).is_pinned_while_typing() and (old self).pinned_base is some(base) {
+        identical(@base(), (old self).base())
+      }
+  }
 
 pub fn Entry.new(shapes: [Shape], reach: Reach, settings: Settings = Settings {}) -> Entry
     fails BadShape {
+  claim if succeeds {
+    result.is_fresh_from(none) and result.is_pinned_while_typing()
+  }
+
   Entry {
     drawing: Drawing.new(shapes),
     reach,
@@ -95,6 +112,14 @@ pub fn Entry.add_shape(edit self, shape: Shape) -> Size fails BadShape { @drawin
 
 // Replaces the drawing, as after an undo, and forgets the references into the old one.
 pub fn Entry.set_shapes(edit self, shapes: [Shape]) fails BadShape {
+  claim if fails { identical(self, old self) }
+  claim if succeeds {
+    @has_no_references()
+      and @references.pause == old @references.pause
+      and @references.capacity == old @references.capacity
+      and identical(self, Entry { ..old self, drawing: @drawing, references: @references })
+  }
+
   @drawing = Drawing.new(shapes)
   @references = References.new(@references.pause, @references.capacity)
 }
@@ -107,12 +132,18 @@ pub fn Entry.set_reach(edit self, reach: Reach) {
 
 // Begins afresh from a point, or with none, from nowhere.
 pub fn Entry.start_from(edit self, start: Point?) fails NotFinite {
+  claim fails == (start is some(point) and not point.is_finite())
+  claim if succeeds { @is_fresh_from(start) } else { identical(self, old self) }
+
   if start is some(point) and not point.is_finite() { fail NotFinite {} }
   @restart(start)
 }
 
 // `now` is the time on any clock that doesn't go back, such as the one that stamps your events.
 pub fn Entry.move_pointer(edit self, to: Point, now: Duration) fails NotFinite {
+  claim fails == not to.is_finite()
+  claim if succeeds { identical(@pointer, some(to)) } else { identical(self, old self) }
+
   if not to.is_finite() { fail NotFinite {} }
 
   // The pointer has been resting where it was until now.
@@ -130,7 +161,11 @@ pub fn Entry.tick(edit self, now: Duration) {
 // Returns when a resting pointer will adopt a reference, or none if no timer is needed.
 pub fn Entry.next_tick(self) -> Duration? { @references.due() }
 
-pub fn Entry.forget_references(edit self) { @references.forget() }
+pub fn Entry.forget_references(edit self) {
+  claim @has_no_references()
+
+  @references.forget()
+}
 
 // Types characters into the field in focus. Tab goes to the other field and "<" to the angle,
 // Backspace deletes a character, and Escape clears both fields. For Enter, call `place`.
@@ -179,7 +214,7 @@ pub fn Entry.place(edit self) -> Point fails Problem {
 
   claim fails == (shown is :problem(_))
   claim if shown is :point(point) {
-    succeeds and identical(result, point) and identical(@start, some(point))
+    succeeds and identical(result, point) and @is_fresh_from(point)
   }
 
   claim if shown is :problem(problem) { fails problem and identical(self, old self) }
@@ -191,6 +226,25 @@ pub fn Entry.place(edit self) -> Point fails Problem {
     }
     :problem(problem) => fail problem
   }
+}
+
+// Nothing is left of the last point's entry, and the next is measured from `start`.
+spec fn Entry.is_fresh_from(self, start: Point?) -> Bool {
+  identical(@start, start)
+    and @pinned_base is none
+    and @typing.length.is_empty()
+    and @typing.angle.is_empty()
+    and @typing.focus is :length
+    and @has_no_references()
+}
+
+// None is adopted, and none will be while the pointer rests.
+spec fn Entry.has_no_references(self) -> Bool {
+  @references.adopted.is_empty() and @references.due() is none
+}
+
+spec fn Entry.is_pinned_while_typing(self) -> Bool {
+  identical(@pinned_base, if @typing.is_blank() { none } else { @base() })
 }
 
 spec fn Entry.has_typed_length(self, point: Point) -> Bool {

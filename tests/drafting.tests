@@ -13,6 +13,10 @@ pub fn proposed(entry: Entry) -> Point? {
   if entry.propose().outcome is :point(point) { point } else { none }
 }
 
+pub fn adopted(entry: Entry) -> List<Point> { entry.propose().references.map(key => key.at) }
+
+pub fn texts(entry: Entry) -> List<Text> { entry.propose().fields.map(field => field.text) }
+
 // Rests the pointer over each point in turn, for long enough to adopt it.
 pub fn pause_over(edit entry: Entry, points: [Point]) {
   for point in points {

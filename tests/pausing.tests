@@ -1,10 +1,8 @@
 import pointentry { Entry, Point, Settings, Shape }
 import ../core/helpers { arc_around, at, line_from }
-import ./drafting { entry_on, pause_over }
+import ./drafting { adopted, entry_on, pause_over }
 
 fn shapes() -> List<Shape> { [line_from(at(0, 0), at(10, 0)), arc_around(at(30, 30), 5)] }
-
-fn adopted(entry: Entry) -> List<Point> { entry.propose().references.map(key => key.at) }
 
 test "a pause adopts the point, even if the hand trembles" {
   var entry = entry_on(shapes())

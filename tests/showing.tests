@@ -1,8 +1,6 @@
 import pointentry { ConstructionLine, Entry, Field, Settings }
 import ../core/helpers { arc_around, at, line_from }
-import ./drafting { entry_on, pause_over }
-
-fn texts(entry: Entry) -> List<Text> { entry.propose().fields.map(field => field.text) }
+import ./drafting { entry_on, pause_over, texts }
 
 test "the fields measure the proposed point, and not the pointer" {
   var entry = entry_on([], at(1, 1))
