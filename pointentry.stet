@@ -195,6 +195,12 @@ pub fn Entry.propose(self) -> Proposal {
     @base() is some(base) and identical(point, base + Point { x: 1.0, y: 0.0 } * length)
   }
 
+  claim identical(result.references, @references.adopted)
+  claim identical(result.base, @start else @pinned_base else result.references.last()?.at)
+  claim if result.outcome is :problem(_) {
+    result.clues.is_empty() and result.construction_lines.is_empty()
+  }
+
   @try_to_propose() catch problem {
     Proposal {
       outcome: :problem(problem),

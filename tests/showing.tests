@@ -1,4 +1,4 @@
-import pointentry { ConstructionLine, Entry, Field, Settings }
+import pointentry { Clue, ConstructionLine, Entry, Field, KeyPoint, Point, Settings }
 import ../core/helpers { arc_around, at, line_from }
 import ./drafting { entry_on, pause_over, texts }
 
@@ -37,6 +37,7 @@ test "the field that's at fault is marked" {
   var entry = entry_on([], at(0, 0))
   (keys, marks) = each(
     ("-5<30", [true, false]),
+    ("0.0000001<30", [true, false]),
     ("5<3o", [false, true]),
     ("0<30", [true, true]),
     ("5", [false, false]),
@@ -72,4 +73,48 @@ test "an endpoint, a shape, the bare pointer and a problem have no construction 
   entry.move_pointer(pointer, 0s)
   entry.type_keys(keys)
   expect entry.propose().construction_lines.is_empty()
+}
+
+test "the base and the references are returned beside a point, and beside a problem" {
+  (start, base) = each<(Point?, Point)>((at(1, 2), at(1, 2)), (none, at(30, 40)))
+  var entry = entry_on([line_from(at(10, 20), at(50, 20)), arc_around(at(30, 40), 2)], start)
+  pause_over(edit entry, [at(50, 20), at(30, 40)])
+  entry.type_keys(each("", "5", "<30", "5<30", "-5", "5<x"))
+  expect entry.propose().base == base
+  expect entry.propose().references == [
+    KeyPoint { at: at(50, 20), kind: :endpoint, shape: 0 },
+    KeyPoint { at: at(30, 40), kind: :center, shape: 1 },
+  ]
+}
+
+test "a refused field keeps its text, and nothing is measured" {
+  var entry = entry_on([], each<Point?>(at(0, 0), none))
+  entry.move_pointer(at(3, 4), 0s)
+  entry.type_keys("1,5\t")
+  expect entry.propose().fields == [
+    Field { name: :length, text: "1,5", is_typed: true, has_focus: false, is_at_fault: true },
+    Field { name: :angle, text: "", is_typed: false, has_focus: true, is_at_fault: false },
+  ]
+}
+
+test "every typed field is at fault when there's nothing to measure from" {
+  var entry = entry_on([])
+  (keys, marks) = each(("5", [true, false]), ("<30", [false, true]), ("5<30", [true, true]))
+  entry.type_keys(keys)
+  expect entry.propose().fields.map(field => field.is_at_fault) == marks
+}
+
+test "each clue has a label" {
+  origin = at(0, 0)
+  clues: List<Clue> = [
+    :typed_length(1),
+    :typed_angle(1),
+    :key_point(KeyPoint { at: origin, kind: :center, shape: 0 }),
+    :crossing(:horizontal(origin), :vertical(origin)),
+    :guide(:extension(origin, 0)),
+    :pointer,
+  ]
+
+  expect clues.map(clue => "{clue}")
+    == ["typed length", "typed angle", "center", "horizontal × vertical", "extension", "pointer"]
 }

@@ -72,3 +72,22 @@ test "a shallow slope still meets a guide where the pointer is" {
   entry.type_keys("<-0.25")
   expect is_close(entry.place(), at(2.0 / 0.25.to_radians().tan(), 0))
 }
+
+test "a guide that's over a degree from a typed angle counts, however far away they meet" {
+  var entry = entry_on([line_from(at(-900, 0), at(900, 0))], at(0, 2))
+  entry.move_pointer(at(50, 0.3), 0s)
+  degrees = each(-1.001, -5.0, -178.999)
+  entry.type_keys("<{degrees}")
+  expect entry.propose().clues == [:typed_angle(degrees), :guide(:on_shape(0))]
+  expect is_close(entry.place(), at(-2.0 / degrees.to_radians().tan(), 0))
+}
+
+test "a guide within a degree of a typed angle doesn't count if they meet out of reach" {
+  ends = each([at(-900, 0), at(900, 0)], [at(900, 0), at(-900, 0)])
+  var entry = entry_on([line_from(ends[0], ends[1])], at(0, 2))
+
+  // They meet at about (114.7, 0).
+  entry.move_pointer(at(each(50.0, 113.6), 0.3), 0s)
+  entry.type_keys("<-0.999")
+  expect entry.propose().clues == [:typed_angle(-0.999), :pointer]
+}
