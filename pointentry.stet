@@ -3,7 +3,7 @@
 
 pub module
 
-import ./core/choice { Surroundings, choose, clues_for, has_no_crossing }
+import ./core/choice { Surroundings, choose, clues_for, has_no_crossing, is_best_clue, is_nearer }
 import ./core/constraint { read_constraint }
 import ./core/construction { construction_lines }
 import ./core/curves
@@ -186,6 +186,7 @@ pub fn Entry.propose(self) -> Proposal {
     result.outcome is :point(_)
   }
 
+  claim if result.clues.last() is some(clue) { @is_typed_or_best(clue) }
   claim if result.clues.last() is some(:guide(_)) { @has_no_crossing_in_reach() }
   claim if result.clues.last() is some(:pointer) {
     @has_no_crossing_in_reach() or @length_without_direction() is not none
@@ -308,9 +309,23 @@ spec fn Entry.length_without_direction(self) -> F64? {
   if length > 0.0 and @typing.text_of(:angle) is none and is_on_base { length } else { none }
 }
 
+spec fn Entry.is_typed_or_best(self, clue: Clue) -> Bool {
+  typed = read_constraint(@typing, @base()) catch _ { return false }
+  if clue is :typed_length(_) | :typed_angle(_) { return typed.only_point() is not none }
+  @surroundings() is some(near) and is_best_clue(typed, near, clue)
+}
+
 spec fn Entry.has_no_crossing_in_reach(self) -> Bool {
   typed = read_constraint(@typing, @base()) catch _ { return false }
   @surroundings() is some(near) and has_no_crossing(typed, near)
+}
+
+// The place is within reach of the pointer, and no endpoint or center that was found is nearer.
+spec fn Entry.is_nearest_in_reach(self, place: Point) -> Bool {
+  pointer = @pointer else return false
+  pointer.distance_to(place) <= @reach and every key in @drawing.key_points_near(pointer, @reach) {
+    not is_nearer(pointer, key.at, place)
+  }
 }
 
 fn Entry.try_to_propose(self) -> Proposal fails Problem {
@@ -344,6 +359,8 @@ fn Entry.origins(self) -> List<Point> {
 }
 
 fn Entry.key_point_under_pointer(self) -> KeyPoint? {
+  claim if result is some(key) { @is_nearest_in_reach(key.at) }
+
   pointer = try @pointer
   @drawing.key_points_near(pointer, @reach).min_by(key => pointer.distance_to(key.at))
 }

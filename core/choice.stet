@@ -49,6 +49,10 @@ pub data Choice {
 pub fn choose(constraint: Constraint, near: Surroundings?) -> Choice fails Problem {
   claim if succeeds { constraint.allows(result.point) }
   claim if succeeds and constraint.only_point() is some(only) { identical(result.point, only) }
+  claim if succeeds and result.inferred is some(clue) {
+    near is some(around) and is_best_clue(constraint, around, clue)
+  }
+
   claim if constraint is :free and near is some(around) and around.pointer.is_finite() { succeeds }
 
   choice = if constraint.only_point() is some(point) {
@@ -59,6 +63,20 @@ pub fn choose(constraint: Constraint, near: Surroundings?) -> Choice fails Probl
 
   if not constraint.allows(choice.point) { fail :out_of_range }
   choice
+}
+
+// Nothing that outranks this clue was passed over for it.
+pub spec fn is_best_clue(constraint: Constraint, near: Surroundings, clue: Clue) -> Bool {
+  match clue {
+    :typed_length(_) | :typed_angle(_) => false
+    :key_point(key) => is_nearest_key_point(constraint, near, key)
+    :crossing(..) => has_no_key_point(constraint, near)
+    :guide(_) => has_no_key_point(constraint, near) and has_no_crossing(constraint, near)
+    :pointer => constraint.lacks_direction(near.pointer)
+      or (has_no_key_point(constraint, near)
+        and has_no_crossing(constraint, near)
+        and has_no_guide(constraint, near))
+  }
 }
 
 // No two of the guides cross within reach of the pointer, at a place that the point can be aimed
@@ -83,13 +101,37 @@ spec fn stay_apart(
   }
 }
 
+// None of the endpoints and centers can be aimed at.
+pub spec fn has_no_key_point(constraint: Constraint, near: Surroundings) -> Bool {
+  every key in near.key_points { constraint.aim_at(key.at) is none }
+}
+
+// None of the guides can be met.
+pub spec fn has_no_guide(constraint: Constraint, near: Surroundings) -> Bool {
+  every track in near.tracks {
+    constraint.meet(track.curve, near.pointer, near.reach) is none
+  }
+}
+
+// This is one of the endpoints and centers, and none that can be aimed at is nearer.
+pub spec fn is_nearest_key_point(
+  constraint: Constraint,
+  near: Surroundings,
+  key: KeyPoint,
+) -> Bool {
+  (any found in near.key_points { identical(found, key) }) and every other in near.key_points {
+    constraint.aim_at(other.at) is none or not is_nearer(near.pointer, other.at, key.at)
+  }
+}
+
+pub spec fn is_nearer(pointer: Point, one: Point, other: Point) -> Bool {
+  pointer.distance_to(one) < pointer.distance_to(other)
+}
+
 // Each kind of clue is tried only if no better kind agrees with the typed values.
 fn infer(constraint: Constraint, near: Surroundings) -> Choice {
   claim if result.inferred is not some(:pointer) { constraint.allows(result.point) }
-  claim if result.inferred is some(:guide(_)) { has_no_crossing(constraint, near) }
-  claim if result.inferred is some(:pointer) {
-    has_no_crossing(constraint, near) or constraint.lacks_direction(near.pointer)
-  }
+  claim result.inferred is some(clue) and is_best_clue(constraint, near, clue)
 
   // On the base, the pointer is on all of the base's guides and favors neither end of any, so
   // snapping would leave the direction to their order and to rounding.
@@ -104,6 +146,13 @@ fn infer(constraint: Constraint, near: Surroundings) -> Choice {
 }
 
 fn nearest_key_point(constraint: Constraint, near: Surroundings) -> Choice? {
+  claim match result {
+    some(choice) => choice.inferred is some(:key_point(key))
+      and is_nearest_key_point(constraint, near, key)
+      and identical(constraint.aim_at(key.at), some(choice.point))
+    none => has_no_key_point(constraint, near)
+  }
+
   usable = near.key_points.filter(key => constraint.aim_at(key.at) is not none)
   key = try usable.min_by(key => near.pointer.distance_to(key.at))
   Choice { point: try constraint.aim_at(key.at), target: key.at, inferred: :key_point(key) }
@@ -165,6 +214,13 @@ fn usable_crossing(
     stay_apart(constraint, near, first, second)
   }
 
+  claim if result is some(point) {
+    near.pointer.distance_to(point) <= near.reach
+      and every other in crossings(first.curve, second.curve) {
+        constraint.aim_at(other) is none or not is_nearer(near.pointer, other, point)
+      }
+  }
+
   crossings(first.curve, second.curve)
     .filter(
       point => near.pointer.distance_to(point) <= near.reach
@@ -176,6 +232,8 @@ fn usable_crossing(
 fn nearest_guide(constraint: Constraint, near: Surroundings) -> Choice? {
   claim if result is some(choice) {
     choice.inferred is some(:guide(_)) and constraint.allows(choice.point)
+  } else {
+    has_no_guide(constraint, near)
   }
 
   var best: Candidate? = none

@@ -75,3 +75,12 @@ test "parallels to two sides complete a parallelogram" {
   expect entry.propose().clues == [:crossing(:parallel(at(40, 10), 1), :parallel(at(7, 20), 0))]
   expect is_close(entry.place(), at(47, 30))
 }
+
+test "the nearer of one pair's two crossings wins" {
+  // Each of these crosses the circle at (0.3, 0.4) and (-0.3, 0.4).
+  other = each(line_from(at(-9, 0.4), at(9, 0.4)), arc_around(at(0, 4.4), 16.09.sqrt()))
+  var entry = entry_on([arc_around(at(0, -3.6), 16.09.sqrt()), other])
+  side = each(1.0, -1.0)
+  entry.move_pointer(at(0.1 * side, 0.5), 0s)
+  expect is_close(entry.place(), at(0.3 * side, 0.4))
+}

@@ -75,3 +75,20 @@ test "values that were typed too early are measured from the first reference" {
   pause_over(edit entry, [at(10, 0), at(0, 0)])
   expect entry.place() == at(10, 5)
 }
+
+test "the nearest of several points within reach is the one that's adopted" {
+  var entry = entry_on([line_from(at(0, 0), at(0.6, 0)), arc_around(at(0.3, 0.5), 5)])
+  (pointer, nearest) =
+    each((at(0.1, 0), at(0, 0)), (at(0.5, 0), at(0.6, 0)), (at(0.3, 0.4), at(0.3, 0.5)))
+  pause_over(edit entry, [pointer])
+  expect adopted(entry) == [nearest]
+}
+
+test "the pause starts again when another point becomes the nearest" {
+  var entry = entry_on([line_from(at(0, 0), at(0.6, 0))])
+  entry.move_pointer(at(0.2, 0), 0s)
+  entry.move_pointer(at(0.4, 0), 300ms)
+  expect entry.next_tick() == 700ms
+  entry.tick(700ms)
+  expect adopted(entry) == [at(0.6, 0)]
+}
