@@ -71,7 +71,9 @@ pub spec fn is_best_clue(constraint: Constraint, near: Surroundings, clue: Clue)
     :typed_length(_) | :typed_angle(_) => false
     :key_point(key) => is_nearest_key_point(constraint, near, key)
     :crossing(..) => has_no_key_point(constraint, near)
-    :guide(_) => has_no_key_point(constraint, near) and has_no_crossing(constraint, near)
+    :guide(guide) => has_no_key_point(constraint, near)
+      and has_no_crossing(constraint, near)
+      and is_nearest_guide(constraint, near, guide)
     :pointer => constraint.lacks_direction(near.pointer)
       or (has_no_key_point(constraint, near)
         and has_no_crossing(constraint, near)
@@ -122,6 +124,20 @@ pub spec fn is_nearest_key_point(
   (any found in near.key_points { identical(found, key) }) and every other in near.key_points {
     constraint.aim_at(other.at) is none or not is_nearer(near.pointer, other.at, key.at)
   }
+}
+
+// This is one of the guides, and none that can be met is nearer by more than the tolerance.
+spec fn is_nearest_guide(constraint: Constraint, near: Surroundings, guide: Guide) -> Bool {
+  any chosen in near.tracks {
+    identical(chosen.guide, guide) and every other in near.tracks {
+      constraint.meet(other.curve, near.pointer, near.reach) is none
+        or not is_clearly_nearer(other, chosen.distance_to(near.pointer), near.pointer)
+    }
+  }
+}
+
+spec fn is_clearly_nearer(track: Track, distance: F64, pointer: Point) -> Bool {
+  track.distance_to(pointer) < distance - pointer.tolerance()
 }
 
 pub spec fn is_nearer(pointer: Point, one: Point, other: Point) -> Bool {
@@ -236,8 +252,25 @@ fn nearest_guide(constraint: Constraint, near: Surroundings) -> Choice? {
     has_no_guide(constraint, near)
   }
 
+  claim if result is some(choice) and choice.inferred is some(:guide(guide)) {
+    is_nearest_guide(constraint, near, guide)
+  }
+
   var best: Candidate? = none
-  for track in near.tracks {
+  for i, track in near.tracks {
+    invariant if best is some(found) {
+      found.choice.inferred is some(:guide(guide)) and any chosen in near.tracks {
+        identical(chosen.guide, guide)
+          and identical(chosen.distance_to(near.pointer), found.distance)
+      }
+    }
+
+    invariant every done in 0..i {
+      constraint.meet(near.tracks[done].curve, near.pointer, near.reach) is none
+        or (best is some(found)
+          and not is_clearly_nearer(near.tracks[done], found.distance, near.pointer))
+    }
+
     distance = track.distance_to(near.pointer)
     if not improves(best, distance, near.pointer) { continue }
     point = constraint.meet(track.curve, near.pointer, near.reach) else continue
