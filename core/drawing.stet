@@ -26,6 +26,7 @@ type Bounds { low: Point, high: Point }
 // The bounds have a list of their own, since every pointer movement scans them all.
 pub type Drawing { shapes: List<Shape> = [], bounds: List<Bounds> = [] }
   where shapes.size == bounds.size
+  claim every i, shape in @shapes { identical(@bounds[i], shape.bounds()) }
 
 pub fn Drawing.new(shapes: [Shape]) -> Drawing fails BadShape {
   if shapes.find_where(shape => not shape.is_valid()) is some(shape) { fail BadShape { shape } }
@@ -43,6 +44,11 @@ pub fn Drawing.add(edit self, shape: Shape) -> Size fails BadShape {
 
 // Returns the positions of the shapes that may have a point or a center within reach, in order.
 pub fn Drawing.shapes_around(self, point: Point, reach: F64) -> List<Size> {
+  claim every position in result { position < @shapes.size }
+  claim every position, shape in @shapes {
+    if shape.bounds().is_within(reach + point.tolerance(), point) { result.has(position) }
+  }
+
   margin = reach + point.tolerance()
   (left, right, bottom, top) =
     (point.x - margin, point.x + margin, point.y - margin, point.y + margin)
@@ -56,8 +62,28 @@ pub fn Drawing.shapes_around(self, point: Point, reach: F64) -> List<Size> {
   found
 }
 
+spec fn Bounds.is_within(self, margin: F64, point: Point) -> Bool {
+  @low.x <= point.x + margin
+    and point.x - margin <= @high.x
+    and @low.y <= point.y + margin
+    and point.y - margin <= @high.y
+}
+
+// The key point is an end of the line or the arc that it names, or that arc's center.
+pub spec fn Drawing.has_key_point(self, key: KeyPoint) -> Bool {
+  key.shape < @shapes.size and match (@shapes[key.shape], key.kind) {
+    (:line(line), :endpoint) => identical(key.at, line.from) or identical(key.at, line.to)
+    (:line(_), :center) => false
+    (:arc(arc), :endpoint) =>
+      not arc.is_circle() and (identical(key.at, arc.from()) or identical(key.at, arc.to()))
+    (:arc(arc), :center) => identical(key.at, arc.center)
+  }
+}
+
 // Returns the endpoints and centers that are within reach of a point.
 pub fn Drawing.key_points_near(self, point: Point, reach: F64) -> List<KeyPoint> {
+  claim every key in result { @has_key_point(key) and point.distance_to(key.at) <= reach }
+
   @shapes_around(point, reach)
     .flat_map(position => @key_points_of(position))
     .filter(key => point.distance_to(key.at) <= reach)

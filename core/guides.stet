@@ -49,22 +49,43 @@ pub fn Track.distance_to(self, point: Point) -> F64 { point.distance_to(@curve.n
 // Returns the guides within reach of the pointer. Several often lie along one line, so those that
 // tell the drafter most come first: the drawing's own shapes, then what they imply, then the axes.
 pub fn tracks_near(drawing: Drawing, origins: [Point], pointer: Point, reach: F64) -> List<Track> {
+  claim every found in result { found.distance_to(pointer) <= reach }
+  claim every shape in drawing.shapes_around(pointer, reach) {
+    if drawing.curve_of(shape) is some(curve) {
+      is_kept(Track { guide: :on_shape(shape), curve }, result, pointer, reach)
+    }
+  }
+
+  claim every implied in implied_tracks(drawing, origins) {
+    is_kept(implied, result, pointer, reach)
+  }
+
+  claim every axis in axis_tracks(origins) { is_kept(axis, result, pointer, reach) }
+
   var tracks = drawing.shapes_around(pointer, reach)
     .filter_map(shape => Track { guide: :on_shape(shape), curve: try drawing.curve_of(shape) })
-
-  // Every shape that ends or is centered at one origin lends its directions to all of them.
-  sources = Set.of(origins.flat_map(origin => shapes_at(drawing, origin)))
-  for origin in origins {
-    for shape in sources { tracks.append(tracks_from(origin, drawing, shape)) }
-  }
-
-  for origin in origins {
-    tracks.push(track(:horizontal(origin), origin, Point { x: 1.0, y: 0.0 }))
-    tracks.push(track(:vertical(origin), origin, Point { x: 0.0, y: 1.0 }))
-  }
-
+  tracks.append(implied_tracks(drawing, origins))
+  tracks.append(axis_tracks(origins))
   tracks.retain(candidate => candidate.distance_to(pointer) <= reach)
   tracks
+}
+
+// The guide is among those that were found, unless it's out of reach.
+spec fn is_kept(guide: Track, found: [Track], pointer: Point, reach: F64) -> Bool {
+  not guide.distance_to(pointer) <= reach or any other in found { identical(other, guide) }
+}
+
+fn axis_tracks(origins: [Point]) -> List<Track> {
+  origins.flat_map(origin => [
+    track(:horizontal(origin), origin, Point { x: 1.0, y: 0.0 }),
+    track(:vertical(origin), origin, Point { x: 0.0, y: 1.0 }),
+  ])
+}
+
+// Every shape that ends or is centered at one origin lends its directions to all of them.
+fn implied_tracks(drawing: Drawing, origins: [Point]) -> List<Track> {
+  sources = Set.of(origins.flat_map(origin => shapes_at(drawing, origin))).keys()
+  origins.flat_map(origin => sources.flat_map(shape => tracks_from(origin, drawing, shape)))
 }
 
 fn shapes_at(drawing: Drawing, point: Point) -> List<Size> {

@@ -84,3 +84,18 @@ test "the nearer of one pair's two crossings wins" {
   entry.move_pointer(at(0.1 * side, 0.5), 0s)
   expect is_close(entry.place(), at(0.3 * side, 0.4))
 }
+
+test "two arcs of the drawing cross, whatever else is drawn between or around them" {
+  (left, right) = (arc_around(at(0, 0), 5), arc_around(at(6, 0), 5, 90, each(90.0, 360.0)))
+  ring = arc_around(at(0, 0), 50)
+  var entry = entry_on(each([left, right, ring], [ring, right, left], [left, ring, right]))
+  entry.move_pointer(at(3.2, 4.1), 0s)
+  expect entry.propose().clues is [:crossing(:on_shape(_), :on_shape(_))]
+  expect is_close(entry.place(), at(3, 4))
+}
+
+test "arcs don't cross where one of them isn't drawn" {
+  var entry = entry_on([arc_around(at(0, 0), 5), arc_around(at(6, 0), 5, 0, 180)])
+  entry.move_pointer(at(3.2, -4.1), 0s)
+  expect entry.propose().clues == [:guide(:on_shape(0))]
+}
