@@ -108,7 +108,19 @@ pub fn Entry.new(shapes: [Shape], reach: Reach, settings: Settings = Settings {}
 }
 
 // Adds a shape to the drawing, and returns the position by which clues refer to it.
-pub fn Entry.add_shape(edit self, shape: Shape) -> Size fails BadShape { @drawing.add(shape) }
+pub fn Entry.add_shape(edit self, shape: Shape) -> Size fails BadShape {
+  position = @drawing.add(shape)
+
+  // Only the new shape is looked at first, so that adding many doesn't scan the drawing for each.
+  if @references.stay is some(stay) and @pointer is some(pointer) {
+    distance = pointer.distance_to(stay.over.at)
+    if @drawing.key_points_of(position).any(key => pointer.distance_to(key.at) < distance) {
+      @references.leave_unless_over(@key_point_under_pointer())
+    }
+  }
+
+  position
+}
 
 // Replaces the drawing, as after an undo, and forgets the references into the old one.
 pub fn Entry.set_shapes(edit self, shapes: [Shape]) fails BadShape {

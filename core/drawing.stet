@@ -89,7 +89,7 @@ pub fn Drawing.key_points_near(self, point: Point, reach: F64) -> List<KeyPoint>
     .filter(key => point.distance_to(key.at) <= reach)
 }
 
-fn Drawing.key_points_of(self, shape: Size) -> List<KeyPoint> {
+pub fn Drawing.key_points_of(self, shape: Size) -> List<KeyPoint> {
   match @shapes[shape] {
     :line(line) => ends(line.from, line.to, shape)
     :arc(arc) => {
