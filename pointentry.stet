@@ -83,6 +83,16 @@ pub type Entry {
     if (old self).is_pinned_while_typing() { @is_pinned_while_typing() }
   }
 
+  claim every pub method {
+    if (old self).refers_to_drawing() { @refers_to_drawing() }
+  }
+
+  // Only a pause adds a reference, and only a move begins a pause.
+  claim every pub method except [tick, move_pointer] {
+    (identical(@references.adopted, (old self).references.adopted) or @has_no_references())
+      and (@references.due() is none or identical(@references.stay, (old self).references.stay))
+  }
+
   // Only the drafter's own keys, or beginning afresh, change what's typed or what it's measured
   // from.
   claim every pub method except [type_keys, start_from, place] {
@@ -96,7 +106,7 @@ pub type Entry {
 pub fn Entry.new(shapes: [Shape], reach: Reach, settings: Settings = Settings {}) -> Entry
     fails BadShape {
   claim if succeeds {
-    result.is_fresh_from(none) and result.is_pinned_while_typing()
+    result.is_fresh_from(none) and result.is_pinned_while_typing() and result.refers_to_drawing()
   }
 
   Entry {
@@ -155,6 +165,10 @@ pub fn Entry.start_from(edit self, start: Point?) fails NotFinite {
 pub fn Entry.move_pointer(edit self, to: Point, now: Duration) fails NotFinite {
   claim fails == not to.is_finite()
   claim if succeeds { identical(@pointer, some(to)) } else { identical(self, old self) }
+  claim if succeeds {
+    @references.has_waited(old @references, now)
+      and @references.has_moved_over(old @references, @key_point_under_pointer(), now)
+  }
 
   if not to.is_finite() { fail NotFinite {} }
 
@@ -166,6 +180,8 @@ pub fn Entry.move_pointer(edit self, to: Point, now: Duration) fails NotFinite {
 
 // Lets time pass with the pointer at rest. Call it on each frame, or at `next_tick`.
 pub fn Entry.tick(edit self, now: Duration) {
+  claim @references.has_waited(old @references, now)
+
   @references.wait_until(now)
   @pin_base()
 }
@@ -260,6 +276,12 @@ spec fn Entry.is_fresh_from(self, start: Point?) -> Bool {
 // None is adopted, and none will be while the pointer rests.
 spec fn Entry.has_no_references(self) -> Bool {
   @references.adopted.is_empty() and @references.due() is none
+}
+
+// Each reference, and the point that may become one, is an endpoint or a center of the drawing.
+spec fn Entry.refers_to_drawing(self) -> Bool {
+  (every key in @references.adopted { @drawing.has_key_point(key) })
+    and if @references.stay is some(stay) { @drawing.has_key_point(stay.over) } else { true }
 }
 
 spec fn Entry.is_pinned_while_typing(self) -> Bool {
@@ -371,7 +393,11 @@ fn Entry.origins(self) -> List<Point> {
 }
 
 fn Entry.key_point_under_pointer(self) -> KeyPoint? {
-  claim if result is some(key) { @is_nearest_in_reach(key.at) }
+  claim if result is some(key) {
+    @drawing.has_key_point(key) and @is_nearest_in_reach(key.at)
+  } else {
+    if @pointer is some(pointer) { @drawing.key_points_near(pointer, @reach).is_empty() }
+  }
 
   pointer = try @pointer
   @drawing.key_points_near(pointer, @reach).min_by(key => pointer.distance_to(key.at))

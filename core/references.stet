@@ -23,6 +23,7 @@ pub fn References.new(pause: Duration, capacity: Capacity) -> References {
 // Notes what the pointer has moved over. Trembling over one place doesn't restart the pause.
 pub fn References.hover(edit self, over: KeyPoint?, now: Duration) {
   claim identical(@adopted, old @adopted)
+  claim @has_moved_over(old self, over, now)
 
   @leave_unless_over(over)
   if @stay is none and over is some(key) { @stay = Stay { over: key, since: now } }
@@ -42,11 +43,7 @@ pub fn References.due(self) -> Duration? {
 // Adopts the point under the pointer if its pause is over. It becomes the newest reference, even if
 // it was one already, and the oldest makes room for it.
 pub fn References.wait_until(edit self, now: Duration) {
-  claim if old @stay is some(held) and not held.is_spent and now >= held.since + @pause {
-    identical(@adopted.last(), some(held.over))
-  } else {
-    identical(@adopted, old @adopted)
-  }
+  claim @has_waited(old self, now)
 
   stay = @stay else return
   if stay.is_spent or now < stay.since + @pause { return }
@@ -60,4 +57,31 @@ pub fn References.wait_until(edit self, now: Duration) {
 pub fn References.forget(edit self) {
   @adopted.clear()
   if edit @stay is some(stay) { stay.is_spent = true }
+}
+
+// The point under the pointer was adopted if its pause was over, and nothing else was.
+pub spec fn References.has_waited(self, before: References, now: Duration) -> Bool {
+  if before.stay is some(held) and not held.is_spent and now >= held.since + before.pause {
+    identical(@adopted.last(), some(held.over)) and every key in @adopted {
+      identical(key, held.over) or any earlier in before.adopted { identical(key, earlier) }
+    }
+  } else {
+    identical(@adopted, before.adopted)
+  }
+}
+
+// A stay over the same place has gone on, and one over any other place began just now.
+pub spec fn References.has_moved_over(
+  self,
+  before: References,
+  over: KeyPoint?,
+  now: Duration,
+) -> Bool {
+  key = over else return @stay is none
+  stay = @stay else return false
+  if before.stay is some(held) and key.at.is_at(held.over.at) {
+    identical(stay.over, held.over) and stay.since == held.since
+  } else {
+    identical(stay.over, key) and stay.since == now and not stay.is_spent
+  }
 }
