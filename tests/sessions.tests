@@ -1,24 +1,9 @@
 // Checks the rules all over generated drawings, with geometry that's worked out afresh here.
 
 import pointentry { Clue, Guide, Point, Shape }
-import ../core/helpers { Spot, arc_around, at, is_close, line_from }
+import ../core/helpers { Spot, arc_around, at, is_close }
 import ./drafting { entry_on, pause_over }
-
-type Radius = Int where 0 <= it <= 6
-type Twelfths = Int where -12 <= it <= 12
-type Drawn = line(Spot, Spot) | arc(Spot, Radius, Twelfths, Twelfths)
-
-fn Drawn.shape(self) -> Shape {
-  match self {
-    :line(from, to) => line_from(from.point(), to.point())
-    :arc(center, radius, start, sweep) =>
-      arc_around(center.point(), F64(radius), F64(start * 30), F64(sweep * 30))
-  }
-}
-
-fn size(step: Point) -> F64 { step.x.hypot(step.y) }
-
-fn unit(degrees: F64) -> Point { at(degrees.to_radians().cos(), degrees.to_radians().sin()) }
+import ./geometry { Drawn, Radius, Twelfths, size, unit }
 
 fn normal(step: Point) -> Point { at(-step.y, step.x) }
 
