@@ -13,6 +13,15 @@ pub fn Typing.new() -> Typing { Typing {} }
 // A character that belongs in no number still goes into the field, where it's reported. Dropping
 // it would turn "1,5" into 15.
 pub fn Typing.press(edit self, key: Char) {
+  claim if not (key is '\t' | '<' | '\u{8}' | '\u{7f}' | '\u{1b}' | '\r' | '\n') {
+    @focus == old @focus
+      and if @focus is :length {
+        @length == old @length + "{key}" and @angle == old @angle
+      } else {
+        @angle == old @angle + "{key}" and @length == old @length
+      }
+  }
+
   edit text = if @focus is :length { @length } else { @angle }
   match key {
     '\t' => @focus = if @focus is :length { :angle } else { :length }
@@ -34,12 +43,20 @@ pub fn Typing.is_blank(self) -> Bool { @text_of(:length) is none and @text_of(:a
 
 // Reads a decimal, a fraction or a mixed number, such as "12.5", "3/8" or "-1 3/8".
 pub fn read_number(text: Str) -> F64? {
+  claim if result is some(number) { number.is_finite() and has_no_stray_character(text) }
+
   signed = text.trim()
   if signed.strip_prefix("-") is some(rest) { return -(try read_unsigned(rest)) }
   read_unsigned(signed.trim_prefix("+"))
 }
 
+spec fn has_no_stray_character(text: [u8]) -> Bool {
+  every c in text { c.is_digit() or c.is_space() or c is '.' | '/' | '+' | '-' }
+}
+
 fn read_unsigned(text: Str) -> F64? {
+  claim if result is not none { has_no_stray_character(text) }
+
   number = match text.cut(' ') {
     (whole, some(fraction)) => (try read_digits(whole)) + (try read_fraction(fraction.trim()))
     (_, none) => try if text.has('/') { read_fraction(text) } else { read_decimal(text) }
@@ -49,12 +66,16 @@ fn read_unsigned(text: Str) -> F64? {
 }
 
 fn read_fraction(text: Str) -> F64? {
+  claim if result is not none { has_no_stray_character(text) }
+
   (numerator, denominator) = text.cut('/')
   (try read_digits(numerator)) / (try read_digits(try denominator))
 }
 
 // An exponent is refused, since a stray "e" between digits would give a wildly different number.
 fn read_decimal(text: Str) -> F64? {
+  claim if result is not none { has_no_stray_character(text) }
+
   if text.bytes.all(c => c.is_digit() or c == '.') { text.to_float() } else { none }
 }
 

@@ -73,3 +73,59 @@ test "what's written is read back" (whole: u32, part: u8) {
   expect read_number("{whole} {part}/256") == F64(whole) + F64(part) / 256.0
   expect read_number("-{whole}.{part.zero_pad(3)}") == -F64(Int(whole) * 1000 + part) / 1000.0
 }
+
+// The value of a run of digits that isn't empty.
+fn plain_digits(text: Str) -> F64? {
+  var value = 0
+  for c in text.bytes { value = value * 10 + Int(try c.to_digit(10)) }
+  if text.is_empty() { none } else { F64(value) }
+}
+
+fn plain_fraction(text: Str) -> F64? {
+  [above, below] = text.split('/').list() else return none
+  divisor = try plain_digits(below)
+  if divisor == 0.0 { none } else { (try plain_digits(above)) / divisor }
+}
+
+fn plain_unsigned(word: Str) -> F64? {
+  match word.split('.').list() {
+    [whole] => plain_digits(whole) else plain_fraction(whole)
+    [whole, part] => (try plain_digits("{whole}{part}")) / F64((10).pow(part.size))
+    else => none
+  }
+}
+
+// Reads a number a word at a time, without std's parser for floats.
+fn plain_number(text: Str) -> F64? {
+  words = text.words().list()
+  first = try words.first()
+  sign = if first.starts_with("-") { -1.0 } else { 1.0 }
+  unsigned = if first[0] is '-' | '+' { first[1..] } else { first }
+  match words {
+    [_] => sign * (try plain_unsigned(unsigned))
+    [_, fraction] => sign * ((try plain_digits(unsigned)) + (try plain_fraction(fraction)))
+    else => none
+  }
+}
+
+test "every text of up to six characters is read as the plain version reads it" {
+  keys = "03./ -+e,"
+  for size in 0..=6 {
+    for code in 0..keys.size.pow(size) {
+      var text = ""
+      for place in 0..size {
+        text.push_char(Char(keys[code / keys.size.pow(place) % keys.size]))
+      }
+
+      expect (text[..], read_number(text)) == (text[..], plain_number(text))
+    }
+  }
+}
+
+test "any other character is kept, and spoils the number wherever it's typed" (key: Char) {
+  // A form feed is white space, so it's let off along with the space.
+  if "0123456789./+- \u{c}\t<\u{8}\u{7f}\u{1b}\r\n".contains("{key}") { return }
+  keys = each("{key}15", "1{key}5", "15{key}", "1 {key}1/2", "1 1/2{key}")
+  expect after(keys) == (keys, "", :length)
+  expect read_number(keys) is none
+}
