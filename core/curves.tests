@@ -90,3 +90,26 @@ test "a line meets a circle as often as whole numbers say" (a: Spot, b: Spot, c:
     expect cross(b.point() - a.point(), point - a.point()).is_near(0.0, 1e-9)
   }
 }
+
+test "a crossing keeps the exact place of an upright or a level line, whichever way they run" {
+  for degrees in 0..360 {
+    slant: Curve =
+      :straight(Straight { origin: at(-31.3, -77.7), direction: direction_at(F64(degrees) + 0.5) })
+    (upright, level) = (line(at(0.1, 0.7), at(0.1, 1.7)), line(at(0.7, 0.1), at(1.7, 0.1)))
+    expect (crossings(upright, slant) + crossings(slant, upright)).map(point => point.x)
+      == [0.1, 0.1]
+    expect (crossings(level, slant) + crossings(slant, level)).map(point => point.y) == [0.1, 0.1]
+  }
+}
+
+test "lines cross at a very shallow angle" {
+  expect crossings(line(at(0, 0), at(1, 0)), line(at(0, 1), at(1e8, 0))) is [point]
+    and point.is_at(at(1e8, 0))
+}
+
+test "a segment that stops short by less than the tolerance still crosses, at either end" {
+  wall = segment(at(0, 0), at(10, 0))
+  (gap, count) = each((9e-7, 1), (1.1e-6, 0))
+  expect crossings(wall, segment(at(5, gap), at(5, 2))).size == count
+  expect crossings(wall, segment(at(5, 2), at(5, gap))).size == count
+}

@@ -46,7 +46,7 @@ pub fn Drawing.add(edit self, shape: Shape) -> Size fails BadShape {
 pub fn Drawing.shapes_around(self, point: Point, reach: F64) -> List<Size> {
   claim every position in result { position < @shapes.size }
   claim every position, shape in @shapes {
-    if shape.bounds().is_within(reach + point.tolerance(), point) { result.has(position) }
+    result.has(position) == shape.bounds().is_within(reach + point.tolerance(), point)
   }
 
   margin = reach + point.tolerance()

@@ -42,3 +42,8 @@ test "a bad shape is refused by its position" {
   expect drawing.add(bad) fails BadShape { shape: 1 }
   expect drawing.add(good) == 1
 }
+
+test "an arc that's nearly a whole circle still has endpoints" {
+  (sweep, count) = each((359.9, 3), (-359.9, 3), (360.0, 1), (-720.0, 1))
+  expect Drawing.new([arc_around(at(0, 0), 5, 0, sweep)]).key_points_near(at(0, 0), 9).size == count
+}

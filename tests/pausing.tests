@@ -97,7 +97,7 @@ test "a new shape ends a pause only if it has a point that's nearer to the point
   var entry = entry_on(shapes())
   entry.move_pointer(at(10.5, 0), 0s)
   (end, is_adopted) = each((at(10.6, 0), false), (at(11.2, 0), true), (at(10, 0), true))
-  _ = entry.add_shape(line_from(at(50, 50), end))
+  _ = entry.add_shape(each(line_from(at(50, 50), end), arc_around(end, 9)))
   entry.tick(1s)
   expect adopted(entry) == if is_adopted { [at(10, 0)] } else { [] }
 }

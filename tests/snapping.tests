@@ -87,7 +87,7 @@ test "a guide within a degree of a typed angle doesn't count if they meet out of
   var entry = entry_on([line_from(ends[0], ends[1])], at(0, 2))
 
   // They meet at about (114.7, 0).
-  entry.move_pointer(at(each(50.0, 113.6), 0.3), 0s)
+  entry.move_pointer(at(each(50.0, 113.6, 113.72), 0.3), 0s)
   entry.type_keys("<-0.999")
   expect entry.propose().clues == [:typed_angle(-0.999), :pointer]
 }

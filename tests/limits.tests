@@ -1,0 +1,78 @@
+// The edges of the reach and of the tolerance, and very large and very small numbers.
+
+import pointentry { Entry, Point }
+import ../core/helpers { Spot, arc_around, at, line_from }
+import ./drafting { adopted, entry_on, proposed }
+import ./geometry { Drawn, Twelfths, size, unit }
+
+test "what's just at the reach is snapped to, and what's just beyond it isn't" {
+  // The first place of each pair is the one that's snapped to.
+  (target, away) = each(
+    (at(0, 0), at(-1, 0)),    // An endpoint.
+    (at(100, 50), at(0, 1)),  // A center.
+    (at(20, 0), at(0, -1)),   // A line.
+    (at(120, 50), at(1, 0)),  // An arc.
+    (at(40, 0), at(1, 0)),    // A crossing.
+  )
+
+  var entry = entry_on([
+    line_from(at(0, 0), at(60, 0)),
+    line_from(at(40, -9), at(40, 9)),
+    arc_around(at(100, 50), 20),
+  ])
+
+  entry.set_reach(2.0)
+  entry.move_pointer(target + away * 2.0, 0s)
+  expect proposed(entry) == target
+  entry.move_pointer(target + away * 2.001, 0s)
+  expect proposed(entry) != target
+}
+
+test "a pause only adopts what's within reach" {
+  var entry = entry_on([arc_around(at(0, 0), 9)])
+  (pointer, count) = each((at(1, 0), 1), (at(1.001, 0), 0), (at(0.71, 0.71), 0))
+  entry.move_pointer(pointer, 0s)
+  entry.tick(1s)
+  expect adopted(entry).size == count
+}
+
+type Power = Int where -4 <= it <= 14
+
+fn ten_to(power: Int) -> F64 { (10.0).powi(power) }
+
+// What README.md says that it is.
+fn tolerance_at(point: Point) -> F64 { 1e-6 + 1e-14 * max(point.x.abs(), point.y.abs()) }
+
+test "values that the coordinates can hold give a point that has them, at any scale" (
+  drawn: [Drawn; 3],
+  base: (Spot, Power),
+  pointer: (Spot, Power),
+  reach: Power,
+  length: Power?,
+  twelfths: Twelfths?,
+) {
+  start = base.0.point() * ten_to(base.1)
+  var entry = Entry.new(drawn.map(item => item.shape()), ten_to(reach))
+  entry.start_from(start)
+  entry.move_pointer(pointer.0.point() * ten_to(pointer.1), 0s)
+  distance = length.map(power => max(ten_to(power), 2.0 * tolerance_at(start)).round_to(9))
+  degrees = twelfths.map(n => F64(n * 31))
+  if distance is some(value) { entry.type_keys(value.to_fixed(9)) }
+  if degrees is some(value) { entry.type_keys("<{value}") }
+
+  point = entry.place()
+  (step, slack) = (point - start, 2.0 * max(tolerance_at(start), tolerance_at(point)))
+  if distance is some(value) { expect size(step).is_near(value, slack) }
+  if degrees is some(value) { expect size(step - unit(value) * size(step)) <= slack }
+}
+
+test "a long way out from the origin, or back to it, is within the far end's tolerance" {
+  for degrees in 1..90 {
+    far = unit(F64(degrees)) * 1e13
+    var entry = entry_on([], at(0, 0))
+    entry.type_keys("10000000000000<{degrees}")
+    expect size(entry.place() - far) <= 0.1
+    entry.type_keys("10000000000000<{degrees + 180}")
+    expect size(entry.place()) <= 0.1
+  }
+}
