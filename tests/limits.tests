@@ -1,8 +1,8 @@
 // The edges of the reach and of the tolerance, and very large and very small numbers.
 
-import pointentry { Entry, Point }
+import pointentry { Entry, Point, Shape }
 import ../core/helpers { Spot, arc_around, at, line_from }
-import ./drafting { adopted, entry_on, proposed }
+import ./drafting { adopted, entry_on, pause_over, proposed }
 import ./geometry { Drawn, Twelfths, size, unit }
 
 test "what's just at the reach is snapped to, and what's just beyond it isn't" {
@@ -74,5 +74,42 @@ test "a long way out from the origin, or back to it, is within the far end's tol
     expect size(entry.place() - far) <= 0.1
     entry.type_keys("10000000000000<{degrees + 180}")
     expect size(entry.place()) <= 0.1
+  }
+}
+
+fn moved(shape: Shape, shift: Point) -> Shape {
+  match shape {
+    :line(line) => line_from(line.from + shift, line.to + shift)
+    :arc(arc) => arc_around(arc.center + shift, arc.radius, arc.start, arc.sweep)
+  }
+}
+
+// Starts from one place, and pauses over a point of each of the first three shapes.
+fn session(drawn: [Drawn], start: Spot, shift: Point) -> Entry {
+  var entry = entry_on(drawn.map(item => moved(item.shape(), shift)), start.point() + shift)
+  for item in drawn[..3] {
+    point = match item {
+      :line(from, _) => from.point()
+      :arc(center, _, _, 12 | -12) => center.point()
+      :arc(center, radius, from, _) => center.point() + unit(F64(from * 30)) * F64(radius)
+    }
+
+    entry.move_pointer(at(99, 99) + shift, 0s)
+    pause_over(edit entry, [point + shift])
+  }
+
+  entry
+}
+
+test "a drawing snaps the same at a surveyor's coordinates" (drawn: [Drawn; 4], start: Spot) {
+  shift = at(524_287.3, 4_194_303.7)
+  var home = session(drawn, start, at(0, 0)), away = session(drawn, start, shift)
+  for cell in 0..144 {
+    pointer = at((F64(cell % 12) - 5.5) * 2.63.sqrt(), (F64(cell / 12) - 5.4) * 2.51.sqrt())
+    home.move_pointer(pointer, 0s)
+    away.move_pointer(pointer + shift, 0s)
+    expect proposed(home) is some(point)
+      and proposed(away) is some(other)
+      and size(other - shift - point) < 1e-5
   }
 }
