@@ -25,7 +25,7 @@
 
 ## Other rules
 - A pause goes on while the same endpoint or center is the nearest within reach, even if the pointer
-  trembles.
+  trembles. Zooming or a new shape can end a pause, but only a move begins one.
 - Pausing over a reference again makes it the newest, and doesn't release it. When there are too
   many, the oldest is dropped.
 - Placing a point or calling `start_from` clears the fields and the references. `set_shapes` clears
@@ -39,6 +39,8 @@
   the base of a typed length.
 - A typed length meets a guide only on the pointer's side of the base.
 - A straight guide within a degree of a typed angle counts only if they meet within reach.
+- A guide that lies exactly along a typed value, such as an arc of the typed length around the base,
+  picks no place and is dropped.
 - A tangent or a perpendicular to an arc has to meet the part that's drawn. A whole circle has no
   endpoints.
 - Of guides along one line, the clue names a shape of the drawing first, then a guide that a shape

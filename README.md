@@ -66,25 +66,37 @@ Places less than the *tolerance* apart are the same place. That's a millionth of
 of the larger coordinate.
 
 ## How sure it is
-Proved, for calls that return:
-- With both values typed, the point is worked out from them and the base alone.
-- A single guide is chosen only if no two of the guides that were found cross within reach at a
-  place that a typed value can be aimed at. So is the bare pointer, unless it's on the base of a
-  typed length. Finding guides and their crossings is only tested.
-- No point is proposed while a field holds text that isn't read as a number, a negative length, or a
-  value with nothing to measure from. Reading the numbers is only tested.
-- `place` returns exactly the point that `propose` shows. If that shows a problem, `place` fails with
-  it and changes nothing.
-- With nothing typed, a pointer at a finite place always gives a point.
-- The point that the pointer is staying over is adopted when its pause is over, and no sooner.
-  Following the pointer from one stay to the next is only tested.
+### Proved
+The proofs are about calls that return. They take distances, directions and crossings as the code
+works them out, so none of them shows that the geometry is right.
 
-Checked on every call, with a proof that nothing gets past the check: the point is finite, and has
-each typed value to within the tolerance. A length that the coordinates can't hold is reported.
+| What's proved | Where the proof stops |
+|-|-|
+| With both values typed, the point is worked out from them and the base alone. A length of zero gives the base. A length alone, with the pointer on the base, goes along the x axis. | That such values give a point, and not a problem, is only tested. |
+| No point is proposed while a field holds text that isn't read as a number, a negative length, a length above zero but within the tolerance, a zero length with an angle, or a value with nothing to measure from. The reason that's given is true. | That `out_of_range` is only given when it has to be is only tested. |
+| With nothing typed, a pointer at a finite place always gives a point. | |
+| A character that isn't an editing key or a line's end goes into the field in focus. Text is never read as a number if it has anything but digits, white space and `. / + -`. | Which number is read, the editing keys, and that `type_keys` passes on each key are only tested. |
+| Of the clues that were found and that agree with a typed value, the one that's named is never of a lower kind than another. So a crossing beats a single guide. The exception is a typed length with the pointer on its base. | That the point is where its clue says is only tested. |
+| The endpoint or center that's named is the nearest of those. So is a single guide, to within the tolerance. Of two guides' two crossings, the nearer is the one that competes. | Which pair of guides has the nearest crossing is only tested. |
+| The search for guides returns none that's out of reach. Of the shapes whose bounds are near the pointer and the guides that were extended, it drops none that's within reach. | That the bounds enclose a shape, which guides are extended, that every endpoint and center within reach is found, and that all of these are passed on to be chosen from are only tested. |
+| `place` returns exactly the point that `propose` shows. If that shows a problem, `place` fails with it and changes nothing. | |
+| Every reference is an endpoint or a center of the current drawing. A pause begins only when the pointer moves, over the nearest one that's found within reach. It's adopted when the pause is over and no sooner, and nothing else is. There are never more than `max_references`. | Which reference makes room, that a pause adopts only once, and that zooming or a new shape can end a pause are only tested. |
+| `place` and `start_from` clear the fields, the references and the pinned base. `set_shapes` and `forget_references` clear the references. Only keys, `place` and `start_from` change what's typed or its base, once it has one. | That the other calls clear no references is only tested. |
+| Every proposal has the references and the base, even beside a problem. A problem has no clues or construction lines. | |
 
-Only tested: all of the geometry, that typed values which can be satisfied do give a point, that the
-nearest candidate wins, that the clues are true, the fields, the construction lines, and that nothing
-panics. Snapping among lines is compared with a plain version, on generated drawings.
+### Checked on every call
+The point is finite, and has each typed value to within the tolerance. It's proved that nothing gets
+past this check. A point that fails it is reported as `out_of_range`.
+
+### Only tested
+Besides the right-hand column: all of the geometry, the one-degree rule, the fields, the construction
+lines, which shapes are refused, and that nothing panics.
+- Snapping is compared with two plain versions, on generated drawings. One has lines, in whole
+  numbers. The other has lines, arcs and a typed value, and checks the clue too.
+- Typed values are tried at scales from 1e-4 to 1e14, and snapping is repeated at a surveyor's
+  coordinates.
+- Reading a number is compared with a plain reader, on every text of up to six characters from a set
+  of nine.
 
 ## Speed
 A move and a proposal together took about 1.3 ms with 100,000 shapes, and 15 ms with a million. The

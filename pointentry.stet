@@ -79,6 +79,7 @@ pub type Entry {
   // The base of what's been typed, which pausing over another reference mustn't move.
   pinned_base: Point? = none,
 }
+  // `new` makes these two true, and each call keeps them so.
   claim every pub method {
     if (old self).is_pinned_while_typing() { @is_pinned_while_typing() }
   }
@@ -205,6 +206,7 @@ pub fn Entry.type_keys(edit self, keys: Str) {
 }
 
 pub fn Entry.propose(self) -> Proposal {
+  // Typed values outrank everything else, or else are reported.
   claim if result.outcome is :point(point) { point.is_finite() }
   claim if result.outcome is :point(point) { @has_typed_length(point) }
   claim if result.outcome is :point(point) { @has_typed_angle(point) }
@@ -214,6 +216,7 @@ pub fn Entry.propose(self) -> Proposal {
     result.outcome is :point(_)
   }
 
+  // What wasn't typed comes from the best clue within reach.
   claim if result.clues.last() is some(clue) { @is_typed_or_best(clue) }
   claim if result.clues.last() is some(:guide(_)) { @has_no_crossing_in_reach() }
   claim if result.clues.last() is some(:pointer) {
@@ -224,6 +227,7 @@ pub fn Entry.propose(self) -> Proposal {
     @base() is some(base) and identical(point, base + Point { x: 1.0, y: 0.0 } * length)
   }
 
+  // The references and the base are shown whether or not there's a point.
   claim identical(result.references, @references.adopted)
   claim identical(result.base, @start else @pinned_base else result.references.last()?.at)
   claim if result.outcome is :problem(_) {
