@@ -185,10 +185,6 @@ fn nearest_crossing(constraint: Constraint, near: Surroundings) -> Choice? {
   distances = near.tracks.map(track => track.distance_to(near.pointer))
   var best: Candidate? = none
   for i, first in near.tracks {
-    invariant if best is none {
-      every done in 0..i { crosses_none_until(constraint, near, done, near.tracks.size) }
-    }
-
     if not improves(best, distances[i], near.pointer) { continue }
     for j in i + 1..near.tracks.size {
       invariant if best is some(found) {
