@@ -88,6 +88,11 @@ pub type Entry {
     if (old self).refers_to_drawing() { @refers_to_drawing() }
   }
 
+  claim every pub method {
+    @references.pause == (old self).references.pause
+      and @references.capacity == (old self).references.capacity
+  }
+
   // Only a pause adds a reference, and only a move begins a pause.
   claim every pub method except [tick, move_pointer] {
     (identical(@references.adopted, (old self).references.adopted) or @has_no_references())
@@ -108,6 +113,11 @@ pub fn Entry.new(shapes: [Shape], reach: Reach, settings: Settings = Settings {}
     fails BadShape {
   claim if succeeds {
     result.is_fresh_from(none) and result.is_pinned_while_typing() and result.refers_to_drawing()
+  }
+
+  claim if succeeds {
+    result.references.pause == settings.pause
+      and result.references.capacity == settings.max_references
   }
 
   Entry {
@@ -138,8 +148,6 @@ pub fn Entry.set_shapes(edit self, shapes: [Shape]) fails BadShape {
   claim if fails { identical(self, old self) }
   claim if succeeds {
     @has_no_references()
-      and @references.pause == old @references.pause
-      and @references.capacity == old @references.capacity
       and identical(self, Entry { ..old self, drawing: @drawing, references: @references })
   }
 
@@ -182,6 +190,7 @@ pub fn Entry.move_pointer(edit self, to: Point, now: Duration) fails NotFinite {
 // Lets time pass with the pointer at rest. Call it on each frame, or at `next_tick`.
 pub fn Entry.tick(edit self, now: Duration) {
   claim @references.has_waited(old @references, now)
+  claim @references.due() is none or identical(@references.stay, old @references.stay)
 
   @references.wait_until(now)
   @pin_base()
