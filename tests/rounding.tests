@@ -1,8 +1,9 @@
 // Drawings whose numbers were rounded, as a file with six decimals has them.
 
-import ../core/helpers { at, is_close, line_from }
-import ./drafting { entry_on }
-import ./geometry { unit }
+import pointentry { Entry, Point, Shape }
+import ../core/helpers { arc_around, at, is_close, line_from }
+import ./drafting { entry_on, proposed }
+import ./geometry { size, tolerance, unit }
 
 test "a typed angle leaves a wall that the base is on, and doesn't end at the base" {
   // The wall is at 30 degrees, and the base is on it, as nearly as six decimals can say.
@@ -22,4 +23,48 @@ test "a typed length goes the way that the pointer does, from a base that's on a
   entry.move_pointer(base + at(0.5, 0), 0s)
   entry.type_keys("50")
   expect is_close(entry.place(), base + at(50, 0))
+}
+
+type Degrees = Int where 0 <= it < 360
+
+// A shape that passes through the origin at an angle, or ends there.
+type Passing = wall(Degrees) | wall_end(Degrees) | circle(Degrees) | arc_end(Degrees)
+
+fn Passing.shape(self) -> Shape {
+  match self {
+    :wall(n) => line_from(unit(F64(n)) * -70.0, unit(F64(n)) * 90.0)
+    :wall_end(n) => line_from(unit(F64(n)) * 80.0, at(0, 0))
+    :circle(n) => arc_around(unit(F64(n + 90)) * 30.0, 30)
+    :arc_end(n) => arc_around(unit(F64(n + 90)) * 40.0, 40, F64(n - 90), 100)
+  }
+}
+
+// Expects two entries to propose the same points. Rounding moves a shallow crossing a little, and
+// with it the place where one clue gives way to another, so a pointer there may match its neighbor.
+fn expect_alike(edit exact: Entry, edit rounded: Entry, pointers: [Point]) {
+  for pointer in pointers {
+    rounded.move_pointer(pointer, 0s)
+    point = proposed(rounded) else panic("these values can be satisfied")
+    expect [at(0, 0), at(1, 0), at(0, 1), at(-1, 0), at(0, -1)].any(step => {
+      exact.move_pointer(pointer + step * 0.001, 0s)
+      proposed(exact) is some(right) and size(point - right) < 0.01
+    })
+  }
+}
+
+test "a base within the tolerance of some shapes snaps as one that's exactly on them" (
+  passing: [Passing; 2],
+  nudge: Degrees,
+  angle: Degrees?,
+) {
+  shapes = passing.map(item => item.shape())
+  var exact = entry_on(shapes, at(0, 0))
+  var rounded = entry_on(shapes, unit(F64(nudge)) * (0.9 * tolerance))
+  keys = if angle is some(n) { "<{n}.5" } else { "25" }
+  exact.type_keys(keys)
+  rounded.type_keys(keys)
+
+  // These spiral out from within reach of the base.
+  pointers = List.filled_by(100, i => unit(F64(i + 1) * 1409.0.sqrt()) * (0.3 * 1.05.powi(i)))
+  expect_alike(edit exact, edit rounded, pointers)
 }
