@@ -37,6 +37,8 @@
   reach out.
 - An endpoint, center or crossing is passed over if it isn't ahead along a typed angle, or if it's at
   the base of a typed length.
+- What passes within the tolerance of the base meets a typed angle or another such guide at the base
+  itself, however shallow the angle between them. So that meeting doesn't steer a typed value.
 - A typed length meets a guide only on the pointer's side of the base.
 - A straight guide within a degree of a typed angle counts only if they meet within reach.
 - A guide that lies exactly along a typed value, such as an arc of the typed length around the base,

@@ -99,7 +99,8 @@ spec fn stay_apart(
   second: Track,
 ) -> Bool {
   every point in crossings(first.curve, second.curve) {
-    not (near.pointer.distance_to(point) <= near.reach and constraint.aim_at(point) is not none)
+    not (near.pointer.distance_to(point) <= near.reach
+      and constraint.can_aim_at_crossing(first.curve, second.curve, point))
   }
 }
 
@@ -229,14 +230,15 @@ fn usable_crossing(
   claim if result is some(point) {
     near.pointer.distance_to(point) <= near.reach
       and every other in crossings(first.curve, second.curve) {
-        constraint.aim_at(other) is none or not is_nearer(near.pointer, other, point)
+        not constraint.can_aim_at_crossing(first.curve, second.curve, other)
+          or not is_nearer(near.pointer, other, point)
       }
   }
 
   crossings(first.curve, second.curve)
     .filter(
       point => near.pointer.distance_to(point) <= near.reach
-        and constraint.aim_at(point) is not none
+        and constraint.can_aim_at_crossing(first.curve, second.curve, point)
     )
     .min_by(point => near.pointer.distance_to(point))
 }

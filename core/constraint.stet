@@ -1,6 +1,6 @@
 // What the typed values demand of the point, and why sometimes no point will do.
 
-import ./curves { Arc, Curve, Straight, crossings }
+import ./curves { Arc, Curve, Straight, crossings, stay_together }
 import ./plane { Point, cross, direction_at, dot }
 import ./typing { FieldName, Typing, read_number }
 
@@ -86,6 +86,13 @@ pub fn Constraint.aim_at(self, target: Point) -> Point? {
   if @allows(point) { point } else { none }
 }
 
+// Says whether the point can be aimed at a crossing of two curves. It can't if that's just where
+// they meet at the base, since only rounding says which side of the base it's on.
+pub fn Constraint.can_aim_at_crossing(self, first: Curve, second: Curve, crossing: Point) -> Bool {
+  @aim_at(crossing) is not none
+    and not (@base() is some(base) and stay_together(first, second, base, crossing))
+}
+
 // Returns the point of a curve that has the typed values and is nearest to the pointer, if any
 // does.
 pub fn Constraint.meet(self, curve: Curve, pointer: Point, reach: F64) -> Point? {
@@ -99,7 +106,9 @@ pub fn Constraint.meet(self, curve: Curve, pointer: Point, reach: F64) -> Point?
       .filter(point => dot(point - base, pointer - base) >= 0.0)
     :angle(base, degrees) => {
       direction = direction_at(degrees)
-      crossings(curve, :straight(Straight { origin: base, direction }))
+      typed: Curve = :straight(Straight { origin: base, direction })
+      crossings(curve, typed)
+        .filter(point => not stay_together(curve, typed, base, point))
         .filter(point => not runs_along(curve, direction) or pointer.distance_to(point) <= reach)
     }
     :both(..) => []

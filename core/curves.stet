@@ -44,6 +44,14 @@ pub fn crossings(first: Curve, second: Curve) -> List<Point> {
   points
 }
 
+// Says whether two curves both pass through `from`, and haven't parted by the time that they cross
+// at `to`. Then those are one meeting. At a shallow angle they can be many tolerances apart.
+pub fn stay_together(first: Curve, second: Curve, from: Point, to: Point) -> Bool {
+  [from, (from + to) / 2.0].all(
+    point => point.is_at(first.nearest_to(point)) and point.is_at(second.nearest_to(point))
+  )
+}
+
 // Says whether a point of the curve's whole line or circle is between the curve's ends.
 fn Curve.spans(self, point: Point) -> Bool {
   match self {
