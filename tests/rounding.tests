@@ -2,7 +2,7 @@
 
 import pointentry { Entry, Point, Shape }
 import ../core/helpers { arc_around, at, is_close, line_from }
-import ./drafting { entry_on, proposed }
+import ./drafting { entry_on, pause_over, proposed }
 import ./geometry { size, tolerance, unit }
 
 test "a typed angle leaves a wall that the base is on, and doesn't end at the base" {
@@ -67,4 +67,15 @@ test "a base within the tolerance of some shapes snaps as one that's exactly on 
   // These spiral out from within reach of the base.
   pointers = List.filled_by(100, i => unit(F64(i + 1) * 1409.0.sqrt()) * (0.3 * 1.05.powi(i)))
   expect_alike(edit exact, edit rounded, pointers)
+}
+
+test "two pieces of one wall don't cross in the gap between them, or hide a real crossing there" {
+  // The wall is at 35 degrees.
+  (left, right) = (at(16.383041, 11.471529), at(57.340643, 40.150351))
+  var entry = entry_on([line_from(at(0, 0), left), line_from(right, at(81.915204, 57.357644))])
+  pause_over(edit entry, [left, right])
+  entry.move_pointer(unit(35.0) * 40.1, 1s)
+  expect entry.propose().clues is [:guide(:extension(..))]
+  _ = entry.add_shape(line_from(at(33.2, 0), at(33.2, 50)))
+  expect entry.place().x == 33.2
 }
