@@ -1,9 +1,9 @@
 // Drawings whose numbers were rounded, as a file with six decimals has them.
 
-import pointentry { Entry, Point, Shape }
+import pointentry { Entry, Guide, Point, Shape }
 import ../core/helpers { arc_around, at, is_close, line_from }
 import ./drafting { entry_on, pause_over, proposed }
-import ./geometry { size, tolerance, unit }
+import ./geometry { Radius, along, size, tolerance, unit }
 
 test "a typed angle leaves a wall that the base is on, and doesn't end at the base" {
   // The wall is at 30 degrees, and the base is on it, as nearly as six decimals can say.
@@ -78,4 +78,50 @@ test "two pieces of one wall don't cross in the gap between them, or hide a real
   expect entry.propose().clues is [:guide(:extension(..))]
   _ = entry.add_shape(line_from(at(33.2, 0), at(33.2, 50)))
   expect entry.place().x == 33.2
+}
+
+// A shape that lends a guide along an axis: a piece of that, a line square to it, or a circle
+// that's centered on it or touches it.
+type Lender = piece | square | centered | touching
+
+// Returns the shape, and its point to pause over. Each point that defines it is moved by a nudge.
+fn Lender.drawn(self, place: Point, axis: F64, extent: F64, nudges: [Point; 2]) -> (Shape, Point) {
+  (ahead, aside) = (unit(axis) * extent, unit(axis + 90.0) * extent)
+  key = place + nudges[0]
+  match self {
+    :piece => (line_from(key, place + ahead + nudges[1]), key)
+    :square => (line_from(key, place + aside + nudges[1]), key)
+    :centered => (arc_around(key, extent), key)
+    :touching => (arc_around(key + aside, extent), key + aside)
+  }
+}
+
+// Says whether a guide was extended to a point along an axis through the origin.
+fn is_along(guide: Guide, point: Point, axis: F64) -> Bool {
+  guide.origin() is some(origin)
+    and size(point - origin) > 0.5
+    and [origin, point].all(end => along(end, axis + 90.0).abs() < 0.001)
+}
+
+test "guides along one line don't cross, though their shapes are rounded within the tolerance" (
+  lenders: [(Lender, Radius, Degrees, Degrees); 3],
+  degrees: Degrees,
+) {
+  axis = F64(degrees)
+  var shapes = List<Shape>(), keys = List<Point>()
+  for i, (lender, radius, first, second) in lenders {
+    nudges = [unit(F64(first)) * (0.9 * tolerance), unit(F64(second)) * (0.9 * tolerance)]
+    (shape, key) = lender.drawn(unit(axis) * F64(i * 23), axis, F64(radius) + 0.37, nudges)
+    shapes.push(shape)
+    keys.push(key)
+  }
+
+  var entry = entry_on(shapes)
+  pause_over(edit entry, keys)
+  for step in -20..80 {
+    entry.move_pointer(unit(axis) * F64(step), 0s)
+    [:crossing(first, second)] = entry.propose().clues else continue
+    point = proposed(entry) else panic("a crossing is a point")
+    expect not (is_along(first, point, axis) and is_along(second, point, axis))
+  }
 }
