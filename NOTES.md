@@ -45,6 +45,8 @@
   picks no place and is dropped.
 - A tangent or a perpendicular to an arc has to meet the part that's drawn. A whole circle has no
   endpoints.
+- Straight guides don't cross if moving their shapes' points by the tolerance could make them
+  parallel. That's never taken to turn a guide by more than a thousandth of a radian.
 - Of guides along one line, the clue names a shape of the drawing first, then a guide that a shape
   implies, then an axis. The start's guides come before a reference's.
 - A character that belongs in no number, such as a comma, a unit or an exponent's "e", stays in the

@@ -107,6 +107,20 @@ test "lines cross at a very shallow angle" {
     and point.is_at(at(1e8, 0))
 }
 
+test "a line's direction is as sure as the points that gave it are far apart" {
+  (baseline, slope, count) = each(
+    (1.0, 1.9e-6, 0),
+    (1.0, 2.1e-6, 1),
+    (100.0, 1.9e-8, 0),
+    (100.0, 2.1e-8, 1),
+    (2e-6, 0.0011, 1),
+  )
+
+  guide: Curve = :straight(Straight { origin: at(0, 0), direction: at(1, 0), baseline })
+  other = line(at(0, 1), at(1, 1.0 + slope))
+  expect crossings(guide, other).size == count and crossings(other, guide).size == count
+}
+
 test "a segment that stops short by less than the tolerance still crosses, at either end" {
   wall = segment(at(0, 0), at(10, 0))
   (gap, count) = each((9e-7, 1), (1.1e-6, 0))

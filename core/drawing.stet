@@ -108,7 +108,8 @@ pub fn Drawing.curve_of(self, shape: Size) -> Curve? {
   match @shapes[shape] {
     :line(Line { from, to }) => {
       direction = try from.direction_to(to)
-      :straight(Straight { origin: from, direction, low: 0.0, high: from.distance_to(to) })
+      length = from.distance_to(to)
+      :straight(Straight { origin: from, direction, low: 0.0, high: length, baseline: length })
     }
     :arc(arc) => if arc.radius <= arc.center.tolerance() { none } else { :round(arc) }
   }

@@ -77,8 +77,8 @@ spec fn is_kept(guide: Track, found: [Track], pointer: Point, reach: F64) -> Boo
 
 fn axis_tracks(origins: [Point]) -> List<Track> {
   origins.flat_map(origin => [
-    track(:horizontal(origin), origin, Point { x: 1.0, y: 0.0 }),
-    track(:vertical(origin), origin, Point { x: 0.0, y: 1.0 }),
+    track(:horizontal(origin), origin, Point { x: 1.0, y: 0.0 }, F64.infinity()),
+    track(:vertical(origin), origin, Point { x: 0.0, y: 1.0 }, F64.infinity()),
   ])
 }
 
@@ -98,8 +98,8 @@ fn tracks_from(origin: Point, drawing: Drawing, shape: Size) -> List<Track> {
       is_in_line = origin.is_at(line.foot_of(origin))
       along: Guide = if is_in_line { :extension(origin, shape) } else { :parallel(origin, shape) }
       [
-        track(along, origin, line.direction),
-        track(:perpendicular(origin, shape), origin, quarter_turn(line.direction)),
+        track(along, origin, line.direction, line.baseline),
+        track(:perpendicular(origin, shape), origin, quarter_turn(line.direction), line.baseline),
       ]
     }
     some(:round(arc)) => arc_tracks(origin, arc, shape)
@@ -110,21 +110,25 @@ fn tracks_from(origin: Point, drawing: Drawing, shape: Size) -> List<Track> {
 // Leaves out the lines that would only meet the part of the circle that isn't drawn.
 fn arc_tracks(origin: Point, arc: Arc, shape: Size) -> List<Track> {
   inward = origin.direction_to(arc.center) else return []
-  var tracks = tangent_directions(origin, inward, arc)
-    .map(direction => track(:tangent(origin, shape), origin, direction))
-  tracks.push(track(:perpendicular(origin, shape), origin, inward))
+  var tracks = tangent_tracks(origin, inward, arc, shape)
+  tracks.push(track(:perpendicular(origin, shape), origin, inward, origin.distance_to(arc.center)))
   tracks.filter(candidate => not crossings(candidate.curve, :round(arc)).is_empty())
 }
 
-fn tangent_directions(origin: Point, inward: Point, circle: Arc) -> List<Point> {
+fn tangent_tracks(origin: Point, inward: Point, circle: Arc, shape: Size) -> List<Track> {
+  guide: Guide = :tangent(origin, shape)
   distance = origin.distance_to(circle.center)
-  if distance.is_near(circle.radius, origin.tolerance()) { return [quarter_turn(inward)] }
+  if distance.is_near(circle.radius, origin.tolerance()) {
+    return [track(guide, origin, quarter_turn(inward), distance)]
+  }
+
   if distance < circle.radius { return [] }
-  ahead = inward * (((distance - circle.radius) * (distance + circle.radius)).sqrt() / distance)
+  length = ((distance - circle.radius) * (distance + circle.radius)).sqrt()
+  ahead = inward * (length / distance)
   aside = quarter_turn(inward) * (circle.radius / distance)
-  [ahead + aside, ahead - aside]
+  [track(guide, origin, ahead + aside, length), track(guide, origin, ahead - aside, length)]
 }
 
-fn track(guide: Guide, origin: Point, direction: Point) -> Track {
-  Track { guide, curve: :straight(Straight { origin, direction }) }
+fn track(guide: Guide, origin: Point, direction: Point, baseline: F64) -> Track {
+  Track { guide, curve: :straight(Straight { origin, direction, baseline }) }
 }
