@@ -1,4 +1,4 @@
-import pointentry { Entry, KeyPoint, NotFinite, Problem }
+import pointentry { Entry, FieldName, KeyPoint, NotFinite, Problem }
 import ../core/helpers { arc_around, at, line_from }
 import ./drafting { entry_on, proposed }
 
@@ -137,4 +137,16 @@ test "each problem says what's wrong" {
   )
 
   expect "{problem}" == text
+}
+
+test "two pasted lines, or two angles, aren't run together into one number" {
+  var entry = entry_on([], at(0, 0))
+  (keys, field) = each(
+    ("12\n5<0", FieldName.length),
+    ("10<45\r\n20<90", FieldName.angle),
+    ("25<30<45", FieldName.angle),
+  )
+
+  entry.type_keys(keys)
+  expect entry.propose().outcome == :problem(:not_a_number(field))
 }
