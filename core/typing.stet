@@ -13,7 +13,7 @@ pub fn Typing.new() -> Typing { Typing {} }
 // A character that belongs in no number still goes into the field, where it's reported. Dropping
 // it would turn "1,5" into 15.
 pub fn Typing.press(edit self, key: Char) {
-  claim if not (key is '\t' | '<' | '\u{8}' | '\u{7f}' | '\u{1b}' | '\r' | '\n') {
+  claim if not (old self).is_command(key) {
     @focus == old @focus
       and if @focus is :length {
         @length == old @length + "{key}" and @angle == old @angle
@@ -31,6 +31,12 @@ pub fn Typing.press(edit self, key: Char) {
     '\r' | '\n' => {}
     else => text.push_char(key)
   }
+}
+
+// The key deletes or changes field. A "<" in an angle that's been begun has nowhere to go.
+spec fn Typing.is_command(self, key: Char) -> Bool {
+  key is '\t' | '\u{8}' | '\u{7f}' | '\u{1b}'
+    or (key == '<' and (@focus is :length or @text_of(:angle) is none))
 }
 
 // Returns what's been typed in a field, or none if that's blank.

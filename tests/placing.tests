@@ -150,3 +150,14 @@ test "two pasted lines, or two angles, aren't run together into one number" {
   entry.type_keys(keys)
   expect entry.propose().outcome == :problem(:not_a_number(field))
 }
+
+test "no character between two digits is passed over" (drawn: Char) {
+  key = each(drawn, Char(u8(each(0..128))))
+  (before, joined) = each(("", "15"), ("<", "<15"))
+  var entry = entry_on([], at(0, 0))
+  entry.move_pointer(at(30, 40), 0s)
+  var without = copy entry
+  entry.type_keys("{before}1{key}5")
+  without.type_keys(joined)
+  expect proposed(entry) != proposed(without)
+}
