@@ -50,7 +50,8 @@
 - Of guides along one line, the clue names a shape of the drawing first, then a guide that a shape
   implies, then an axis. The start's guides come before a reference's.
 - A character that belongs in no number, such as a comma, a unit or an exponent's "e", stays in the
-  field and is reported. CR and LF are ignored, and so is ASCII white space around a number. A field
-  with only white space is blank.
+  field and is reported. So does a `<` in an angle that's been begun, or a line's end inside a
+  number. CR and LF at either end of what `type_keys` is given are ignored, and so is ASCII white
+  space around a number. A field with only white space is blank.
 - A line of no length, or an arc of no radius, can be snapped to and adopted, but gives no direction.
   A number that isn't finite, or a negative radius, is refused.

@@ -66,6 +66,8 @@ pub data Proposal {
   base: Point?,
 }
 
+const line_ends = ascii_set("\r\n")
+
 // The state of one drafter's point entry.
 pub type Entry {
   drawing: Drawing,
@@ -208,7 +210,9 @@ pub fn Entry.forget_references(edit self) {
 // Types characters into the field in focus. Tab goes to the other field and "<" to the angle,
 // Backspace deletes a character, and Escape clears both fields. For Enter, call `place`.
 pub fn Entry.type_keys(edit self, keys: Str) {
-  for key in keys.chars {
+  // A line's end that's first or last is just Enter. One in the middle parts two pasted values, so
+  // it has to reach the field.
+  for key in keys.trim_chars(line_ends).chars {
     @typing.press(key)
     @pin_base()
   }

@@ -25,10 +25,9 @@ pub fn Typing.press(edit self, key: Char) {
   edit text = if @focus is :length { @length } else { @angle }
   match key {
     '\t' => @focus = if @focus is :length { :angle } else { :length }
-    '<' => @focus = :angle
+    '<' if @focus is :length or text.is_blank() => @focus = :angle
     '\u{8}' | '\u{7f}' => _ = text.pop()
     '\u{1b}' => self = Typing.new()
-    '\r' | '\n' => {}
     else => text.push_char(key)
   }
 }

@@ -8,7 +8,8 @@ test "Tab goes to the other field, and < to the angle" {
   expect after("25") == ("25", "", :length)
   expect after("25\t30") == ("25", "30", :angle)
   expect after("2\t30\t5") == ("25", "30", :length)
-  expect after("25<3<0") == ("25", "30", :angle)
+  expect after("25\t<<30") == ("25", "30", :angle)
+  expect after("2<30\t5<") == ("25", "30", :angle)
 }
 
 test "Backspace deletes a character from the field in focus, and Escape clears both" {
@@ -17,8 +18,9 @@ test "Backspace deletes a character from the field in focus, and Escape clears b
   expect after("25<30\u{1b}") == ("", "", :length)
 }
 
-test "a stray character is kept, and a line's end isn't" {
-  expect after("1,5\r\n") == ("1,5", "", :length)
+test "a stray character is kept, and so is a < in an angle that's been begun" {
+  expect after("1,5") == ("1,5", "", :length)
+  expect after("25<3<0") == ("25", "3<0", :angle)
 }
 
 test "decimals, fractions and mixed numbers are read" {
@@ -123,7 +125,7 @@ test "every text of up to six characters is read as the plain version reads it" 
 }
 
 test "any other character is kept, and spoils the number wherever it's typed" (key: Char) {
-  // A form feed is white space, so it's let off along with the space.
+  // A form feed and a line's end are white space, so they're let off along with the space.
   if "0123456789./+- \u{c}\t<\u{8}\u{7f}\u{1b}\r\n".contains("{key}") { return }
   keys = each("{key}15", "1{key}5", "15{key}", "1 {key}1/2", "1 1/2{key}")
   expect after(keys) == (keys, "", :length)

@@ -1,6 +1,6 @@
 import pointentry { Entry, FieldName, KeyPoint, NotFinite, Problem }
 import ../core/helpers { arc_around, at, line_from }
-import ./drafting { entry_on, proposed }
+import ./drafting { entry_on, proposed, texts }
 
 test "with nothing near, the point is the pointer's" {
   var entry = entry_on([line_from(at(0, 0), at(10, 0))])
@@ -149,6 +149,13 @@ test "two pasted lines, or two angles, aren't run together into one number" {
 
   entry.type_keys(keys)
   expect entry.propose().outcome == :problem(:not_a_number(field))
+}
+
+test "Enter, or a line's end around what's pasted, leaves nothing in the field" {
+  var entry = entry_on([], at(0, 0))
+  for keys in ["\r", "\n25<", "90\r\n", "\n"] { entry.type_keys(keys) }
+  expect texts(entry) == ["25", "90"]
+  expect entry.place() == at(0, 25)
 }
 
 test "no character between two digits is passed over" (drawn: Char) {
