@@ -80,7 +80,7 @@ works them out, so none of them shows that the geometry is right.
 | The endpoint or center that's named is the nearest of those. So is a single guide, to within the tolerance. | That the nearest crossing wins is only tested, apart from the step that picks between one pair's two. |
 | The search for guides returns none that's out of reach. Of the shapes whose bounds are near the pointer and the guides that were extended, it drops none that's within reach. | That the bounds enclose a shape, which guides are extended, that every endpoint and center within reach is found, and that all of these are passed on to be chosen from are only tested. |
 | `place` returns exactly the point that `propose` shows. If that shows a problem, `place` fails with it and changes nothing. | |
-| Every reference is an endpoint or a center of the current drawing. A pause begins only when the pointer moves, over the nearest one that's found within reach. It's adopted when the pause is over and no sooner, and nothing else is. There are never more than `max_references`. | Which reference makes room, that a pause adopts only once, and that zooming or a new shape can end a pause are only tested. |
+| Every reference is an endpoint or a center of the current drawing. A pause begins only when the pointer moves, over the nearest one that's found within reach. It's adopted when the pause is over and no sooner, and nothing else is. Typing, a tick or a tremble doesn't cut the pause short. There are never more than `max_references`. | Which reference makes room, that a pause adopts only once, and that zooming or a new shape can end a pause are only tested. |
 | `place` and `start_from` clear the fields, the references and the pinned base. `set_shapes` and `forget_references` clear the references. Only keys, `place` and `start_from` change what's typed, or the base that it's pinned to. | That the other calls clear no references is only tested. |
 | Every proposal has the references and the base, even beside a problem. A problem has no clues or construction lines. | |
 

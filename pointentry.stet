@@ -193,6 +193,7 @@ pub fn Entry.move_pointer(edit self, to: Point, now: Duration) fails NotFinite {
 pub fn Entry.tick(edit self, now: Duration) {
   claim @references.has_waited(old @references, now)
   claim @references.due() is none or identical(@references.stay, old @references.stay)
+  claim if (old self).next_tick() is some(due) and now < due { @next_tick() == due }
 
   @references.wait_until(now)
   @pin_base()
@@ -210,6 +211,8 @@ pub fn Entry.forget_references(edit self) {
 // Types characters into the field in focus. Tab goes to the other field and "<" to the angle,
 // Backspace deletes a character, and Escape clears both fields. For Enter, call `place`.
 pub fn Entry.type_keys(edit self, keys: Str) {
+  claim identical(@references, old @references)
+
   // A line's end that's first or last is just Enter. One in the middle parts two pasted values, so
   // it has to reach the field.
   for key in keys.trim_chars(line_ends).chars {

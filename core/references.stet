@@ -80,7 +80,9 @@ pub spec fn References.has_moved_over(
   key = over else return @stay is none
   stay = @stay else return false
   if before.stay is some(held) and key.at.is_at(held.over.at) {
-    identical(stay.over, held.over) and stay.since == held.since
+    identical(stay.over, held.over)
+      and stay.since == held.since
+      and if now < held.since + before.pause { stay.is_spent == held.is_spent }
   } else {
     identical(stay.over, key) and stay.since == now and not stay.is_spent
   }

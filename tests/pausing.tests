@@ -16,6 +16,14 @@ test "a pause adopts the point, even if the hand trembles" {
   expect entry.next_tick() is none
 }
 
+test "typing doesn't interrupt a pause" {
+  var entry = entry_on(shapes())
+  entry.move_pointer(at(10.3, 0.2), 0s)
+  entry.type_keys(each("5", "\t", "\u{1b}"))
+  entry.tick(400ms)
+  expect adopted(entry) == [at(10, 0)]
+}
+
 test "a pause counts when it's only noticed as the pointer moves on" {
   var entry = entry_on(shapes())
   entry.move_pointer(at(30, 30), 0s)
