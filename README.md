@@ -76,7 +76,7 @@ works them out, so none of them shows that the geometry is right.
 | No point is proposed while a field holds text that isn't read as a number, a negative length, a length above zero but within the tolerance, a zero length with an angle, or a value with nothing to measure from. The reason that's given is true. | That `out_of_range` is only given when it has to be is only tested. |
 | With nothing typed, a pointer at a finite place always gives a point. | |
 | A key that doesn't delete or change field goes into the field in focus. Text is never read as a number if it has anything but digits, white space and `. / + -`. | Which number is read, the editing keys, and that `type_keys` passes on each key but Enter are only tested. |
-| Of the clues that were found and that agree with a typed value, the one that's named is never of a lower kind than another. So a crossing beats a single guide. The exception is a typed length with the pointer on its base. | That the point is where its clue says is only tested. |
+| Every point names a clue. Of the clues that were found and that agree with a typed value, the one that's named is never of a lower kind than another. So a crossing beats a single guide. The exception is a typed length with the pointer on its base. | That the point is where its clue says is only tested. |
 | The endpoint or center that's named is the nearest of those. So is a single guide, to within the tolerance. | That the nearest crossing wins is only tested, apart from the step that picks between one pair's two. |
 | The search for guides returns none that's out of reach. Of the shapes whose bounds are near the pointer and the guides that were extended, it drops none that's within reach. | That the bounds enclose a shape, which guides are extended, that every endpoint and center within reach is found, and that all of these are passed on to be chosen from are only tested. |
 | `place` returns exactly the point that `propose` shows. If that shows a problem, `place` fails with it and changes nothing. | |

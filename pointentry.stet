@@ -233,7 +233,10 @@ pub fn Entry.propose(self) -> Proposal {
   }
 
   // What wasn't typed comes from the best clue within reach.
-  claim if result.clues.last() is some(clue) { @is_typed_or_best(clue) }
+  claim if result.outcome is :point(_) {
+    result.clues.last() is some(clue) and @is_typed_or_best(clue)
+  }
+
   claim if result.clues.last() is some(:guide(_)) { @has_no_crossing_in_reach() }
   claim if result.clues.last() is some(:pointer) {
     @has_no_crossing_in_reach() or @length_without_direction() is not none
