@@ -10,8 +10,8 @@ pub data Straight {
   direction: Point,
   low: F64 = -F64.infinity(),
   high: F64 = F64.infinity(),
-  // The distance between the two points that gave the direction, or infinity if that's exact.
-  baseline: F64 = F64.infinity(),
+  // How far the direction may be off, in radians.
+  play: F64 = least_play,
 }
 
 // Part of a circle. It begins at the angle `start` and turns through `sweep`, both in degrees. A
@@ -20,8 +20,14 @@ pub data Arc { center: Point, radius: F64, start: F64 = 0.0, sweep: F64 = 360.0 
 
 // The least and the most that a direction is taken to be off by, in radians. The upper limit lets
 // the guides of a shape that's hardly longer than the tolerance still cross others.
-const least_play = 5e-10
+pub const least_play = 5e-10
 const most_play = 1e-3
+
+// Returns how far a line from `origin` to a point that's `length` away would turn, if both of those
+// moved by the tolerance.
+pub fn play_over(origin: Point, length: F64) -> F64 {
+  (2.0 * origin.tolerance() / length).clamp(least_play, most_play)
+}
 
 pub fn Curve.nearest_to(self, point: Point) -> Point {
   match self {
@@ -99,19 +105,10 @@ fn Arc.nearest_to(self, point: Point) -> Point {
   if point.distance_to(@from()) <= point.distance_to(@to()) { @from() } else { @to() }
 }
 
-// Returns how far the line would turn if the points that gave its direction moved by the tolerance.
-fn Straight.play(self) -> F64 {
-  (2.0 * @origin.tolerance() / @baseline).clamp(least_play, most_play)
-}
-
 // Lines that differ by less than their play are parallel. Otherwise rounding would make up a
 // crossing for two guides that lie along one line.
 fn lines_meet(a: Straight, b: Straight) -> List<Point> {
-  if cross(a.direction, b.direction).abs() < a.play() + b.play() {
-    []
-  } else {
-    [meeting_point(a, b)]
-  }
+  if cross(a.direction, b.direction).abs() < a.play + b.play { [] } else { [meeting_point(a, b)] }
 }
 
 // Returns the point that two lines share, if they aren't parallel. Each coordinate is taken from

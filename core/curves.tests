@@ -108,7 +108,7 @@ test "lines cross at a very shallow angle" {
 }
 
 test "a line's direction is as sure as the points that gave it are far apart" {
-  (baseline, slope, count) = each(
+  (length, slope, count) = each(
     (1.0, 1.9e-6, 0),
     (1.0, 2.1e-6, 1),
     (100.0, 1.9e-8, 0),
@@ -116,7 +116,8 @@ test "a line's direction is as sure as the points that gave it are far apart" {
     (2e-6, 0.0011, 1),
   )
 
-  guide: Curve = :straight(Straight { origin: at(0, 0), direction: at(1, 0), baseline })
+  play = play_over(at(0, 0), length)
+  guide: Curve = :straight(Straight { origin: at(0, 0), direction: at(1, 0), play })
   other = line(at(0, 1), at(1, 1.0 + slope))
   expect crossings(guide, other).size == count and crossings(other, guide).size == count
 }

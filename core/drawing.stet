@@ -1,6 +1,6 @@
 // The caller's lines and arcs, and what lies near a point among them.
 
-import ./curves { Arc, Curve, Straight }
+import ./curves { Arc, Curve, Straight, play_over }
 import ./plane { Point }
 
 pub data Line { from: Point, to: Point }
@@ -109,7 +109,8 @@ pub fn Drawing.curve_of(self, shape: Size) -> Curve? {
     :line(Line { from, to }) => {
       direction = try from.direction_to(to)
       length = from.distance_to(to)
-      :straight(Straight { origin: from, direction, low: 0.0, high: length, baseline: length })
+      play = play_over(from, length)
+      :straight(Straight { origin: from, direction, low: 0.0, high: length, play })
     }
     :arc(arc) => if arc.radius <= arc.center.tolerance() { none } else { :round(arc) }
   }

@@ -1,6 +1,6 @@
 // Extends guides from the start point and the references.
 
-import ./curves { Arc, Curve, Straight, crossings }
+import ./curves { Arc, Curve, Straight, crossings, least_play, play_over }
 import ./drawing { Drawing }
 import ./plane { Point, quarter_turn }
 
@@ -77,8 +77,8 @@ spec fn is_kept(guide: Track, found: [Track], pointer: Point, reach: F64) -> Boo
 
 fn axis_tracks(origins: [Point]) -> List<Track> {
   origins.flat_map(origin => [
-    track(:horizontal(origin), origin, Point { x: 1.0, y: 0.0 }, F64.infinity()),
-    track(:vertical(origin), origin, Point { x: 0.0, y: 1.0 }, F64.infinity()),
+    track(:horizontal(origin), origin, Point { x: 1.0, y: 0.0 }),
+    track(:vertical(origin), origin, Point { x: 0.0, y: 1.0 }),
   ])
 }
 
@@ -98,8 +98,8 @@ fn tracks_from(origin: Point, drawing: Drawing, shape: Size) -> List<Track> {
       is_in_line = origin.is_at(line.foot_of(origin))
       along: Guide = if is_in_line { :extension(origin, shape) } else { :parallel(origin, shape) }
       [
-        track(along, origin, line.direction, line.baseline),
-        track(:perpendicular(origin, shape), origin, quarter_turn(line.direction), line.baseline),
+        track(along, origin, line.direction, line.play),
+        track(:perpendicular(origin, shape), origin, quarter_turn(line.direction), line.play),
       ]
     }
     some(:round(arc)) => arc_tracks(origin, arc, shape)
@@ -111,7 +111,8 @@ fn tracks_from(origin: Point, drawing: Drawing, shape: Size) -> List<Track> {
 fn arc_tracks(origin: Point, arc: Arc, shape: Size) -> List<Track> {
   inward = origin.direction_to(arc.center) else return []
   var tracks = tangent_tracks(origin, inward, arc, shape)
-  tracks.push(track(:perpendicular(origin, shape), origin, inward, origin.distance_to(arc.center)))
+  play = play_over(origin, origin.distance_to(arc.center))
+  tracks.push(track(:perpendicular(origin, shape), origin, inward, play))
   tracks.filter(candidate => not crossings(candidate.curve, :round(arc)).is_empty())
 }
 
@@ -119,16 +120,18 @@ fn tangent_tracks(origin: Point, inward: Point, circle: Arc, shape: Size) -> Lis
   guide: Guide = :tangent(origin, shape)
   distance = origin.distance_to(circle.center)
   if distance.is_near(circle.radius, origin.tolerance()) {
-    return [track(guide, origin, quarter_turn(inward), distance)]
+    return [track(guide, origin, quarter_turn(inward), play_over(origin, distance))]
   }
 
   if distance < circle.radius { return [] }
   length = ((distance - circle.radius) * (distance + circle.radius)).sqrt()
   ahead = inward * (length / distance)
   aside = quarter_turn(inward) * (circle.radius / distance)
-  [track(guide, origin, ahead + aside, length), track(guide, origin, ahead - aside, length)]
+  [ahead + aside, ahead - aside].map(
+    direction => track(guide, origin, direction, play_over(origin, length))
+  )
 }
 
-fn track(guide: Guide, origin: Point, direction: Point, baseline: F64) -> Track {
-  Track { guide, curve: :straight(Straight { origin, direction, baseline }) }
+fn track(guide: Guide, origin: Point, direction: Point, play: F64 = least_play) -> Track {
+  Track { guide, curve: :straight(Straight { origin, direction, play }) }
 }
