@@ -13,6 +13,15 @@
 - **Does an endpoint or a center beat a crossing?** It's taken to, even if the crossing is nearer.
 - **Does anything turn a typed length while the pointer is on the base?** It's taken not to, even an
   endpoint or a crossing within reach, since the drafter hasn't pointed any way yet.
+- **Should the caller set the tolerance?** It's fixed, and a drawing that was saved with six decimals
+  or in 32-bit floats can be off by more. A guide that misses the base by a few millionths then
+  really meets a typed angle there, which gives a line of almost no length, or turns a typed length.
+  One that just misses a shape's end doesn't meet it. A setting would let importers avoid both.
+- **Should there be a limit on the guides within reach?** There's none, so the answer is always the
+  best one, but thousands of them make a proposal slow (see README.md). A limit would keep it quick,
+  and could miss a crossing.
+- **Should going back to a field replace its text?** It's taken to add to it, so `10`, Tab, `45`,
+  Tab, `20` is a length of 1020, even if it's pasted. Many CAD programs replace the text.
 
 ## Rules that must always hold
 1. If I type a length or an angle, the point has it, wherever the pointer is and whatever is near.
@@ -30,6 +39,8 @@
   many, the oldest is dropped.
 - Placing a point or calling `start_from` clears the fields and the references. `set_shapes` clears
   only the references.
+- After `place`, `start_from` or `forget_references`, the pointer has to leave the point that it's
+  over before that can be adopted.
 - With no start, typing pins the base to the newest reference, until both fields are blank again.
 - A typed length with the pointer on the base goes along the x axis. A length of zero gives the
   base, and one above zero but within the tolerance is reported.

@@ -76,11 +76,11 @@ works them out, so none of them shows that the geometry is right.
 | No point is proposed while a field holds text that isn't read as a number, a negative length, a length above zero but within the tolerance, a zero length with an angle, or a value with nothing to measure from. The reason that's given is true. | That `out_of_range` is only given when it has to be is only tested. |
 | With nothing typed, a pointer at a finite place always gives a point. | |
 | A key that doesn't delete or change field goes into the field in focus. Text is never read as a number if it has anything but digits, white space and `. / + -`. | Which number is read, the editing keys, and that `type_keys` passes on each key but Enter are only tested. |
-| Every point names a clue. Of the clues that were found and that agree with a typed value, the one that's named is never of a lower kind than another. So a crossing beats a single guide. The exception is a typed length with the pointer on its base. | That the point is where its clue says is only tested. |
+| Every point names a clue. Of the clues that were found and that agree with a typed value, the one that's named is never of a lower kind than another. So a crossing beats a single guide. The exception is a typed length with the pointer on its base. | That the point is where its clue says, and which clues agree with a typed value, are only tested. |
 | The endpoint or center that's named is the nearest of those. So is a single guide, to within the tolerance. | That the nearest crossing wins is only tested, apart from the step that picks between one pair's two. |
 | The search for guides returns none that's out of reach. Of the shapes whose bounds are near the pointer and the guides that were extended, it drops none that's within reach. | That the bounds enclose a shape, which guides are extended, that every endpoint and center within reach is found, and that all of these are passed on to be chosen from are only tested. |
 | `place` returns exactly the point that `propose` shows. If that shows a problem, `place` fails with it and changes nothing. | |
-| Every reference is an endpoint or a center of the current drawing. A pause begins only when the pointer moves, over the nearest one that's found within reach. It's adopted when the pause is over and no sooner, and nothing else is. Typing, a tick or a tremble doesn't cut the pause short. There are never more than `max_references`. | Which reference makes room, that a pause adopts only once, and that zooming or a new shape can end a pause are only tested. |
+| Every reference is an endpoint or a center of the current drawing. A pause begins only when the pointer moves, over the nearest one that's found within reach. It's adopted when the pause is over and no sooner, and nothing else is. Typing, a tick or a tremble doesn't cut the pause short. There are never more than `max_references`. | That the drawing holds the shapes that you gave, which reference makes room, that a pause adopts only once, and that zooming or a new shape can end a pause are only tested. |
 | `place` and `start_from` clear the fields, the references and the pinned base. `set_shapes` and `forget_references` clear the references. Only keys, `place` and `start_from` change what's typed, or the base that it's pinned to. | That the other calls clear no references is only tested. |
 | Every proposal has the references and the base, even beside a problem. A problem has no clues or construction lines. | |
 
@@ -95,9 +95,13 @@ lines, which shapes are refused, and that nothing panics.
   numbers. The other has lines, arcs and a typed value, and checks the clue too.
 - Typed values are tried at scales from 1e-4 to 1e14, and snapping is repeated at a surveyor's
   coordinates.
+- Bases and shapes are moved by less than the tolerance, to see that this doesn't steer a typed value
+  or make up a crossing.
 - Reading a number is compared with a plain reader, on every text of up to six characters from a set
   of nine.
 
 ## Speed
 A move and a proposal together took about 1.3 ms with 100,000 shapes, and 15 ms with a million. The
 time also grows with the square of the number of guides within reach, and was 50 ms with 2,000.
+With a typed value, it took 0.7 s beside a start where 2,000 lines end, and 2.5 s with 20,000
+lines within reach behind a typed angle.
