@@ -24,3 +24,8 @@ pub fn pause_over(edit entry: Entry, points: [Point]) {
     entry.tick(entry.next_tick() else panic("there's nothing to adopt there"))
   }
 }
+
+// Says whether the proposed point is this one, to three decimals.
+pub fn proposes(entry: Entry, x: F64, y: F64) -> Bool {
+  proposed(entry) is some(point) and point.x.is_near(x, 0.0005) and point.y.is_near(y, 0.0005)
+}

@@ -1,0 +1,51 @@
+// What's right beside the base doesn't steer a typed value.
+
+import pointentry { Entry }
+import ../core/helpers { at, line_from }
+import ./drafting { pause_over, proposed, proposes }
+
+// Two pieces of a wall at 60 degrees, saved with six decimals. The extension of the first misses
+// the start, on the second, by a little more than the tolerance.
+fn on_rounded_wall() -> Entry {
+  (end, start) = (at(15, 25.980762), at(60, 103.923048))
+  var entry = Entry.new([line_from(at(0, 0), end), line_from(start, at(75, 129.903811))], 2.0)
+  entry.start_from(start)
+  pause_over(edit entry, [end])
+  entry
+}
+
+test "a guide that just misses the base doesn't end a typed angle there" {
+  var entry = on_rounded_wall()
+  entry.move_pointer(at(60.1, 106.5), 1s)
+  entry.type_keys("<90")
+  expect proposes(entry, 60, 106.5)
+  expect entry.propose().clues.last() == :pointer
+}
+
+test "a guide that just misses the base doesn't turn a typed length off the wall" {
+  var entry = on_rounded_wall()
+  entry.move_pointer(at(60.6, 104.9), 1s)
+  entry.type_keys("20")
+  expect proposes(entry, 70, 121.244)
+  expect entry.propose().clues.last() is some(:guide(_))
+}
+
+test "an endpoint that's nearly square to a typed angle is passed over" {
+  var entry = Entry.new([line_from(at(0, 0), at(-0.749, 1.299))], 2.0)
+  entry.start_from(at(0, 0))
+  entry.move_pointer(at(0.4, 1.2), 0s)
+  entry.type_keys("<30")
+  expect proposes(entry, 1.732, 1)
+  expect entry.propose().clues.last() == :pointer
+}
+
+test "a crossing beside the base counts with nothing typed, or after zooming in" {
+  var entry = Entry.new([line_from(at(0.01, -50), at(0.01, 50))], 2.0)
+  entry.start_from(at(0, 0))
+  entry.move_pointer(at(0.1, 0.05), 0s)
+  expect proposed(entry) == at(0.01, 0) and entry.propose().clues is [:crossing(..)]
+  entry.type_keys("<0")
+  expect proposed(entry) == at(2, 0) and entry.propose().clues is [_, :pointer]
+  entry.set_reach(0.5)
+  expect proposed(entry) == at(0.01, 0) and entry.propose().clues is [_, :crossing(..)]
+}
