@@ -232,6 +232,13 @@ pub fn Entry.propose(self) -> Proposal {
     result.outcome is :point(_)
   }
 
+  // An angle alone never gives a line that's too short to see, and no endpoint or center that's too
+  // near the base to see steers a typed value.
+  claim if result.outcome is :point(point) and @has_only_angle() { @is_visibly_off_base(point) }
+  claim if result.clues.last() is some(:key_point(key)) and not @typing.is_blank() {
+    @is_visibly_off_base(key.at)
+  }
+
   // What wasn't typed comes from the best clue within reach.
   claim if result.outcome is :point(_) {
     result.clues.last() is some(clue) and @is_typed_or_best(clue)
@@ -339,6 +346,14 @@ spec fn Entry.is_exactly_as_typed(self, point: Point) -> Bool {
   length = read_number(length_text) else return false
   degrees = read_number(angle_text) else return false
   @base() is some(base) and identical(point, base + direction_at(degrees) * length)
+}
+
+spec fn Entry.has_only_angle(self) -> Bool {
+  @typing.text_of(:length) is none and @typing.text_of(:angle) is not none
+}
+
+spec fn Entry.is_visibly_off_base(self, point: Point) -> Bool {
+  @base() is some(base) and base.distance_to(point) > @reach / 100.0
 }
 
 // The reason that's given for a refusal is so.

@@ -7,6 +7,7 @@ import ../core/helpers { Spot, arc_around, at, line_from }
 pub const tolerance = 1e-6
 
 pub type Radius = Int where 0 <= it <= 6
+pub type Degrees = Int where 0 <= it < 360
 pub type Twelfths = Int where -12 <= it <= 12
 pub type Drawn = line(Spot, Spot) | arc(Spot, Radius, Twelfths, Twelfths)
 

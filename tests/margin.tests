@@ -3,6 +3,7 @@
 import pointentry { Entry }
 import ../core/helpers { at, line_from }
 import ./drafting { pause_over, proposed, proposes }
+import ./geometry { Degrees, size, unit }
 
 // Two pieces of a wall at 60 degrees, saved with six decimals. The extension of the first misses
 // the start, on the second, by a little more than the tolerance.
@@ -48,4 +49,39 @@ test "a crossing beside the base counts with nothing typed, or after zooming in"
   expect proposed(entry) == at(2, 0) and entry.propose().clues is [_, :pointer]
   entry.set_reach(0.5)
   expect proposed(entry) == at(0.01, 0) and entry.propose().clues is [_, :crossing(..)]
+}
+
+type Percent = Int where 0 <= it < 100
+type Zoom = Int where -3 <= it <= 3
+
+// A long line that passes a place within the margin of the origin, or ends there.
+data Beside { bearing: Degrees, percent: Percent, degrees: Degrees, ends_there: Bool }
+
+test "no lines within the margin of the base take a typed value away from the pointer" (
+  lines: [Beside; 3],
+  zoom: Zoom,
+  angle: Degrees?,
+) {
+  reach = (10.0).powi(zoom)
+  shapes = lines.map(line => {
+    place = unit(F64(line.bearing)) * (F64(line.percent) * reach / 10_000.0)
+    half = unit(F64(line.degrees)) * (reach * 500.0)
+    line_from(if line.ends_there { place } else { place - half }, place + half)
+  })
+
+  var entry = Entry.new(shapes, reach)
+  entry.start_from(at(0, 0))
+  entry.type_keys(if angle is some(n) { "<{n}.25" } else { "{reach * 25.0}" })
+
+  // These spiral out from within reach of the base.
+  for i in 0..100 {
+    pointer = unit(F64(i + 1) * 1409.0.sqrt()) * (0.3 * reach * 1.05.powi(i))
+    entry.move_pointer(pointer, 0s)
+    point = proposed(entry) else panic("these values can be satisfied")
+    if angle is none {
+      expect entry.propose().clues is [_, :guide(_) | :pointer]
+    } else {
+      expect entry.propose().clues is [_, :pointer] and size(point) > 0.999 * reach
+    }
+  }
 }

@@ -10,6 +10,7 @@ import ./geometry {
 
 // No generated drawing puts anything at just this distance from a pointer.
 const reach = 0.8123456
+const margin = reach / 100.0
 
 data Named { guide: Guide, course: Course }
 
@@ -103,11 +104,18 @@ fn Rule.aim(self, target: Point) -> Point? {
   step = target - @base
   match @typed {
     :nothing => target
-    :length(n) if size(step) > tolerance => @base + unit(heading(step)) * F64(n + 1)
-    :angle(n) if along(step, F64(n * 30)) > tolerance =>
+    :length(n) if size(step) > margin => @base + unit(heading(step)) * F64(n + 1)
+    :angle(n) if along(step, F64(n * 30)) > margin =>
       @base + unit(F64(n * 30)) * along(step, F64(n * 30))
     else => none
   }
+}
+
+// Says whether a value is typed, and a guide stays within the margin from the base toward a point.
+fn Rule.is_carried(self, course: Course, point: Point) -> Bool {
+  @typed is not :nothing
+    and course.distance_to(@base) <= margin
+    and course.distance_to((@base + point) / 2.0) <= margin
 }
 
 // Returns the points of a guide that have the typed value, and that NOTES.md lets count.
@@ -121,7 +129,7 @@ fn Rule.meet(self, course: Course, pointer: Point) -> List<Point> {
       is_shallow =
         course is :line(_, other, _) and not 1.0 <= (other - degrees).floor_mod(180.0) <= 179.0
       meetings(course, :line(@base, degrees, none))
-        .filter(point => along(point - @base, degrees) > tolerance)
+        .filter(point => along(point - @base, degrees) > margin and not @is_carried(course, point))
         .filter(point => not is_shallow or size(point - pointer) <= reach)
     }
   }
@@ -223,6 +231,10 @@ fn compare(shapes: [Shape], start: Point?, hovered: [Point], typed: Typed) {
   for i, first in all {
     for second in all[..i] {
       for point in meetings(first.course, second.course) {
+        if rule.is_carried(first.course, point) and rule.is_carried(second.course, point) {
+          continue
+        }
+
         crossings.push((:crossing(first.guide, second.guide), point))
       }
     }
@@ -276,4 +288,18 @@ test "they're the plain version's among arcs alone" (
   shapes =
     arcs.map(((center, radius, from, sweep)) => Drawn.arc(center, radius, from, sweep).shape())
   compare(shapes, start.point(), [arcs[0].0.point()], typed)
+}
+
+test "they're the plain version's from a start that's just inside or outside the margin of a shape" (
+  drawn: [Drawn; 4],
+  pick: Pick,
+  nudge: (Pick, Twelfths),
+  typed: Typed,
+) {
+  set_time_limit(120s)
+  shapes = drawn.map(item => item.shape())
+  keys = key_points(0, shapes[0])
+  key = keys[pick % keys.size].at
+  start = key + unit(F64(nudge.1 * 31 + 7)) * (margin * [0.31, 0.97, 1.43][nudge.0])
+  compare(shapes, start, [key, key_points(1, shapes[1])[0].at], typed)
 }

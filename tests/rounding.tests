@@ -3,7 +3,7 @@
 import pointentry { Entry, Guide, Point, Shape }
 import ../core/helpers { arc_around, at, is_close, line_from }
 import ./drafting { entry_on, pause_over, proposed }
-import ./geometry { Radius, along, size, tolerance, unit }
+import ./geometry { Degrees, Radius, along, size, tolerance, unit }
 
 test "a typed angle leaves a wall that the base is on, and doesn't end at the base" {
   // The wall is at 30 degrees, and the base is on it, as nearly as six decimals can say.
@@ -24,8 +24,6 @@ test "a typed length goes the way that the pointer does, from a base that's on a
   entry.type_keys("50")
   expect is_close(entry.place(), base + at(50, 0))
 }
-
-type Degrees = Int where 0 <= it < 360
 
 // A shape that passes through the origin at an angle, or ends there.
 type Passing = wall(Degrees) | wall_end(Degrees) | circle(Degrees) | arc_end(Degrees)
