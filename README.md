@@ -65,6 +65,15 @@ A typed length with the pointer on the base snaps to nothing, and goes along the
 Places less than the *tolerance* apart are the same place. That's a millionth of a unit, plus 1e-14
 of the larger coordinate.
 
+The *margin* is a hundredth of the reach, or the tolerance if that's more. With exactly one value
+typed, these are passed over, and the next best clue decides:
+- an endpoint, center or crossing within the margin of the base
+- the meeting there of guides that pass within the margin, however shallow their angle
+- whatever would put a typed angle's point no further than the margin from the base.
+
+So a real detail that's this near the base can't steer a value either, until you zoom in. And a
+drawing that's off by more than the margin can still steer one by its rounding.
+
 ## How sure it is
 ### Proved
 The proofs are about calls that return. They take distances, directions and crossings as the code

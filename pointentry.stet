@@ -4,7 +4,7 @@
 pub module
 
 import ./core/choice { Surroundings, choose, clues_for, has_no_crossing, is_best_clue, is_nearer }
-import ./core/constraint { read_constraint }
+import ./core/constraint { Constraint, read_constraint }
 import ./core/construction { construction_lines }
 import ./core/curves
 import ./core/drawing { Drawing }
@@ -382,13 +382,13 @@ spec fn Entry.length_without_direction(self) -> F64? {
 }
 
 spec fn Entry.is_typed_or_best(self, clue: Clue) -> Bool {
-  typed = read_constraint(@typing, @base()) catch _ { return false }
+  typed = @constraint() catch _ { return false }
   if clue is :typed_length(_) | :typed_angle(_) { return typed.only_point() is not none }
   @surroundings() is some(near) and is_best_clue(typed, near, clue)
 }
 
 spec fn Entry.has_no_crossing_in_reach(self) -> Bool {
-  typed = read_constraint(@typing, @base()) catch _ { return false }
+  typed = @constraint() catch _ { return false }
   @surroundings() is some(near) and has_no_crossing(typed, near)
 }
 
@@ -401,7 +401,7 @@ spec fn Entry.is_nearest_in_reach(self, place: Point) -> Bool {
 }
 
 fn Entry.try_to_propose(self) -> Proposal fails Problem {
-  typed = read_constraint(@typing, @base())
+  typed = @constraint()
   chosen = choose(typed, @surroundings())
   Proposal {
     outcome: :point(chosen.point),
@@ -412,6 +412,8 @@ fn Entry.try_to_propose(self) -> Proposal fails Problem {
     base: @base(),
   }
 }
+
+fn Entry.constraint(self) -> Constraint fails Problem { read_constraint(@typing, @base(), @reach) }
 
 fn Entry.surroundings(self) -> Surroundings? {
   pointer = try @pointer

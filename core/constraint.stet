@@ -26,10 +26,21 @@ Problem is Shown {
   }
 }
 
-// The Point in each case is the base, which the values are measured from.
-pub type Constraint = free | length(Point, F64) | angle(Point, F64) | both(Point, F64, F64)
+// Each case begins with the base, which the values are measured from.
+pub type Constraint = free | length(Base, F64) | angle(Base, F64) | both(Point, F64, F64)
 
-pub fn read_constraint(typing: Typing, measured_from: Point?) -> Constraint fails Problem {
+// The base of a single value. What's within the margin of it is too near to see apart from it, and
+// may only be off it by rounding, so it mustn't supply the other value.
+pub data Base { at: Point, margin: F64 }
+
+fn Base.new(at: Point, reach: F64) -> Base {
+  Base { at, margin: max(reach / 100.0, at.tolerance()) }
+}
+
+fn Base.is_clear_of(self, point: Point) -> Bool { @at.distance_to(point) > @margin }
+
+pub fn read_constraint(typing: Typing, measured_from: Point?, reach: F64) -> Constraint
+    fails Problem {
   length = read_field(typing, :length)
   angle = read_field(typing, :angle)
   if length is some(distance) {
@@ -40,8 +51,8 @@ pub fn read_constraint(typing: Typing, measured_from: Point?) -> Constraint fail
   match (measured_from, length, angle) {
     (_, none, none) => :free
     (none, _, _) => fail :nothing_to_measure_from
-    (some(base), some(distance), none) => :length(base, distance)
-    (some(base), none, some(degrees)) => :angle(base, degrees)
+    (some(base), some(distance), none) => :length(Base.new(base, reach), distance)
+    (some(base), none, some(degrees)) => :angle(Base.new(base, reach), degrees)
     (some(base), some(distance), some(degrees)) => :both(base, distance, degrees)
   }
 }
@@ -54,7 +65,8 @@ fn read_field(typing: Typing, field: FieldName) -> F64? fails Problem {
 pub fn Constraint.base(self) -> Point? {
   match self {
     :free => none
-    :length(base, _) | :angle(base, _) | :both(base, _, _) => base
+    :length(base, _) | :angle(base, _) => base.at
+    :both(base, _, _) => base
   }
 }
 
@@ -62,24 +74,25 @@ pub fn Constraint.base(self) -> Point? {
 pub fn Constraint.only_point(self) -> Point? {
   match self {
     :both(base, length, degrees) => base + direction_at(degrees) * length
-    :length(base, length) if length == 0.0 => base
+    :length(base, length) if length == 0.0 => base.at
     else => none
   }
 }
 
 // Says whether only a length is typed, and the pointer is on its base.
 pub fn Constraint.lacks_direction(self, pointer: Point) -> Bool {
-  self is :length(base, _) and base.is_at(pointer)
+  self is :length(base, _) and base.at.is_at(pointer)
 }
 
-// Returns the point nearest to `target` that has the typed values. It's none if the target gives no
-// direction for a length, or isn't ahead of the base for an angle.
+// Returns the point nearest to `target` that has the typed values. It's none if the target is
+// within the margin of the base, or isn't more than that ahead of it for an angle.
 pub fn Constraint.aim_at(self, target: Point) -> Point? {
+  if self is :length(base, _) | :angle(base, _) and not base.is_clear_of(target) { return none }
   point = match self {
     :free => target
-    :length(base, length) => base + (try base.direction_to(target)) * length
+    :length(base, length) => base.at + (try base.at.direction_to(target)) * length
     :angle(base, degrees) =>
-      base + direction_at(degrees) * dot(target - base, direction_at(degrees))
+      base.at + direction_at(degrees) * dot(target - base.at, direction_at(degrees))
     :both(..) => try @only_point()
   }
 
@@ -89,8 +102,11 @@ pub fn Constraint.aim_at(self, target: Point) -> Point? {
 // Says whether the point can be aimed at a crossing of two curves. It can't if that's just where
 // they meet at the base, since only rounding says which side of the base it's on.
 pub fn Constraint.can_aim_at_crossing(self, first: Curve, second: Curve, crossing: Point) -> Bool {
-  @aim_at(crossing) is not none
-    and not (@base() is some(base) and stay_together(first, second, base, crossing))
+  @aim_at(crossing) is not none and match self {
+    :length(base, _) | :angle(base, _) =>
+      not stay_together(first, second, base.at, crossing, base.margin)
+    :free | :both(..) => true
+  }
 }
 
 // Returns the point of a curve that has the typed values and is nearest to the pointer, if any
@@ -102,13 +118,13 @@ pub fn Constraint.meet(self, curve: Curve, pointer: Point, reach: F64) -> Point?
     :free => [curve.nearest_to(pointer)]
     // A shape may only be long enough on the far side of the base, which isn't where the drafter
     // is pointing.
-    :length(base, length) => crossings(curve, :round(Arc { center: base, radius: length }))
-      .filter(point => dot(point - base, pointer - base) >= 0.0)
+    :length(base, length) => crossings(curve, :round(Arc { center: base.at, radius: length }))
+      .filter(point => dot(point - base.at, pointer - base.at) >= 0.0)
     :angle(base, degrees) => {
       direction = direction_at(degrees)
-      typed: Curve = :straight(Straight { origin: base, direction })
+      typed: Curve = :straight(Straight { origin: base.at, direction })
       crossings(curve, typed)
-        .filter(point => not stay_together(curve, typed, base, point))
+        .filter(point => not stay_together(curve, typed, base.at, point, base.margin))
         .filter(point => not runs_along(curve, direction) or pointer.distance_to(point) <= reach)
     }
     :both(..) => []
@@ -129,22 +145,23 @@ pub fn Constraint.follow(self, pointer: Point, reach: F64) -> Point {
   match self {
     :free => pointer
     :length(base, length) =>
-      base + (base.direction_to(pointer) else Point { x: 1.0, y: 0.0 }) * length
+      base.at + (base.at.direction_to(pointer) else Point { x: 1.0, y: 0.0 }) * length
     :angle(base, degrees) => {
       direction = direction_at(degrees)
-      shortest = max(reach, 2.0 * base.tolerance())
-      base + direction * max(dot(pointer - base, direction), shortest)
+      shortest = max(reach, 2.0 * base.margin)
+      base.at + direction * max(dot(pointer - base.at, direction), shortest)
     }
     :both(base, length, degrees) => base + direction_at(degrees) * length
   }
 }
 
-// Says whether a point has the typed values. Every point has to pass this before it's proposed.
+// Says whether a point has the typed values, and for an angle alone, is beyond the margin. Every
+// point has to pass this before it's proposed.
 pub fn Constraint.allows(self, point: Point) -> Bool {
   point.is_finite() and match self {
     :free => true
-    :length(base, length) => is_at_length(base, length, point)
-    :angle(base, degrees) => is_at_angle(base, degrees, point)
+    :length(base, length) => is_at_length(base.at, length, point)
+    :angle(base, degrees) => is_at_angle(base.at, degrees, point) and base.is_clear_of(point)
     :both(base, length, degrees) =>
       is_at_length(base, length, point) and is_at_angle(base, degrees, point)
   }

@@ -1,15 +1,15 @@
 import ./helpers { Spot, at, is_close }
 
-fn typed(keys: Str, base: Point? = at(1, 2)) -> Constraint {
+fn typed(keys: Str, base: Point? = at(1, 2), reach: F64 = 0.5) -> Constraint {
   var typing = Typing.new()
   for key in keys.chars { typing.press(key) }
-  read_constraint(typing, base)
+  read_constraint(typing, base, reach)
 }
 
 test "each field that isn't blank constrains the point" {
   expect typed(" <", none) == :free
-  expect typed("5") == :length(at(1, 2), 5)
-  expect typed("<-30") == :angle(at(1, 2), -30)
+  expect typed("5") == :length(Base { at: at(1, 2), margin: 0.005 }, 5)
+  expect typed("<-30") == :angle(Base { at: at(1, 2), margin: 0.005 }, -30)
   expect typed("5<90").only_point() == at(1, 7)
   expect typed("0").only_point() == at(1, 2)
   expect typed("5").only_point() is none
@@ -44,6 +44,7 @@ test "any pointer leads to a point with the typed value" (base: Spot, pointer: S
   for keys in ["{value}/7", "<{value}/7"] {
     constraint = typed(keys, base.point())
     expect constraint.allows(constraint.follow(pointer.point(), 0.5))
-    expect constraint.allows(constraint.follow(base.point(), 1e-9))
+    zoomed_in = typed(keys, base.point(), 1e-9)
+    expect zoomed_in.allows(zoomed_in.follow(base.point(), 1e-9))
   }
 }

@@ -53,12 +53,18 @@ pub fn crossings(first: Curve, second: Curve) -> List<Point> {
   points
 }
 
-// Says whether two curves both pass through `from`, and haven't parted by the time that they cross
-// at `to`. Then those are one meeting. At a shallow angle they can be many tolerances apart.
-pub fn stay_together(first: Curve, second: Curve, from: Point, to: Point) -> Bool {
+// Says whether two curves both pass within a margin of `from`, and haven't parted by the time that
+// they cross at `to`. Then those are one meeting. At a shallow angle they can be many margins
+// apart.
+pub fn stay_together(first: Curve, second: Curve, from: Point, to: Point, margin: F64) -> Bool {
   [from, (from + to) / 2.0].all(
-    point => point.is_at(first.nearest_to(point)) and point.is_at(second.nearest_to(point))
+    point => first.passes(point, margin) and second.passes(point, margin)
   )
+}
+
+// Far from the origin, floats can be coarser than the margin.
+fn Curve.passes(self, point: Point, margin: F64) -> Bool {
+  point.distance_to(@nearest_to(point)) <= max(margin, point.tolerance())
 }
 
 // Says whether a point of the curve's whole line or circle is between the curve's ends.

@@ -51,6 +51,24 @@ test "a crossing beside the base counts with nothing typed, or after zooming in"
   expect proposed(entry) == at(0.01, 0) and entry.propose().clues is [_, :crossing(..)]
 }
 
+test "what's just at the margin is passed over, and what's just beyond it isn't" {
+  (x, counts) = each((1.0, false), (1.001, true))
+  var entry = Entry.new([line_from(at(x, 0), at(x, 0))], 100.0)
+  entry.start_from(at(0, 0))
+  entry.move_pointer(at(50, 0), 0s)
+  entry.type_keys(each("20", "<0"))
+  expect (entry.propose().clues is [_, :key_point(_)]) == counts
+}
+
+test "the margin doesn't limit a typed length, or put the pointer on the base" {
+  var entry = Entry.new([], 2.0)
+  entry.start_from(at(0, 0))
+  entry.move_pointer(at(0, 0.001), 0s)
+  (keys, point) = each(("0.01", at(0, 0.01)), ("0.01<180", at(-0.01, 0)), ("50", at(0, 50)))
+  entry.type_keys(keys)
+  expect entry.place() == point
+}
+
 type Percent = Int where 0 <= it < 100
 type Zoom = Int where -3 <= it <= 3
 
