@@ -38,6 +38,25 @@ spec fn Typing.is_command(self, key: Char) -> Bool {
     or (key == '<' and (@focus is :length or @text_of(:angle) is none))
 }
 
+// On coming into a field, what's typed is never joined to what was there.
+pub proof fn entering_begins_afresh(typing: Typing, move: Char, key: Char) {
+  spec entered = typing.after(move)
+
+  claim if entered.focus != typing.focus and not entered.is_command(key) {
+    entered.in_focus().is_blank() or entered.after(key).in_focus() == "{key}"
+  }
+}
+
+fn Typing.after(self, key: Char) -> Typing {
+  var typing = copy self
+  typing.press(key)
+  typing
+}
+
+spec fn Typing.in_focus(self) -> Str {
+  if @focus is :length { @length } else { @angle }
+}
+
 // Returns what's been typed in a field, or none if that's blank.
 pub fn Typing.text_of(self, field: FieldName) -> Str? {
   text = if field is :length { @length[..] } else { @angle[..] }

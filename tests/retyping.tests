@@ -1,6 +1,6 @@
 // Going back to a field replaces its text.
 
-import pointentry { Entry }
+import pointentry { Entry, Field }
 import ../core/helpers { at, line_from }
 import ./drafting { entry_on, pause_over, proposes }
 
@@ -29,4 +29,33 @@ test "replacing text doesn't move a pinned base, even if it begins with a space"
   }
 
   expect entry.place() == at(0, 20)
+}
+
+type Key = one | two | space | tab | less | backspace | escape
+
+table text_of(key: Key) -> Str {
+  :one       => "1"
+  :two       => "2"
+  :space     => " "
+  :tab       => "\t"
+  :less      => "<"
+  :backspace => "\u{8}"
+  :escape    => "\u{1b}"
+}
+
+fn focused(entry: Entry) -> Field {
+  entry.propose().fields.first_where(field => field.has_focus) else panic("a field has the focus")
+}
+
+test "whatever was typed before, a field that's just been entered holds only the new number" (
+  before: List<Key>,
+  number: u16,
+) {
+  var entry = entry_on([], at(0, 0))
+  for key in before { entry.type_keys(text_of(key)) }
+  entry.type_keys(
+    if focused(entry).name is :length { each("\t", "<", "<<") } else { each("\t", "\t\t", "\t<") }
+  )
+  entry.type_keys("{number}")
+  expect focused(entry).text.trim() == "{number}"
 }
