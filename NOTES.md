@@ -13,6 +13,8 @@ None.
 6. Only an endpoint or a center that I paused over becomes a reference.
 7. A slip in my typing is never read as some other number.
 8. If I type only an angle, I never get a line shorter than a hundredth of the reach.
+9. A number that I type on returning to a field is never joined to the old one, unless I press
+   Backspace first.
 
 ## Other rules
 - No point satisfies a negative length, a length of zero with an angle, text that isn't a number, a
@@ -25,7 +27,8 @@ None.
   only the references.
 - After `place`, `start_from` or `forget_references`, the pointer has to leave the point that it's
   over before that can be adopted.
-- With no start, typing pins the base to the newest reference, until both fields are blank again.
+- With no start, typing pins the base to the newest reference, until Backspace or Escape leaves
+  both fields blank. Replacing text never moves it, even if a space leaves them blank meanwhile.
 - A typed length with the pointer on the base goes along the x axis. A length of zero gives the
   base, and one above zero but within the tolerance is reported.
 - A typed angle's point is never behind the base. With only the pointer to go by, it's at least one
@@ -44,8 +47,8 @@ None.
 - Of guides along one line, the clue names a shape of the drawing first, then a guide that a shape
   implies, then an axis. The start's guides come before a reference's.
 - A character that belongs in no number, such as a comma, a unit or an exponent's "e", stays in the
-  field and is reported. So does a `<` in an angle that's been begun, or a line's end inside a
-  number. CR and LF at either end of what `type_keys` is given are ignored, and so is ASCII white
-  space around a number. A field with only white space is blank.
+  field and is reported. So does a `<` in an angle that's been begun and isn't selected, or a
+  line's end inside a number. CR and LF at either end of what `type_keys` is given are ignored, and
+  so is ASCII white space around a number. A field with only white space is blank.
 - A line of no length, or an arc of no radius, can be snapped to and adopted, but gives no direction.
   A number that isn't finite, or a negative radius, is refused.

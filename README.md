@@ -45,6 +45,10 @@ demo/main.stet draws a whole bracket. Build it with `stet build demo/main.stet -
 Angles are in degrees, from the x axis toward the y axis. Numbers can be typed as `12.5`, `3/8` or
 `1 3/8`. They're measured from the start, or if there's none, from the newest reference.
 
+When Tab or `<` goes to a field that isn't blank, its text is selected, and the field's
+`is_selected` says to highlight it. The next character replaces it all. Backspace instead deletes
+its last character and ends the selection. Tab leaves the text as it was, and so does `<`.
+
 ## How the point is chosen
 Pausing over an endpoint or a center adopts it as a reference. Through the start and each reference
 run a horizontal, a vertical, and the parallels, perpendiculars and tangents of every shape that
@@ -84,7 +88,8 @@ works them out, so none of them shows that the geometry is right.
 | With both values typed, the point is worked out from them and the base alone. A length of zero gives the base. A length alone, with the pointer on the base, goes along the x axis. | That such values give a point, and not a problem, is only tested. |
 | No point is proposed while a field holds text that isn't read as a number, a negative length, a length above zero but within the tolerance, a zero length with an angle, or a value with nothing to measure from. The reason that's given is true. | That `out_of_range` is only given when it has to be is only tested. |
 | With nothing typed, a pointer at a finite place always gives a point. | |
-| A key that doesn't delete or change field goes into the field in focus. Text is never read as a number if it has anything but digits, white space and `. / + -`. | Which number is read, the editing keys, and that `type_keys` passes on each key but Enter are only tested. |
+| A key that doesn't delete or change field goes into the field in focus. Changing field leaves the text alone, and selects it unless it's blank. The next character replaces what's selected, and doesn't move a pinned base. | Backspace and Escape, which field a key goes to, and that `type_keys` passes on each key but Enter are only tested. |
+| Text is never read as a number if it has anything but digits, white space and `. / + -`. | Which number is read is only tested. |
 | Every point names a clue. Of the clues that were found and that agree with a typed value, the one that's named is never of a lower kind than another. So a crossing beats a single guide. The exception is a typed length with the pointer on its base. | That the point is where its clue says, and which clues agree with a typed value, are only tested. |
 | The endpoint or center that's named is the nearest of those. So is a single guide, to within the tolerance. | That the nearest crossing wins is only tested, apart from the step that picks between one pair's two. |
 | The search for guides returns none that's out of reach. Of the shapes whose bounds are near the pointer and the guides that were extended, it drops none that's within reach. | That the bounds enclose a shape, which guides are extended, that every endpoint and center within reach is found, and that all of these are passed on to be chosen from are only tested. |

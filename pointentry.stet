@@ -12,7 +12,7 @@ import ./core/fields { measured_fields, refused_fields }
 import ./core/guides { tracks_near }
 import ./core/plane { cross, direction_at, dot }
 import ./core/references { References }
-import ./core/typing { Typing, read_number }
+import ./core/typing { Typing, deletes, read_number }
 
 pub type Point = plane.Point
 pub type Line = drawing.Line
@@ -209,16 +209,14 @@ pub fn Entry.forget_references(edit self) {
 }
 
 // Types characters into the field in focus. Tab goes to the other field and "<" to the angle,
-// Backspace deletes a character, and Escape clears both fields. For Enter, call `place`.
+// Backspace deletes a character, and Escape clears both fields. Going to a field selects its text,
+// which the next character replaces. For Enter, call `place`.
 pub fn Entry.type_keys(edit self, keys: Str) {
   claim identical(@references, old @references)
 
   // A line's end that's first or last is just Enter. One in the middle parts two pasted values, so
   // it has to reach the field.
-  for key in keys.trim_chars(line_ends).chars {
-    @typing.press(key)
-    @pin_base()
-  }
+  for key in keys.trim_chars(line_ends).chars { @press(key) }
 }
 
 pub fn Entry.propose(self) -> Proposal {
@@ -300,6 +298,7 @@ spec fn Entry.is_fresh_from(self, start: Point?) -> Bool {
     and @typing.length.is_empty()
     and @typing.angle.is_empty()
     and @typing.focus is :length
+    and not @typing.is_selected
     and @has_no_references()
 }
 
@@ -315,7 +314,8 @@ spec fn Entry.refers_to_drawing(self) -> Bool {
 }
 
 spec fn Entry.is_pinned_while_typing(self) -> Bool {
-  identical(@pinned_base, if @typing.is_blank() { none } else { @base() })
+  (@typing.is_begun or @typing.is_blank())
+    and identical(@pinned_base, if @typing.is_begun { @base() } else { none })
 }
 
 spec fn Entry.has_typed_length(self, point: Point) -> Bool {
@@ -445,8 +445,20 @@ fn Entry.key_point_under_pointer(self) -> KeyPoint? {
 
 fn Entry.base(self) -> Point? { @start else @pinned_base else @references.adopted.last()?.at }
 
+fn Entry.press(edit self, key: Char) {
+  // Replacing text never moves a pinned base. Only deleting can.
+  claim if (old self).is_pinned_while_typing()
+      and old @pinned_base is not none
+      and not deletes(key) {
+    identical(@pinned_base, old @pinned_base) and identical(@base(), (old self).base())
+  }
+
+  @typing.press(key)
+  @pin_base()
+}
+
 fn Entry.pin_base(edit self) {
-  @pinned_base = if @typing.is_blank() { none } else { @base() }
+  @pinned_base = if @typing.is_begun { @base() } else { none }
 }
 
 fn Entry.restart(edit self, start: Point?) {

@@ -14,6 +14,8 @@ pub data Field {
   has_focus: Bool,
   // Whether the problem lies in what was typed here.
   is_at_fault: Bool,
+  // Whether the next character will replace the text, which should then be highlighted.
+  is_selected: Bool = false,
 }
 
 // Returns the fields for a point that's being proposed.
@@ -47,6 +49,7 @@ fn typed_field(typing: Typing, name: FieldName) -> Field {
     is_typed: text is not none,
     has_focus: typing.focus == name,
     is_at_fault: false,
+    is_selected: typing.focus == name and typing.is_selected,
   }
 }
 

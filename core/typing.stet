@@ -6,6 +6,11 @@ pub type Typing {
   pub readonly length: Text = "",
   pub readonly angle: Text = "",
   pub readonly focus: FieldName = :length,
+  // Whether the next character replaces the text in focus.
+  pub readonly is_selected: Bool = false,
+  // Whether something has been typed, and not all deleted. A space that replaces a selection can
+  // leave both fields blank, but it only begins the next number.
+  pub readonly is_begun: Bool = false,
 }
 
 pub fn Typing.new() -> Typing { Typing {} }
@@ -13,30 +18,58 @@ pub fn Typing.new() -> Typing { Typing {} }
 // A character that belongs in no number still goes into the field, where it's reported. Dropping
 // it would turn "1,5" into 15.
 pub fn Typing.press(edit self, key: Char) {
+  spec kept = if old @is_selected { "" } else { (old self).in_focus() }
+
   claim if not (old self).is_command(key) {
     @focus == old @focus
+      and not @is_selected
       and if @focus is :length {
-        @length == old @length + "{key}" and @angle == old @angle
+        @length == kept + "{key}" and @angle == old @angle
       } else {
-        @angle == old @angle + "{key}" and @length == old @length
+        @angle == kept + "{key}" and @length == old @length
       }
   }
 
+  claim if key == '\t' or (key == '<' and (old self).is_command(key)) {
+    @length == old @length and @angle == old @angle and @is_selected == not @in_focus().is_blank()
+  }
+
+  claim @is_begun == (not @is_blank() or (old @is_begun and not deletes(key)))
+
   edit text = if @focus is :length { @length } else { @angle }
   match key {
-    '\t' => @focus = if @focus is :length { :angle } else { :length }
-    '<' if @focus is :length or text.is_blank() => @focus = :angle
-    '\u{8}' | '\u{7f}' => _ = text.pop()
+    '\t' => @enter(if @focus is :length { :angle } else { :length })
+    '<' if @focus is :length or @is_selected or text.is_blank() => @enter(:angle)
+    '\u{8}' | '\u{7f}' => {
+      _ = text.pop()
+      @is_selected = false
+      @is_begun = false
+    }
     '\u{1b}' => self = Typing.new()
-    else => text.push_char(key)
+    else => {
+      if @is_selected { text.clear() }
+      text.push_char(key)
+      @is_selected = false
+    }
   }
+
+  if not @is_blank() { @is_begun = true }
 }
 
-// The key deletes or changes field. A "<" in an angle that's been begun has nowhere to go.
-spec fn Typing.is_command(self, key: Char) -> Bool {
-  key is '\t' | '\u{8}' | '\u{7f}' | '\u{1b}'
-    or (key == '<' and (@focus is :length or @text_of(:angle) is none))
+fn Typing.enter(edit self, field: FieldName) {
+  @focus = field
+  @is_selected = @text_of(field) is not none
 }
+
+// The key deletes or changes field. A "<" in an angle that's being typed has nowhere to go.
+spec fn Typing.is_command(self, key: Char) -> Bool {
+  key == '\t'
+    or deletes(key)
+    or (key == '<' and (@focus is :length or @is_selected or @text_of(:angle) is none))
+}
+
+// The key is Backspace, in either of its forms, or Escape.
+pub spec fn deletes(key: Char) -> Bool { key is '\u{8}' | '\u{7f}' | '\u{1b}' }
 
 // On coming into a field, what's typed is never joined to what was there.
 pub proof fn entering_begins_afresh(typing: Typing, move: Char, key: Char) {

@@ -7,9 +7,9 @@ fn after(keys: Str) -> (Text, Text, FieldName) {
 test "Tab goes to the other field, and < to the angle" {
   expect after("25") == ("25", "", :length)
   expect after("25\t30") == ("25", "30", :angle)
-  expect after("2\t30\t5") == ("25", "30", :length)
+  expect after("2\t30\t5") == ("5", "30", :length)
   expect after("25\t<<30") == ("25", "30", :angle)
-  expect after("2<30\t5<") == ("25", "30", :angle)
+  expect after("2<30\t5<") == ("5", "30", :angle)
 }
 
 test "Backspace deletes a character from the field in focus, and Escape clears both" {

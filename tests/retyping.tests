@@ -2,7 +2,7 @@
 
 import pointentry { Entry, Field }
 import ../core/helpers { at, line_from }
-import ./drafting { entry_on, pause_over, proposes }
+import ./drafting { entry_on, pause_over, proposes, texts }
 
 test "a number that's typed on returning to a field replaces the old one" {
   var entry = entry_on([], at(0, 0))
@@ -29,6 +29,37 @@ test "replacing text doesn't move a pinned base, even if it begins with a space"
   }
 
   expect entry.place() == at(0, 20)
+}
+
+test "a field says when its text is selected" {
+  var entry = entry_on([], at(0, 0))
+  entry.move_pointer(at(10, 10), 0s)
+  (keys, length, angle, selected) = each(
+    ("10\t", "10", "45.00", [false, false]),
+    ("10\t45\t", "10", "45", [true, false]),
+    ("10\t45\t20", "20", "45", [false, false]),
+    ("10\t45\t\u{8}", "1", "45", [false, false]),
+    ("10\t45\t\t", "10", "45", [false, true]),
+    ("10\t45\t<<", "10", "45", [false, true]),
+    ("10\t45\t<\u{8}<", "10", "4<", [false, false]),
+    ("10\t45\t\u{1b}", "14.14", "45.00", [false, false]),
+    ("1,5\t\t", "1,5", "", [true, false]),
+    (" \t\t", "14.14", "45.00", [false, false]),
+  )
+
+  entry.type_keys(keys)
+  expect texts(entry) == [length, angle]
+  expect entry.propose().fields.map(field => field.is_selected) == selected
+}
+
+test "deleting the space that replaced a number lets go of the base" {
+  var entry = entry_on([line_from(at(0, 0), at(100, 0))])
+  pause_over(edit entry, [at(0, 0)])
+  entry.type_keys("10\t\t ")
+  pause_over(edit entry, [at(100, 0)])
+  expect entry.propose().base == at(0, 0)
+  entry.type_keys(each("\u{8}", "\u{1b}"))
+  expect entry.propose().base == at(100, 0)
 }
 
 type Key = one | two | space | tab | less | backspace | escape
