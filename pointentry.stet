@@ -10,11 +10,12 @@ import ./core/curves
 import ./core/drawing { Drawing }
 import ./core/fields { measured_fields, refused_fields }
 import ./core/guides { tracks_near }
-import ./core/plane { cross, direction_at, dot }
+import ./core/plane { cross, direction_at, dot, least_tolerance }
 import ./core/references { References }
 import ./core/typing { Typing, deletes, read_number }
 
 pub type Point = plane.Point
+pub type Tolerance = plane.Tolerance
 pub type Line = drawing.Line
 pub type Arc = curves.Arc
 pub type Shape = drawing.Shape
@@ -41,6 +42,8 @@ pub data Settings {
   max_references: Capacity = 4,
   // This only affects what the fields show. The point itself is never rounded.
   decimal_places: DecimalPlaces = 2,
+  // Raise this for a drawing whose numbers were rounded. It never loosens a typed value.
+  tolerance: Tolerance = least_tolerance,
 }
 
 // A point that was passed in has a coordinate that's infinite or NaN.

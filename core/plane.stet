@@ -5,6 +5,12 @@ pub data Point { x: F64, y: F64 }
 
 pub Point is vector
 
+// How far apart two places can be, and still count as the same place.
+pub type Tolerance = F64 where it >= least_tolerance and it.is_finite()
+
+// Typed values are met to within this, whatever the drawing's tolerance is.
+pub const least_tolerance = 1e-6
+
 pub fn Point.is_finite(self) -> Bool { @x.is_finite() and @y.is_finite() }
 
 pub fn Point.distance_to(self, other: Point) -> F64 { (other.x - @x).hypot(other.y - @y) }
