@@ -1,9 +1,9 @@
 // The caller's tolerance, for drawings that were saved with few decimals.
 
-import pointentry { Entry, Point, Settings, Shape, Tolerance }
-import ../core/helpers { arc_around, at, is_close, line_from }
+import pointentry { Arc, Entry, Point, Settings, Shape, Tolerance }
+import ../core/helpers { Spot, arc_around, at, is_close, line_from }
 import ./drafting { pause_over, proposed, proposes }
-import ./geometry { size }
+import ./geometry { Course, Degrees, Drawn, Radius, Twelfths, along, heading, size, unit }
 
 // An entry with a reach of 2.
 fn entry_with(tolerance: Tolerance, shapes: [Shape], start: Point? = none) -> Entry {
@@ -41,4 +41,175 @@ test "two pieces of one wall don't cross at three decimals" {
   entry.move_pointer(at(35.6, 20.6), 1s)
   expect entry.propose().clues is [:guide(_)]
   expect proposed(entry) is some(point) and size(point - at(35.620, 20.565)) <= 0.002
+}
+
+type Decimals = Int where 2 <= it <= 6
+
+fn rounded(point: Point, places: Decimals) -> Point {
+  at(point.x.round_to(places), point.y.round_to(places))
+}
+
+test "README.md's tolerance keeps an arc's tangent at a corner, at any number of decimals" (
+  places: Decimals,
+  spot: Spot,
+  from: Degrees,
+  turn: Degrees,
+  extent: Degrees,
+) {
+  (center, radius) = (spot.point() * 7.0.sqrt(), F64(extent + 20) * 2.0.sqrt())
+  (start, sweep) = (F64(from) * 3.0.sqrt(), F64(turn + 20) * 0.6.sqrt())
+  corner = rounded(center + unit(start + sweep) * radius, places)
+  arc = arc_around(
+    rounded(center, places),
+    radius.round_to(places),
+    start.round_to(places),
+    sweep.round_to(places),
+  )
+
+  tolerance = (2.0 + radius / 50.0) / (10.0).powi(places)
+  line = line_from(corner, rounded(corner + unit(start + sweep + 40.0) * 50.0, places))
+  var entry = entry_with(tolerance, [arc, line], corner)
+  entry.move_pointer(corner + unit(start + sweep + 90.0) * 500.0, 0s)
+  expect entry.propose().clues == [:guide(:tangent(corner, 0))]
+}
+
+// A step of up to one and a half millionths.
+data Nudge { degrees: Degrees, quarters: Radius }
+
+fn Nudge.step(self) -> Point { unit(F64(@degrees)) * (F64(@quarters) * 0.243e-6) }
+
+// Draws nudged shapes at a scale, starts on the first, and pauses over each of the others.
+fn scaled_session(drawn: [(Drawn, Nudge)], scale: F64) -> Entry {
+  var shapes = List<Shape>(), keys = List<Point>()
+  for (item, nudge) in drawn {
+    (shape, key) = match item.shape() {
+      :line(line) => (line_from((line.from + nudge.step()) * scale, line.to * scale), line.from)
+      :arc(arc) => (
+        arc_around((arc.center + nudge.step()) * scale, arc.radius * scale, arc.start, arc.sweep),
+        arc.center,
+      )
+    }
+
+    shapes.push(shape)
+    keys.push(key * scale)
+  }
+
+  var entry = entry_with(1e-6 * scale, shapes, keys[0])
+  entry.set_reach(0.8123456 * scale)
+  for key in keys[1..] {
+    entry.move_pointer(at(99, 99) * scale, 0s)
+    pause_over(edit entry, [key])
+  }
+
+  entry
+}
+
+test "a drawing that's enlarged along with its tolerance snaps the same" (
+  drawn: [(Drawn, Nudge); 5],
+  length: Radius,
+  twelfths: Twelfths,
+) {
+  set_time_limit(120s)
+  scale = 4096.0  // A power of two changes no rounding.
+  var small = scaled_session(drawn, 1.0), large = scaled_session(drawn, scale)
+  expect small.propose().references.size == large.propose().references.size
+  (small_keys, large_keys) = each(
+    ("", ""),
+    ("{length + 1}", "{F64(length + 1) * scale}"),
+    ("<{twelfths * 30}", "<{twelfths * 30}"),
+  )
+
+  small.type_keys(small_keys)
+  large.type_keys(large_keys)
+  for cell in 0..144 {
+    pointer = at((F64(cell % 12) - 5.5) * 2.63.sqrt(), (F64(cell / 12) - 5.4) * 2.51.sqrt())
+    small.move_pointer(pointer, 0s)
+    large.move_pointer(pointer * scale, 0s)
+    expect "{small.propose().clues}" == "{large.propose().clues}"
+    expect proposed(small) is some(point)
+      and proposed(large) is some(other)
+      and size(other / scale - point) <= 2e-6
+  }
+}
+
+type Power = Int where -5 <= it <= 1
+
+test "whatever the tolerance, the point has what was typed, and is within it of its shape" (
+  drawn: [(Drawn, Nudge); 4],
+  power: Power,
+  length: (Radius, Bool)?,
+  twelfths: Twelfths?,
+) {
+  tolerance = (10.0).powi(power)
+  courses = drawn.map(((item, nudge)) => {
+    step = nudge.step() * (tolerance * 1e6)
+    match item.shape() {
+      :line(line) =>
+        Course.line(line.from + step, heading(line.to - line.from), size(line.to - line.from))
+      :arc(arc) => Course.arc(Arc { ..arc, center: arc.center + step })
+    }
+  })
+
+  var entry = entry_with(tolerance, courses.map(shape_of), at(0, 0))
+  distance =
+    length.map(((n, is_short)) => F64(n + 1) * if is_short { tolerance / 4.0 } else { 1.0 })
+  degrees = twelfths.map(n => F64(n * 30))
+  if distance is some(value) { entry.type_keys(value.to_fixed(12)) }
+  if degrees is some(value) { entry.type_keys("<{value}") }
+  for cell in 0..100 {
+    entry.move_pointer(at(F64(cell % 10) - 4.5, F64(cell / 10) - 4.4) * 1.7, 0s)
+    point = proposed(entry) else panic("these values can be satisfied")
+    if distance is some(value) { expect size(point).is_near(value, 1.001e-6) }
+    if degrees is some(value) { expect size(point - unit(value) * size(point)) <= 1.5e-6 }
+    if degrees is not none and distance is none { expect size(point) > max(0.02, tolerance) }
+    if entry.propose().clues.last() is some(:guide(:on_shape(i))) {
+      expect courses[i].distance_to(point) <= tolerance * 1.001
+    }
+  }
+}
+
+fn shape_of(course: Course) -> Shape {
+  match course {
+    :line(from, degrees, length) => line_from(from, from + unit(degrees) * (length else 0.0))
+    :arc(arc) => :arc(arc)
+  }
+}
+
+test "a shape that comes within the tolerance of a typed value meets it, and no other does" (
+  degrees: Degrees,
+) {
+  (gap, is_met) = each((0.0009, true), (0.0011, false))
+  (turn, place) = (F64(degrees) + 0.5, unit(F64(degrees) + 0.5) * 50.0)
+  (ahead, aside) = (unit(turn), unit(turn + 90.0))
+
+  // Each of these comes nearest at `place`, by passing it or by ending there.
+  (keys, shape, pointer) = each(
+    (
+      "50",
+      line_from(place + ahead * gap - aside * 9.0, place + ahead * gap + aside * 9.0),
+      place + aside * 5.0,
+    ),
+    ("50", arc_around(place + ahead * (10.0 + gap), 10), place + ahead * 10.0 + aside * 10.0),
+    ("50", arc_around(place - ahead * (80.0 - gap), 80), place + aside * 5.0),
+    (
+      "50",
+      line_from(place + ahead * gap, place + unit(turn + 70.0) * 20.0),
+      place + unit(turn + 70.0) * 9.0,
+    ),
+    ("<{turn}", arc_around(place + aside * (10.0 + gap), 10), place + aside * 10.0 + ahead * 10.0),
+    (
+      "<{turn}",
+      line_from(place + aside * gap, place + unit(turn + 20.0) * 40.0),
+      place + unit(turn + 20.0) * 20.0,
+    ),
+  )
+
+  var entry = entry_with(0.001, [shape], at(0, 0))
+  entry.set_reach(0.2)
+  entry.move_pointer(pointer, 0s)
+  entry.type_keys(keys)
+  expect (entry.propose().clues.last() == :guide(:on_shape(0))) == is_met
+  if is_met {
+    expect proposed(entry) is some(point) and size(point - place) <= 1e-6
+  }
 }
