@@ -1,10 +1,13 @@
 # Notes
 
 ## Open questions about the spec
-None.
+- **Should the most that a direction can be off grow with the tolerance?** It's taken not to, and
+  stays a thousandth of a radian. So very short pieces of one wall in a coarse drawing can still
+  cross (see README.md). Raising it would lose real crossings at shallow angles.
 
 ## Rules that must always hold
 1. If I type a length or an angle, the point has it, wherever the pointer is and whatever is near.
+   That's to within a millionth, whatever the tolerance.
 2. If two guides cross within reach of the pointer, I never get just one guide, unless a value that
    I typed passes that crossing over.
 3. If no point can satisfy what I typed, I'm told why, and no point is placed.
@@ -30,9 +33,10 @@ None.
 - With no start, typing pins the base to the newest reference, until Backspace or Escape leaves
   both fields blank. Replacing text never moves it, even if a space leaves them blank meanwhile.
 - A typed length with the pointer on the base goes along the x axis. A length of zero gives the
-  base, and one above zero but within the tolerance is reported.
+  base, and one above zero but within a millionth is reported. The pointer is on the base if it's
+  within the tolerance of it.
 - A typed angle's point is never behind the base. With only the pointer to go by, it's at least one
-  reach out.
+  reach out, and at least twice the tolerance.
 - An endpoint, center or crossing is passed over if it isn't ahead along a typed angle.
 - An arc that passes within the margin of the base can be met again further on. That counts if, half
   way there, the arc and what it meets aren't both within the margin of the straight way.
@@ -44,11 +48,12 @@ None.
   endpoints.
 - Straight guides don't cross if moving their shapes' points by the tolerance could make them
   parallel. That's never taken to turn a guide by more than a thousandth of a radian.
+- Guides or crossings whose distances from the pointer differ by less than the tolerance are tied.
 - Of guides along one line, the clue names a shape of the drawing first, then a guide that a shape
   implies, then an axis. The start's guides come before a reference's.
 - A character that belongs in no number, such as a comma, a unit or an exponent's "e", stays in the
   field and is reported. So does a `<` in an angle that's been begun and isn't selected, or a
   line's end inside a number. CR and LF at either end of what `type_keys` is given are ignored, and
   so is ASCII white space around a number. A field with only white space is blank.
-- A line of no length, or an arc of no radius, can be snapped to and adopted, but gives no direction.
-  A number that isn't finite, or a negative radius, is refused.
+- A line no longer than the tolerance, or an arc of no more radius, can be snapped to and adopted,
+  but gives no direction. A number that isn't finite, or a negative radius, is refused.

@@ -33,7 +33,7 @@ demo/main.stet draws a whole bracket. Build it with `stet build demo/main.stet -
 ## Calls
 | Call | When |
 |-|-|
-| `Entry.new(shapes, reach, settings)` | Once. `reach` is the snapping distance in the drawing's units. The optional `Settings` has `pause` (400 ms), `max_references` (4) and `decimal_places` (2). |
+| `Entry.new(shapes, reach, settings)` | Once. `reach` is the snapping distance in the drawing's units. The optional `Settings` has `pause` (400 ms), `max_references` (4), `decimal_places` (2) and `tolerance` (a millionth). |
 | `move_pointer(to, now)` | The pointer moves. `now` is a Duration on any clock that doesn't go back. |
 | `tick(now)` | On each frame, or at the time that `next_tick()` gives, so that a pause is noticed. |
 | `type_keys(keys)` | Characters are typed. Tab changes field, `<` goes to the angle, Backspace deletes, and Escape clears. |
@@ -66,8 +66,13 @@ the pointer supplies the rest, and the nearest wins among its own kind:
 
 A typed length with the pointer on the base snaps to nothing, and goes along the x axis.
 
-Places less than the *tolerance* apart are the same place. That's a millionth of a unit, plus 1e-14
-of the larger coordinate.
+Places less than the *tolerance* apart are the same place. That's the setting, plus 1e-14 of the
+larger coordinate. The setting is a millionth of a unit by default, and its type only holds finite
+numbers of at least that, so check a user's own with `Tolerance.of`. No coordinate is rounded to it.
+
+It never loosens what's typed. A typed value is met to a millionth, plus the same allowance, and a
+length below the setting can be typed. If a guide only comes within the tolerance of meeting a typed
+value, the point has the value, and is within the tolerance of the guide.
 
 The *margin* is a hundredth of the reach, or the tolerance if that's more. With exactly one value
 typed, these are passed over, and the next best clue decides:
@@ -78,6 +83,20 @@ typed, these are passed over, and the next best clue decides:
 So a real detail that's this near the base can't steer a value either, until you zoom in. And a
 drawing that's off by more than the margin can still steer one by its rounding.
 
+### Rounded drawings
+Set the tolerance to 2 in the last decimal place that was saved. If the arcs' angles were rounded
+too, add 1 in that place for every 50 units of the largest radius.
+
+| Decimals | With exact angles, or no arcs | With rounded angles, and radii up to 400 |
+|-|-|-|
+| 6 | 0.000002 | 0.00001 |
+| 4 | 0.0002 | 0.001 |
+| 3 | 0.002 | 0.01 |
+
+A shape that's no bigger than the tolerance gives no direction. And a direction is never taken to be
+off by more than a thousandth of a radian, so a piece of a wall that's shorter than 1,500 in the last
+place (1.5 units at three decimals) can still seem to cross another.
+
 ## How sure it is
 ### Proved
 The proofs are about calls that return. They take distances, directions and crossings as the code
@@ -86,21 +105,23 @@ works them out, so none of them shows that the geometry is right.
 | What's proved | Where the proof stops |
 |-|-|
 | With both values typed, the point is worked out from them and the base alone. A length of zero gives the base. A length alone, with the pointer on the base, goes along the x axis. | That such values give a point, and not a problem, is only tested. |
-| No point is proposed while a field holds text that isn't read as a number, a negative length, a length above zero but within the tolerance, a zero length with an angle, or a value with nothing to measure from. The reason that's given is true. | That `out_of_range` is only given when it has to be is only tested. |
+| No point is proposed while a field holds text that isn't read as a number, a negative length, a length above zero but within a millionth, a zero length with an angle, or a value with nothing to measure from. The reason that's given is true. | That `out_of_range` is only given when it has to be is only tested. |
 | With nothing typed, a pointer at a finite place always gives a point. | |
 | A key that doesn't delete or change field goes into the field in focus. Changing field leaves the text alone, and selects it unless it's blank. The next character replaces what's selected, and doesn't move a pinned base. | Backspace and Escape, which field a key goes to, and that `type_keys` passes on each key but Enter are only tested. |
 | Text is never read as a number if it has anything but digits, white space and `. / + -`. | Which number is read is only tested. |
+| An endpoint or a center within a hundredth of the reach from the base never steers a typed value. | The rest of what the margin passes over is only tested. |
 | Every point names a clue. Of the clues that were found and that agree with a typed value, the one that's named is never of a lower kind than another. So a crossing beats a single guide. The exception is a typed length with the pointer on its base. | That the point is where its clue says, and which clues agree with a typed value, are only tested. |
 | The endpoint or center that's named is the nearest of those. So is a single guide, to within the tolerance. | That the nearest crossing wins is only tested, apart from the step that picks between one pair's two. |
 | The search for guides returns none that's out of reach. Of the shapes whose bounds are near the pointer and the guides that were extended, it drops none that's within reach. | That the bounds enclose a shape, which guides are extended, that every endpoint and center within reach is found, and that all of these are passed on to be chosen from are only tested. |
 | `place` returns exactly the point that `propose` shows. If that shows a problem, `place` fails with it and changes nothing. | |
-| Every reference is an endpoint or a center of the current drawing. A pause begins only when the pointer moves, over the nearest one that's found within reach. It's adopted when the pause is over and no sooner, and nothing else is. Typing, a tick or a tremble doesn't cut the pause short. There are never more than `max_references`. | That the drawing holds the shapes that you gave, which reference makes room, that a pause adopts only once, and that zooming or a new shape can end a pause are only tested. |
+| Every reference is an endpoint or a center of the current drawing. A pause begins only when the pointer moves, over the nearest one that's found within reach. It's adopted when the pause is over and no sooner, and nothing else is. Typing, a tick or a tremble doesn't cut the pause short. There are never more than `max_references`. | That the drawing holds the shapes that you gave, that two references within the tolerance are one, which reference makes room, that a pause adopts only once, and that zooming or a new shape can end a pause are only tested. |
 | `place` and `start_from` clear the fields, the references and the pinned base. `set_shapes` and `forget_references` clear the references. Only keys, `place` and `start_from` change what's typed, or the base that it's pinned to. | That the other calls clear no references is only tested. |
 | Every proposal has the references and the base, even beside a problem. A problem has no clues or construction lines. | |
 
 ### Checked on every call
-The point is finite, and has each typed value to within the tolerance. It's proved that nothing gets
-past this check. A point that fails it is reported as `out_of_range`.
+The point is finite, and has each typed value to within a millionth, whatever the tolerance. With
+only an angle typed, it's more than a hundredth of the reach from the base. It's proved that nothing
+gets past this check. A point that fails it is reported as `out_of_range`.
 
 ### Only tested
 Besides the right-hand column: all of the geometry, the one-degree rule, the fields, the construction
@@ -110,12 +131,14 @@ lines, which shapes are refused, and that nothing panics.
 - Typed values are tried at scales from 1e-4 to 1e14, and snapping is repeated at a surveyor's
   coordinates.
 - Bases and shapes are moved by less than the tolerance, to see that this doesn't steer a typed value
-  or make up a crossing.
+  or make up a crossing. So are lines within the margin, at many zooms.
+- A drawing that's enlarged along with its tolerance has to snap the same. The advice on decimals is
+  tried on the corners of rounded arcs.
 - Reading a number is compared with a plain reader, on every text of up to six characters from a set
   of nine.
 
 ## Speed
 A move and a proposal together took about 1.3 ms with 100,000 shapes, and 15 ms with a million. The
-time also grows with the square of the number of guides within reach, and was 50 ms with 2,000.
+guides within reach aren't limited, and the time grows with their square. It was 50 ms with 2,000.
 With a typed value, it took 0.7 s beside a start where 2,000 lines end, and 2.5 s with 20,000
 lines within reach behind a typed angle.

@@ -75,6 +75,7 @@ const line_ends = ascii_set("\r\n")
 pub type Entry {
   drawing: Drawing,
   reach: Reach,
+  tolerance: Tolerance,
   decimal_places: DecimalPlaces,
   // The point that the next one follows, such as the first end of the line that's being drawn.
   pub readonly start: Point? = none,
@@ -96,6 +97,8 @@ pub type Entry {
   claim every pub method {
     @references.pause == (old self).references.pause
       and @references.capacity == (old self).references.capacity
+      and identical(@references.tolerance, (old self).references.tolerance)
+      and identical(@tolerance, (old self).tolerance)
   }
 
   // Only a pause adds a reference, and only a move begins a pause.
@@ -123,13 +126,16 @@ pub fn Entry.new(shapes: [Shape], reach: Reach, settings: Settings = Settings {}
   claim if succeeds {
     result.references.pause == settings.pause
       and result.references.capacity == settings.max_references
+      and identical(result.references.tolerance, settings.tolerance)
+      and identical(result.tolerance, settings.tolerance)
   }
 
   Entry {
     drawing: Drawing.new(shapes),
     reach,
+    tolerance: settings.tolerance,
     decimal_places: settings.decimal_places,
-    references: References.new(settings.pause, settings.max_references),
+    references: References.new(settings.pause, settings.max_references, settings.tolerance),
   }
 }
 
@@ -157,7 +163,7 @@ pub fn Entry.set_shapes(edit self, shapes: [Shape]) fails BadShape {
   }
 
   @drawing = Drawing.new(shapes)
-  @references = References.new(@references.pause, @references.capacity)
+  @references = References.new(@references.pause, @references.capacity, @references.tolerance)
 }
 
 // Call this when the view is zoomed, so that the reach stays the same size on the screen.
@@ -380,7 +386,7 @@ spec fn Entry.typed_number(self, field: FieldName) -> F64? {
 // The length, if it's above zero and is all that's typed, and the pointer is on the base.
 spec fn Entry.length_without_direction(self) -> F64? {
   length = try @typed_number(:length)
-  is_on_base = (try @base()).is_at(try @pointer)
+  is_on_base = (try @base()).is_at(try @pointer, @tolerance)
   if length > 0.0 and @typing.text_of(:angle) is none and is_on_base { length } else { none }
 }
 
@@ -409,22 +415,25 @@ fn Entry.try_to_propose(self) -> Proposal fails Problem {
   Proposal {
     outcome: :point(chosen.point),
     clues: clues_for(typed, chosen),
-    construction_lines: construction_lines(typed, chosen),
-    fields: measured_fields(@typing, @base(), chosen.point, @decimal_places),
+    construction_lines: construction_lines(typed, chosen, @tolerance),
+    fields: measured_fields(@typing, @base(), chosen.point, @decimal_places, @tolerance),
     references: @references.adopted,
     base: @base(),
   }
 }
 
-fn Entry.constraint(self) -> Constraint fails Problem { read_constraint(@typing, @base(), @reach) }
+fn Entry.constraint(self) -> Constraint fails Problem {
+  read_constraint(@typing, @base(), @reach, @tolerance)
+}
 
 fn Entry.surroundings(self) -> Surroundings? {
   pointer = try @pointer
   Surroundings {
     pointer,
     reach: @reach,
+    tolerance: @tolerance,
     key_points: @drawing.key_points_near(pointer, @reach),
-    tracks: tracks_near(@drawing, @origins(), pointer, @reach),
+    tracks: tracks_near(@drawing, @origins(), pointer, @reach, @tolerance),
   }
 }
 

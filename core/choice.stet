@@ -4,7 +4,7 @@ import ./constraint { Constraint, Problem }
 import ./curves { crossings }
 import ./drawing { KeyPoint }
 import ./guides { Guide, Track }
-import ./plane { Point }
+import ./plane { Point, Tolerance }
 
 // Something that helped to decide the point. Beside a typed value, the point is aimed at a key
 // point or a crossing, and needn't be on it.
@@ -34,6 +34,7 @@ Clue is Shown {
 pub data Surroundings {
   pointer: Point,
   reach: F64,
+  tolerance: Tolerance,
   key_points: List<KeyPoint>,
   tracks: List<Track>,
 }
@@ -74,7 +75,7 @@ pub spec fn is_best_clue(constraint: Constraint, near: Surroundings, clue: Clue)
     :guide(guide) => has_no_key_point(constraint, near)
       and has_no_crossing(constraint, near)
       and is_nearest_guide(constraint, near, guide)
-    :pointer => constraint.lacks_direction(near.pointer)
+    :pointer => constraint.lacks_direction(near.pointer, near.tolerance)
       or (has_no_key_point(constraint, near)
         and has_no_crossing(constraint, near)
         and has_no_guide(constraint, near))
@@ -98,7 +99,7 @@ spec fn stay_apart(
   first: Track,
   second: Track,
 ) -> Bool {
-  every point in crossings(first.curve, second.curve) {
+  every point in crossings(first.curve, second.curve, near.tolerance) {
     not (near.pointer.distance_to(point) <= near.reach
       and constraint.can_aim_at_crossing(first.curve, second.curve, point))
   }
@@ -112,7 +113,7 @@ pub spec fn has_no_key_point(constraint: Constraint, near: Surroundings) -> Bool
 // None of the guides can be met.
 pub spec fn has_no_guide(constraint: Constraint, near: Surroundings) -> Bool {
   every track in near.tracks {
-    constraint.meet(track.curve, near.pointer, near.reach) is none
+    constraint.meet(track.curve, near.pointer, near.reach, near.tolerance) is none
   }
 }
 
@@ -131,14 +132,14 @@ pub spec fn is_nearest_key_point(
 spec fn is_nearest_guide(constraint: Constraint, near: Surroundings, guide: Guide) -> Bool {
   any chosen in near.tracks {
     identical(chosen.guide, guide) and every other in near.tracks {
-      constraint.meet(other.curve, near.pointer, near.reach) is none
-        or not is_clearly_nearer(other, chosen.distance_to(near.pointer), near.pointer)
+      constraint.meet(other.curve, near.pointer, near.reach, near.tolerance) is none
+        or not is_clearly_nearer(other, chosen.distance_to(near.pointer), near)
     }
   }
 }
 
-spec fn is_clearly_nearer(track: Track, distance: F64, pointer: Point) -> Bool {
-  track.distance_to(pointer) < distance - pointer.tolerance()
+spec fn is_clearly_nearer(track: Track, distance: F64, near: Surroundings) -> Bool {
+  track.distance_to(near.pointer) < distance - near.pointer.tolerance(near.tolerance)
 }
 
 pub spec fn is_nearer(pointer: Point, one: Point, other: Point) -> Bool {
@@ -152,13 +153,13 @@ fn infer(constraint: Constraint, near: Surroundings) -> Choice {
 
   // On the base, the pointer is on all of the base's guides and favors neither end of any, so
   // snapping would leave the direction to their order and to rounding.
-  if not constraint.lacks_direction(near.pointer) {
+  if not constraint.lacks_direction(near.pointer, near.tolerance) {
     if nearest_key_point(constraint, near) is some(choice) { return choice }
     if nearest_crossing(constraint, near) is some(choice) { return choice }
     if nearest_guide(constraint, near) is some(choice) { return choice }
   }
 
-  point = constraint.follow(near.pointer, near.reach)
+  point = constraint.follow(near.pointer, near.reach, near.tolerance)
   Choice { point, target: point, inferred: :pointer }
 }
 
@@ -186,7 +187,7 @@ fn nearest_crossing(constraint: Constraint, near: Surroundings) -> Choice? {
   distances = near.tracks.map(track => track.distance_to(near.pointer))
   var best: Candidate? = none
   for i, first in near.tracks {
-    if not improves(best, distances[i], near.pointer) { continue }
+    if not improves(best, distances[i], near) { continue }
     for j in i + 1..near.tracks.size {
       invariant if best is some(found) {
         found.choice.inferred is some(:crossing(..)) and constraint.allows(found.choice.point)
@@ -198,11 +199,11 @@ fn nearest_crossing(constraint: Constraint, near: Surroundings) -> Choice? {
 
       invariant if best is none { crosses_none_until(constraint, near, i, j) }
 
-      if not improves(best, distances[j], near.pointer) { continue }
+      if not improves(best, distances[j], near) { continue }
       second = near.tracks[j]
       crossing = usable_crossing(constraint, near, first, second) else continue
       distance = near.pointer.distance_to(crossing)
-      if not improves(best, distance, near.pointer) { continue }
+      if not improves(best, distance, near) { continue }
       point = constraint.aim_at(crossing) else continue
       best = Candidate {
         choice: Choice { point, target: crossing, inferred: :crossing(first.guide, second.guide) },
@@ -229,13 +230,13 @@ fn usable_crossing(
 
   claim if result is some(point) {
     near.pointer.distance_to(point) <= near.reach
-      and every other in crossings(first.curve, second.curve) {
+      and every other in crossings(first.curve, second.curve, near.tolerance) {
         not constraint.can_aim_at_crossing(first.curve, second.curve, other)
           or not is_nearer(near.pointer, other, point)
       }
   }
 
-  crossings(first.curve, second.curve)
+  crossings(first.curve, second.curve, near.tolerance)
     .filter(
       point => near.pointer.distance_to(point) <= near.reach
         and constraint.can_aim_at_crossing(first.curve, second.curve, point)
@@ -264,14 +265,13 @@ fn nearest_guide(constraint: Constraint, near: Surroundings) -> Choice? {
     }
 
     invariant every done in 0..i {
-      constraint.meet(near.tracks[done].curve, near.pointer, near.reach) is none
-        or (best is some(found)
-          and not is_clearly_nearer(near.tracks[done], found.distance, near.pointer))
+      constraint.meet(near.tracks[done].curve, near.pointer, near.reach, near.tolerance) is none
+        or (best is some(found) and not is_clearly_nearer(near.tracks[done], found.distance, near))
     }
 
     distance = track.distance_to(near.pointer)
-    if not improves(best, distance, near.pointer) { continue }
-    point = constraint.meet(track.curve, near.pointer, near.reach) else continue
+    if not improves(best, distance, near) { continue }
+    point = constraint.meet(track.curve, near.pointer, near.reach, near.tolerance) else continue
     best = Candidate {
       choice: Choice { point, target: point, inferred: :guide(track.guide) },
       distance,
@@ -286,8 +286,12 @@ type Candidate { choice: Choice, distance: F64 }
 
 // A tie goes to the earlier candidate, so rounding doesn't make the clue flicker between guides
 // that lie along one line.
-fn improves(best: Candidate?, distance: F64, pointer: Point) -> Bool {
-  if best is some(earlier) { distance < earlier.distance - pointer.tolerance() } else { true }
+fn improves(best: Candidate?, distance: F64, near: Surroundings) -> Bool {
+  if best is some(earlier) {
+    distance < earlier.distance - near.pointer.tolerance(near.tolerance)
+  } else {
+    true
+  }
 }
 
 // Returns the clues that decided a choice, strongest first.

@@ -1,7 +1,7 @@
 // What the typed values demand of the point, and why sometimes no point will do.
 
 import ./curves { Arc, Curve, Straight, crossings, stay_together }
-import ./plane { Point, cross, direction_at, dot }
+import ./plane { Point, Tolerance, cross, direction_at, dot }
 import ./typing { FieldName, Typing, read_number }
 
 // Why there's no point to place.
@@ -33,14 +33,18 @@ pub type Constraint = free | length(Base, F64) | angle(Base, F64) | both(Point, 
 // may only be off it by rounding, so it mustn't supply the other value.
 pub data Base { at: Point, margin: F64 }
 
-fn Base.new(at: Point, reach: F64) -> Base {
-  Base { at, margin: max(reach / 100.0, at.tolerance()) }
+fn Base.new(at: Point, reach: F64, tolerance: Tolerance) -> Base {
+  Base { at, margin: max(reach / 100.0, at.tolerance(tolerance)) }
 }
 
 fn Base.is_clear_of(self, point: Point) -> Bool { @at.distance_to(point) > @margin }
 
-pub fn read_constraint(typing: Typing, measured_from: Point?, reach: F64) -> Constraint
-    fails Problem {
+pub fn read_constraint(
+  typing: Typing,
+  measured_from: Point?,
+  reach: F64,
+  tolerance: Tolerance,
+) -> Constraint fails Problem {
   length = read_field(typing, :length)
   angle = read_field(typing, :angle)
   if length is some(distance) {
@@ -51,8 +55,8 @@ pub fn read_constraint(typing: Typing, measured_from: Point?, reach: F64) -> Con
   match (measured_from, length, angle) {
     (_, none, none) => :free
     (none, _, _) => fail :nothing_to_measure_from
-    (some(base), some(distance), none) => :length(Base.new(base, reach), distance)
-    (some(base), none, some(degrees)) => :angle(Base.new(base, reach), degrees)
+    (some(base), some(distance), none) => :length(Base.new(base, reach, tolerance), distance)
+    (some(base), none, some(degrees)) => :angle(Base.new(base, reach, tolerance), degrees)
     (some(base), some(distance), some(degrees)) => :both(base, distance, degrees)
   }
 }
@@ -80,14 +84,18 @@ pub fn Constraint.only_point(self) -> Point? {
 }
 
 // Says whether only a length is typed, and the pointer is on its base.
-pub fn Constraint.lacks_direction(self, pointer: Point) -> Bool {
-  self is :length(base, _) and base.at.is_at(pointer)
+pub fn Constraint.lacks_direction(self, pointer: Point, tolerance: Tolerance) -> Bool {
+  self is :length(base, _) and base.at.is_at(pointer, tolerance)
 }
 
 // Returns the point nearest to `target` that has the typed values. It's none if the target is
 // within the margin of the base, or isn't more than that ahead of it for an angle.
 pub fn Constraint.aim_at(self, target: Point) -> Point? {
   if self is :length(base, _) | :angle(base, _) and not base.is_clear_of(target) { return none }
+  @nearest_to(target)
+}
+
+fn Constraint.nearest_to(self, target: Point) -> Point? {
   point = match self {
     :free => target
     :length(base, length) => base.at + (try base.at.direction_to(target)) * length
@@ -111,19 +119,28 @@ pub fn Constraint.can_aim_at_crossing(self, first: Curve, second: Curve, crossin
 
 // Returns the point of a curve that has the typed values and is nearest to the pointer, if any
 // does.
-pub fn Constraint.meet(self, curve: Curve, pointer: Point, reach: F64) -> Point? {
+pub fn Constraint.meet(
+  self,
+  curve: Curve,
+  pointer: Point,
+  reach: F64,
+  tolerance: Tolerance,
+) -> Point? {
   claim if result is some(point) { @allows(point) }
 
   points: List<Point> = match self {
     :free => [curve.nearest_to(pointer)]
     // A shape may only be long enough on the far side of the base, which isn't where the drafter
     // is pointing.
-    :length(base, length) => crossings(curve, :round(Arc { center: base.at, radius: length }))
-      .filter(point => dot(point - base.at, pointer - base.at) >= 0.0)
+    :length(base, length) => @meetings(
+      curve,
+      :round(Arc { center: base.at, radius: length }),
+      tolerance,
+    ).filter(point => dot(point - base.at, pointer - base.at) >= 0.0)
     :angle(base, degrees) => {
       direction = direction_at(degrees)
       typed: Curve = :straight(Straight { origin: base.at, direction })
-      crossings(curve, typed)
+      @meetings(curve, typed, tolerance)
         .filter(point => not stay_together(curve, typed, base.at, point, base.margin))
         .filter(point => not runs_along(curve, direction) or pointer.distance_to(point) <= reach)
     }
@@ -131,6 +148,16 @@ pub fn Constraint.meet(self, curve: Curve, pointer: Point, reach: F64) -> Point?
   }
 
   points.filter(point => @allows(point)).min_by(point => pointer.distance_to(point))
+}
+
+// Returns where a curve meets `typed`, the curve of all the points that have the typed value. If it
+// only comes within the tolerance, by passing or by ending there, the point is still on `typed`.
+fn Constraint.meetings(self, curve: Curve, typed: Curve, tolerance: Tolerance) -> List<Point> {
+  crossings(curve.whole(), typed, tolerance).filter_map(place => {
+    if curve.spans(place, tolerance) and @allows(place) { return place }
+    point = try @nearest_to(curve.nearest_to(place))
+    if point.is_at(curve.nearest_to(point), tolerance) { point } else { none }
+  })
 }
 
 // Says whether a curve is a line within a degree of a direction. It was probably meant to be
@@ -141,11 +168,11 @@ fn runs_along(curve: Curve, direction: Point) -> Bool {
 
 // Like `aim_at`, but any pointer will do, since pointing badly mustn't overrule a typed value. With
 // no direction, a length goes along the x axis. An angle's point is at least one reach out.
-pub fn Constraint.follow(self, pointer: Point, reach: F64) -> Point {
+pub fn Constraint.follow(self, pointer: Point, reach: F64, tolerance: Tolerance) -> Point {
   match self {
     :free => pointer
     :length(base, length) =>
-      base.at + (base.at.direction_to(pointer) else Point { x: 1.0, y: 0.0 }) * length
+      base.at + (base.at.direction_to(pointer, tolerance) else Point { x: 1.0, y: 0.0 }) * length
     :angle(base, degrees) => {
       direction = direction_at(degrees)
       shortest = max(reach, 2.0 * base.margin)
@@ -155,8 +182,8 @@ pub fn Constraint.follow(self, pointer: Point, reach: F64) -> Point {
   }
 }
 
-// Says whether a point has the typed values, and for an angle alone, is beyond the margin. Every
-// point has to pass this before it's proposed.
+// Says whether a point has the typed values to a millionth, whatever the drawing's tolerance, and
+// for an angle alone, is beyond the margin. Every point has to pass this before it's proposed.
 pub fn Constraint.allows(self, point: Point) -> Bool {
   point.is_finite() and match self {
     :free => true
@@ -167,7 +194,7 @@ pub fn Constraint.allows(self, point: Point) -> Bool {
   }
 }
 
-// A length within the tolerance can't be told from zero, so no point has it, not even the base.
+// A length within a millionth can't be told from zero, so no point has it, not even the base.
 fn is_at_length(base: Point, length: F64, point: Point) -> Bool {
   base.distance_to(point).is_near(length, max(base.tolerance(), point.tolerance()))
     and (length == 0.0 or (length > base.tolerance() and not base.is_at(point)))

@@ -3,7 +3,7 @@ import ./helpers { Spot, at, is_close }
 fn typed(keys: Str, base: Point? = at(1, 2), reach: F64 = 0.5) -> Constraint {
   var typing = Typing.new()
   for key in keys.chars { typing.press(key) }
-  read_constraint(typing, base, reach)
+  read_constraint(typing, base, reach, 1e-6)
 }
 
 test "each field that isn't blank constrains the point" {
@@ -43,8 +43,8 @@ test "a target supplies what wasn't typed" {
 test "any pointer leads to a point with the typed value" (base: Spot, pointer: Spot, value: u16) {
   for keys in ["{value}/7", "<{value}/7"] {
     constraint = typed(keys, base.point())
-    expect constraint.allows(constraint.follow(pointer.point(), 0.5))
+    expect constraint.allows(constraint.follow(pointer.point(), 0.5, 1e-6))
     zoomed_in = typed(keys, base.point(), 1e-9)
-    expect zoomed_in.allows(zoomed_in.follow(base.point(), 1e-9))
+    expect zoomed_in.allows(zoomed_in.follow(base.point(), 1e-9, 1e-6))
   }
 }

@@ -3,7 +3,7 @@
 import ./choice { Choice }
 import ./constraint { Constraint }
 import ./guides { Guide }
-import ./plane { Point }
+import ./plane { Point, Tolerance, least_tolerance }
 
 pub type LineRole =
   // From the base to the point, along what was typed.
@@ -15,7 +15,11 @@ pub type LineRole =
 
 pub data ConstructionLine { role: LineRole, from: Point, to: Point }
 
-pub fn construction_lines(constraint: Constraint, choice: Choice) -> List<ConstructionLine> {
+pub fn construction_lines(
+  constraint: Constraint,
+  choice: Choice,
+  tolerance: Tolerance,
+) -> List<ConstructionLine> {
   var lines = List<ConstructionLine>()
   if constraint.base() is some(base) {
     lines.push(ConstructionLine { role: :typed, from: base, to: choice.point })
@@ -34,5 +38,12 @@ pub fn construction_lines(constraint: Constraint, choice: Choice) -> List<Constr
   }
 
   lines.push(ConstructionLine { role: :aim, from: choice.point, to: choice.target })
-  lines.filter(line => not line.from.is_at(line.to))
+
+  // A typed length can be shorter than the tolerance.
+  lines.filter(
+    line => not line.from.is_at(
+      line.to,
+      if line.role is :typed { least_tolerance } else { tolerance },
+    )
+  )
 }

@@ -1,6 +1,6 @@
 // Straight and round curves: the nearest point on one, and the points where two of them meet.
 
-import ./plane { Point, cross, direction_at, dot, quarter_turn }
+import ./plane { Point, Tolerance, cross, direction_at, dot, least_tolerance, quarter_turn }
 
 pub type Curve = straight(Straight) | round(Arc)
 
@@ -25,8 +25,8 @@ const most_play = 1e-3
 
 // Returns how far a line from `origin` to a point that's `length` away would turn, if both of those
 // moved by the tolerance.
-pub fn play_over(origin: Point, length: F64) -> F64 {
-  (2.0 * origin.tolerance() / length).clamp(least_play, most_play)
+pub fn play_over(origin: Point, length: F64, tolerance: Tolerance) -> F64 {
+  (2.0 * origin.tolerance(tolerance) / length).clamp(least_play, most_play)
 }
 
 pub fn Curve.nearest_to(self, point: Point) -> Point {
@@ -36,20 +36,29 @@ pub fn Curve.nearest_to(self, point: Point) -> Point {
   }
 }
 
+// Returns the whole line or circle that the curve is part of.
+pub fn Curve.whole(self) -> Curve {
+  match self {
+    :straight(Straight { origin, direction, play, .. }) =>
+      :straight(Straight { origin, direction, play })
+    :round(Arc { center, radius, .. }) => :round(Arc { center, radius })
+  }
+}
+
 // Returns the points where two curves cross or touch. Curves that run along each other have none.
-pub fn crossings(first: Curve, second: Curve) -> List<Point> {
+pub fn crossings(first: Curve, second: Curve, tolerance: Tolerance) -> List<Point> {
   var points = match (first, second) {
     (:straight(a), :straight(b)) => lines_meet(a, b)
-    (:straight(line), :round(arc)) => line_meets_circle(line, arc)
-    (:round(arc), :straight(line)) => line_meets_circle(line, arc)
+    (:straight(line), :round(arc)) => line_meets_circle(line, arc, tolerance)
+    (:round(arc), :straight(line)) => line_meets_circle(line, arc, tolerance)
     (:round(a), :round(b)) => if a.radius <= b.radius {
-      circles_meet(a, b)
+      circles_meet(a, b, tolerance)
     } else {
-      circles_meet(b, a)
+      circles_meet(b, a, tolerance)
     }
   }
 
-  points.retain(point => first.spans(point) and second.spans(point))
+  points.retain(point => first.spans(point, tolerance) and second.spans(point, tolerance))
   points
 }
 
@@ -68,11 +77,13 @@ fn Curve.passes(self, point: Point, margin: F64) -> Bool {
 }
 
 // Says whether a point of the curve's whole line or circle is between the curve's ends.
-fn Curve.spans(self, point: Point) -> Bool {
+pub fn Curve.spans(self, point: Point, tolerance: Tolerance) -> Bool {
   match self {
-    :straight(line) =>
-      line.low - point.tolerance() <= line.position_of(point) <= line.high + point.tolerance()
-    :round(arc) => arc.spans(point)
+    :straight(line) => {
+      slack = point.tolerance(tolerance)
+      line.low - slack <= line.position_of(point) <= line.high + slack
+    }
+    :round(arc) => arc.spans(point, tolerance)
   }
 }
 
@@ -98,16 +109,16 @@ pub fn Arc.from(self) -> Point { @point_at(@start) }
 
 pub fn Arc.to(self) -> Point { @point_at(@start + @sweep) }
 
-fn Arc.spans(self, point: Point) -> Bool {
+fn Arc.spans(self, point: Point, tolerance: Tolerance) -> Bool {
   if @is_circle() { return true }
   turned = ((@center.angle_to(point) - @start) * (1.0).copysign(@sweep)).floor_mod(360.0)
-  turned <= @sweep.abs() or point.is_at(@from()) or point.is_at(@to())
+  turned <= @sweep.abs() or point.is_at(@from(), tolerance) or point.is_at(@to(), tolerance)
 }
 
 fn Arc.nearest_to(self, point: Point) -> Point {
   direction = @center.direction_to(point) else return @from()
   on_circle = @center + direction * @radius
-  if @spans(on_circle) { return on_circle }
+  if @spans(on_circle, least_tolerance) { return on_circle }
   if point.distance_to(@from()) <= point.distance_to(@to()) { @from() } else { @to() }
 }
 
@@ -130,28 +141,30 @@ fn meeting_point(a: Straight, b: Straight) -> Point {
   }
 }
 
-fn line_meets_circle(line: Straight, circle: Arc) -> List<Point> {
+fn line_meets_circle(line: Straight, circle: Arc, tolerance: Tolerance) -> List<Point> {
   foot = line.foot_of(circle.center)
   offset = foot.distance_to(circle.center)
-  if offset.is_near(circle.radius, foot.tolerance()) { return [foot] }
+  if touches(circle, offset, foot.tolerance(tolerance)) { return [foot] }
   chord_ends(foot, line.direction, offset, circle.radius)
 }
 
 // This works from the smaller circle, since rounding in the larger one's radius could swamp it.
-fn circles_meet(small: Arc, large: Arc) -> List<Point> {
-  direction = small.center.direction_to(large.center) else return []
+fn circles_meet(small: Arc, large: Arc, tolerance: Tolerance) -> List<Point> {
+  direction = small.center.direction_to(large.center, tolerance) else return []
   gap = small.center.distance_to(large.center)
-  tolerance = small.center.tolerance()
-  if gap.is_near(large.radius + small.radius, tolerance) {
-    return [small.center + direction * small.radius]
-  }
-
-  if gap.is_near(large.radius - small.radius, tolerance) {
-    return [small.center - direction * small.radius]
+  outside = gap - large.radius
+  if touches(small, outside.abs(), small.center.tolerance(tolerance)) {
+    return [small.center + direction * small.radius.copysign(outside)]
   }
 
   offset = ((gap - large.radius) * (gap + large.radius) + small.radius * small.radius) / (2.0 * gap)
   chord_ends(small.center + direction * offset, quarter_turn(direction), offset.abs(), small.radius)
+}
+
+// Says whether what passes `offset` from a circle's center just touches it. A typed length's circle
+// can be smaller than the tolerance, and what goes through its center still cuts it twice.
+fn touches(circle: Arc, offset: F64, slack: F64) -> Bool {
+  offset.is_near(circle.radius, slack) and offset > min(circle.radius, slack)
 }
 
 // Returns the ends of the chord whose middle is `offset` from a circle's center, if that's inside.

@@ -1,7 +1,7 @@
 // The caller's lines and arcs, and what lies near a point among them.
 
 import ./curves { Arc, Curve, Straight, play_over }
-import ./plane { Point }
+import ./plane { Point, Tolerance }
 
 pub data Line { from: Point, to: Point }
 
@@ -104,15 +104,15 @@ fn ends(from: Point, to: Point, shape: Size) -> List<KeyPoint> {
 }
 
 // Returns none for a shape that's just a dot, as imported drawings often have. It has no direction.
-pub fn Drawing.curve_of(self, shape: Size) -> Curve? {
+pub fn Drawing.curve_of(self, shape: Size, tolerance: Tolerance) -> Curve? {
   match @shapes[shape] {
     :line(Line { from, to }) => {
-      direction = try from.direction_to(to)
+      direction = try from.direction_to(to, tolerance)
       length = from.distance_to(to)
-      play = play_over(from, length)
+      play = play_over(from, length, tolerance)
       :straight(Straight { origin: from, direction, low: 0.0, high: length, play })
     }
-    :arc(arc) => if arc.radius <= arc.center.tolerance() { none } else { :round(arc) }
+    :arc(arc) => if arc.radius <= arc.center.tolerance(tolerance) { none } else { :round(arc) }
   }
 }
 

@@ -25,7 +25,7 @@ test "every endpoint within reach is found, and no other" (lines: List<(Spot, Sp
 test "a dot has a place but no curve" {
   drawing = Drawing.new([each(line_from(at(1, 1), at(1, 1)), arc_around(at(1, 1), 0))])
   expect not drawing.key_points_near(at(1, 1), 0.5).is_empty()
-  expect drawing.curve_of(0) is none
+  expect drawing.curve_of(0, 1e-6) is none
 }
 
 test "a bad shape is refused by its position" {

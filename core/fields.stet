@@ -1,7 +1,7 @@
 // The length and angle fields that are shown beside the cursor.
 
 import ./constraint { Problem }
-import ./plane { Point }
+import ./plane { Point, Tolerance, least_tolerance }
 import ./typing { FieldName, Typing }
 
 pub type DecimalPlaces = Int where 0 <= it <= 15
@@ -24,10 +24,16 @@ pub fn measured_fields(
   base: Point?,
   point: Point,
   places: DecimalPlaces,
+  tolerance: Tolerance,
 ) -> List<Field> {
+  // A typed length has an angle, even if it's shorter than the tolerance.
+  shortest = if typing.is_blank() { tolerance } else { least_tolerance }
   FieldName.all.map(name => {
     var field = typed_field(typing, name)
-    if not field.is_typed and base is some(from) { field.text = measure(name, from, point, places) }
+    if not field.is_typed and base is some(from) {
+      field.text = measure(name, from, point, places, shortest)
+    }
+
     field
   })
 }
@@ -53,10 +59,16 @@ fn typed_field(typing: Typing, name: FieldName) -> Field {
   }
 }
 
-fn measure(name: FieldName, base: Point, point: Point, places: DecimalPlaces) -> Text {
+fn measure(
+  name: FieldName,
+  base: Point,
+  point: Point,
+  places: DecimalPlaces,
+  shortest: Tolerance,
+) -> Text {
   match name {
     :length => base.distance_to(point).to_fixed(places)
-    :angle if base.is_at(point) => ""
+    :angle if base.is_at(point, shortest) => ""
     // Rounding comes first, so that 359.999 is shown as 0.00.
     :angle => base.angle_to(point).round_to(places).floor_mod(360.0).to_fixed(places)
   }

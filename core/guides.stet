@@ -2,7 +2,7 @@
 
 import ./curves { Arc, Curve, Straight, crossings, least_play, play_over }
 import ./drawing { Drawing }
-import ./plane { Point, quarter_turn }
+import ./plane { Point, Tolerance, quarter_turn }
 
 // Something to snap to. A Point is where the guide was extended from, and a Size is the position of
 // the shape that gave it its direction.
@@ -48,23 +48,32 @@ pub fn Track.distance_to(self, point: Point) -> F64 { point.distance_to(@curve.n
 
 // Returns the guides within reach of the pointer. Several often lie along one line, so those that
 // tell the drafter most come first: the drawing's own shapes, then what they imply, then the axes.
-pub fn tracks_near(drawing: Drawing, origins: [Point], pointer: Point, reach: F64) -> List<Track> {
+pub fn tracks_near(
+  drawing: Drawing,
+  origins: [Point],
+  pointer: Point,
+  reach: F64,
+  tolerance: Tolerance,
+) -> List<Track> {
   claim every found in result { found.distance_to(pointer) <= reach }
   claim every shape in drawing.shapes_around(pointer, reach) {
-    if drawing.curve_of(shape) is some(curve) {
+    if drawing.curve_of(shape, tolerance) is some(curve) {
       is_kept(Track { guide: :on_shape(shape), curve }, result, pointer, reach)
     }
   }
 
-  claim every implied in implied_tracks(drawing, origins) {
+  claim every implied in implied_tracks(drawing, origins, tolerance) {
     is_kept(implied, result, pointer, reach)
   }
 
   claim every axis in axis_tracks(origins) { is_kept(axis, result, pointer, reach) }
 
-  var tracks = drawing.shapes_around(pointer, reach)
-    .filter_map(shape => Track { guide: :on_shape(shape), curve: try drawing.curve_of(shape) })
-  tracks.append(implied_tracks(drawing, origins))
+  var tracks = drawing.shapes_around(pointer, reach).filter_map(shape => Track {
+    guide: :on_shape(shape),
+    curve: try drawing.curve_of(shape, tolerance),
+  })
+
+  tracks.append(implied_tracks(drawing, origins, tolerance))
   tracks.append(axis_tracks(origins))
   tracks.retain(candidate => candidate.distance_to(pointer) <= reach)
   tracks
@@ -83,44 +92,52 @@ fn axis_tracks(origins: [Point]) -> List<Track> {
 }
 
 // Every shape that ends or is centered at one origin lends its directions to all of them.
-fn implied_tracks(drawing: Drawing, origins: [Point]) -> List<Track> {
-  sources = Set.of(origins.flat_map(origin => shapes_at(drawing, origin))).keys()
-  origins.flat_map(origin => sources.flat_map(shape => tracks_from(origin, drawing, shape)))
+fn implied_tracks(drawing: Drawing, origins: [Point], tolerance: Tolerance) -> List<Track> {
+  sources = Set.of(origins.flat_map(origin => shapes_at(drawing, origin, tolerance))).keys()
+  origins.flat_map(
+    origin => sources.flat_map(shape => tracks_from(origin, drawing, shape, tolerance))
+  )
 }
 
-fn shapes_at(drawing: Drawing, point: Point) -> List<Size> {
-  drawing.key_points_near(point, point.tolerance()).map(key => key.shape)
+fn shapes_at(drawing: Drawing, point: Point, tolerance: Tolerance) -> List<Size> {
+  drawing.key_points_near(point, point.tolerance(tolerance)).map(key => key.shape)
 }
 
-fn tracks_from(origin: Point, drawing: Drawing, shape: Size) -> List<Track> {
-  match drawing.curve_of(shape) {
+fn tracks_from(origin: Point, drawing: Drawing, shape: Size, tolerance: Tolerance) -> List<Track> {
+  match drawing.curve_of(shape, tolerance) {
     some(:straight(line)) => {
-      is_in_line = origin.is_at(line.foot_of(origin))
+      is_in_line = origin.is_at(line.foot_of(origin), tolerance)
       along: Guide = if is_in_line { :extension(origin, shape) } else { :parallel(origin, shape) }
       [
         track(along, origin, line.direction, line.play),
         track(:perpendicular(origin, shape), origin, quarter_turn(line.direction), line.play),
       ]
     }
-    some(:round(arc)) => arc_tracks(origin, arc, shape)
+    some(:round(arc)) => arc_tracks(origin, arc, shape, tolerance)
     none => []
   }
 }
 
 // Leaves out the lines that would only meet the part of the circle that isn't drawn.
-fn arc_tracks(origin: Point, arc: Arc, shape: Size) -> List<Track> {
-  inward = origin.direction_to(arc.center) else return []
-  var tracks = tangent_tracks(origin, inward, arc, shape)
-  play = play_over(origin, origin.distance_to(arc.center))
+fn arc_tracks(origin: Point, arc: Arc, shape: Size, tolerance: Tolerance) -> List<Track> {
+  inward = origin.direction_to(arc.center, tolerance) else return []
+  var tracks = tangent_tracks(origin, inward, arc, shape, tolerance)
+  play = play_over(origin, origin.distance_to(arc.center), tolerance)
   tracks.push(track(:perpendicular(origin, shape), origin, inward, play))
-  tracks.filter(candidate => not crossings(candidate.curve, :round(arc)).is_empty())
+  tracks.filter(candidate => not crossings(candidate.curve, :round(arc), tolerance).is_empty())
 }
 
-fn tangent_tracks(origin: Point, inward: Point, circle: Arc, shape: Size) -> List<Track> {
+fn tangent_tracks(
+  origin: Point,
+  inward: Point,
+  circle: Arc,
+  shape: Size,
+  tolerance: Tolerance,
+) -> List<Track> {
   guide: Guide = :tangent(origin, shape)
   distance = origin.distance_to(circle.center)
-  if distance.is_near(circle.radius, origin.tolerance()) {
-    return [track(guide, origin, quarter_turn(inward), play_over(origin, distance))]
+  if distance.is_near(circle.radius, origin.tolerance(tolerance)) {
+    return [track(guide, origin, quarter_turn(inward), play_over(origin, distance, tolerance))]
   }
 
   if distance < circle.radius { return [] }
@@ -128,7 +145,7 @@ fn tangent_tracks(origin: Point, inward: Point, circle: Arc, shape: Size) -> Lis
   ahead = inward * (length / distance)
   aside = quarter_turn(inward) * (circle.radius / distance)
   [ahead + aside, ahead - aside].map(
-    direction => track(guide, origin, direction, play_over(origin, length))
+    direction => track(guide, origin, direction, play_over(origin, length, tolerance))
   )
 }
 

@@ -2,7 +2,7 @@ import ./drawing { Shape }
 import ./helpers { arc_around, at, line_from }
 
 fn guides_at(pointer: Point, shapes: [Shape], origins: [Point]) -> List<Guide> {
-  tracks_near(Drawing.new(shapes), origins, pointer, 1e-9).map(found => found.guide)
+  tracks_near(Drawing.new(shapes), origins, pointer, 1e-9, 1e-6).map(found => found.guide)
 }
 
 test "a line's end extends it, and has a perpendicular and the axes" {

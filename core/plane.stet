@@ -15,15 +15,19 @@ pub fn Point.is_finite(self) -> Bool { @x.is_finite() and @y.is_finite() }
 
 pub fn Point.distance_to(self, other: Point) -> F64 { (other.x - @x).hypot(other.y - @y) }
 
-// Returns how far apart two places near this one can be, and still count as the same place. The
-// second term takes over far from the origin, where floats are coarser than the first.
-pub fn Point.tolerance(self) -> F64 { 1e-6 + 1e-14 * max(@x.abs(), @y.abs()) }
+// Returns the tolerance near this place. The second term takes over far from the origin, where
+// floats are coarser than the first.
+pub fn Point.tolerance(self, setting: Tolerance = least_tolerance) -> F64 {
+  setting + 1e-14 * max(@x.abs(), @y.abs())
+}
 
-pub fn Point.is_at(self, other: Point) -> Bool { @distance_to(other) <= @tolerance() }
+pub fn Point.is_at(self, other: Point, tolerance: Tolerance = least_tolerance) -> Bool {
+  @distance_to(other) <= @tolerance(tolerance)
+}
 
 // Returns the step of length 1 toward `other`, or none if that's the same place.
-pub fn Point.direction_to(self, other: Point) -> Point? {
-  if @is_at(other) { none } else { (other - self) / @distance_to(other) }
+pub fn Point.direction_to(self, other: Point, tolerance: Tolerance = least_tolerance) -> Point? {
+  if @is_at(other, tolerance) { none } else { (other - self) / @distance_to(other) }
 }
 
 // Returns the angle at which `other` lies, which is at least 0 and less than 360.

@@ -1,6 +1,7 @@
 // Adopts the endpoints and centers that the pointer pauses over.
 
 import ./drawing { KeyPoint }
+import ./plane { Tolerance }
 
 pub type Capacity = Int where it >= 1
 
@@ -10,14 +11,15 @@ pub data Stay { over: KeyPoint, since: Duration, is_spent: Bool = false }
 pub type References {
   pub readonly pause: Duration,
   pub readonly capacity: Capacity,
+  pub readonly tolerance: Tolerance,
   // The oldest is first.
   pub readonly adopted: List<KeyPoint> = [],
   pub readonly stay: Stay? = none,
 }
   claim @adopted.size <= @capacity
 
-pub fn References.new(pause: Duration, capacity: Capacity) -> References {
-  References { pause, capacity }
+pub fn References.new(pause: Duration, capacity: Capacity, tolerance: Tolerance) -> References {
+  References { pause, capacity, tolerance }
 }
 
 // Notes what the pointer has moved over. Trembling over one place doesn't restart the pause.
@@ -31,7 +33,7 @@ pub fn References.hover(edit self, over: KeyPoint?, now: Duration) {
 
 pub fn References.leave_unless_over(edit self, over: KeyPoint?) {
   stay = @stay else return
-  if not (over is some(key) and key.at.is_at(stay.over.at)) { @stay = none }
+  if not (over is some(key) and key.at.is_at(stay.over.at, @tolerance)) { @stay = none }
 }
 
 // Returns when the point under the pointer will be adopted, if the pointer stays there.
@@ -48,7 +50,7 @@ pub fn References.wait_until(edit self, now: Duration) {
   stay = @stay else return
   if stay.is_spent or now < stay.since + @pause { return }
   @stay = Stay { ..stay, is_spent: true }
-  @adopted.retain(key => not key.at.is_at(stay.over.at))
+  @adopted.retain(key => not key.at.is_at(stay.over.at, @tolerance))
   if @adopted.size >= @capacity { _ = @adopted.remove(0) }
   @adopted.push(stay.over)
 }
@@ -79,7 +81,7 @@ pub spec fn References.has_moved_over(
 ) -> Bool {
   key = over else return @stay is none
   stay = @stay else return false
-  if before.stay is some(held) and key.at.is_at(held.over.at) {
+  if before.stay is some(held) and key.at.is_at(held.over.at, @tolerance) {
     identical(stay.over, held.over)
       and stay.since == held.since
       and if now < held.since + before.pause { stay.is_spent == held.is_spent }

@@ -2,7 +2,7 @@
 
 import pointentry { Arc, Entry, Point, Settings, Shape, Tolerance }
 import ../core/helpers { Spot, arc_around, at, is_close, line_from }
-import ./drafting { pause_over, proposed, proposes }
+import ./drafting { adopted, pause_over, proposed, proposes, texts }
 import ./geometry { Course, Degrees, Drawn, Radius, Twelfths, along, heading, size, unit }
 
 // An entry with a reach of 2.
@@ -43,6 +43,49 @@ test "two pieces of one wall don't cross at three decimals" {
   expect proposed(entry) is some(point) and size(point - at(35.620, 20.565)) <= 0.002
 }
 
+test "places within the tolerance are one reference and one pause, and aren't moved" {
+  (first, second) = (at(10, 0), at(10.0004, 0.0003))
+  shapes = [line_from(at(0, 0), first), line_from(second, at(30, 30))]
+  var entry = entry_with(0.001, shapes)
+  entry.set_shapes(shapes)
+  entry.move_pointer(at(9.5, 0), 0s)
+  entry.move_pointer(at(10.5, 0), 300ms)
+  entry.tick(400ms)
+  expect adopted(entry) == [first]
+  pause_over(edit entry, [at(0, 0), second])
+  expect adopted(entry) == [at(0, 0), second]
+  expect entry.place() == second
+}
+
+test "a length below the tolerance follows a guide through the base, and is shown" {
+  shape = each(line_from(at(0, -50), at(0, 50)), arc_around(at(-500, 0), 500))
+  var entry = entry_with(0.001, [shape], at(0, 0))
+  entry.move_pointer(at(-0.4, 20), 0s)
+  entry.type_keys("0.0005")
+  expect proposed(entry) is some(point) and is_close(point, at(0, 0.0005))
+  expect entry.propose().clues.last() == :guide(:on_shape(0))
+  expect texts(entry) == ["0.0005", "90.00"]
+  expect entry.propose().construction_lines.map(line => line.role) == [:typed]
+}
+
+test "a pointer within the tolerance of the base is on it" {
+  var entry = entry_with(0.001, [line_from(at(0, 0.0004), at(0, 0.0004))], at(0, 0))
+  entry.move_pointer(at(0, 0.0009), 0s)
+  expect texts(entry) == ["0.00", ""]
+  entry.type_keys("50")
+  expect proposed(entry) == at(50, 0)
+  entry.move_pointer(at(0, 0.0011), 0s)
+  expect proposed(entry) == at(0, 50)
+}
+
+test "the margin is the tolerance, if that's more than a hundredth of the reach" {
+  (x, counts) = each((0.099, false), (0.101, true))
+  var entry = entry_with(0.1, [line_from(at(x, 0), at(x, 0))], at(0, 0))
+  entry.move_pointer(at(1, 0), 0s)
+  entry.type_keys(each("20", "<0"))
+  expect (entry.propose().clues is [_, :key_point(_)]) == counts
+}
+
 type Decimals = Int where 2 <= it <= 6
 
 fn rounded(point: Point, places: Decimals) -> Point {
@@ -69,7 +112,9 @@ test "README.md's tolerance keeps an arc's tangent at a corner, at any number of
   tolerance = (2.0 + radius / 50.0) / (10.0).powi(places)
   line = line_from(corner, rounded(corner + unit(start + sweep + 40.0) * 50.0, places))
   var entry = entry_with(tolerance, [arc, line], corner)
-  entry.move_pointer(corner + unit(start + sweep + 90.0) * 500.0, 0s)
+
+  // The pointer is right on the tangent, or an axis that's nearly along it could be nearer.
+  entry.move_pointer(corner + unit(heading(corner - rounded(center, places)) + 90.0) * 500.0, 0s)
   expect entry.propose().clues == [:guide(:tangent(corner, 0))]
 }
 
@@ -175,9 +220,8 @@ fn shape_of(course: Course) -> Shape {
   }
 }
 
-test "a shape that comes within the tolerance of a typed value meets it, and no other does" (
-  degrees: Degrees,
-) {
+test "a shape that comes within the tolerance of a typed value meets it, and no other does" {
+  degrees = each(0..360)
   (gap, is_met) = each((0.0009, true), (0.0011, false))
   (turn, place) = (F64(degrees) + 0.5, unit(F64(degrees) + 0.5) * 50.0)
   (ahead, aside) = (unit(turn), unit(turn + 90.0))
@@ -190,7 +234,7 @@ test "a shape that comes within the tolerance of a typed value meets it, and no 
       place + aside * 5.0,
     ),
     ("50", arc_around(place + ahead * (10.0 + gap), 10), place + ahead * 10.0 + aside * 10.0),
-    ("50", arc_around(place - ahead * (80.0 - gap), 80), place + aside * 5.0),
+    ("50", arc_around(place - ahead * (80.0 - gap), 80), place + (unit(turn + 4.0) - ahead) * 80.0),
     (
       "50",
       line_from(place + ahead * gap, place + unit(turn + 70.0) * 20.0),
@@ -205,7 +249,7 @@ test "a shape that comes within the tolerance of a typed value meets it, and no 
   )
 
   var entry = entry_with(0.001, [shape], at(0, 0))
-  entry.set_reach(0.2)
+  entry.set_reach(0.002)  // This keeps the start's axes out of reach.
   entry.move_pointer(pointer, 0s)
   entry.type_keys(keys)
   expect (entry.propose().clues.last() == :guide(:on_shape(0))) == is_met
