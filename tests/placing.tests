@@ -120,6 +120,13 @@ test "a length within the tolerance is reported, even if a guide passes just bey
   expect entry.place() fails :out_of_range
 }
 
+test "a length that's too small for a float is reported, and isn't taken for zero" {
+  var entry = entry_on([], at(0, 0))
+  entry.move_pointer(at(10, 10), 0s)
+  entry.type_keys("0." + "0".repeat(400) + "1")
+  expect entry.place() fails :out_of_range
+}
+
 test "a length just above the tolerance gives a point" {
   var entry = entry_on([], at(0, 0))
   entry.type_keys("0.0000011<90")
