@@ -132,6 +132,9 @@ fn read_fraction(text: Str) -> F64? {
 // An exponent is refused, since a stray "e" between digits would give a wildly different number.
 fn read_decimal(text: Str) -> F64? {
   claim if result is not none { has_no_stray_character(text) }
+  claim if result == 0.0 {
+    every c in text.bytes { c is '0' | '.' }
+  }
 
   if text.bytes.all(c => c.is_digit() or c == '.') { text.to_float() } else { none }
 }

@@ -127,6 +127,22 @@ test "a length that's too small for a float is reported, and isn't taken for zer
   expect entry.place() fails :out_of_range
 }
 
+test "a tiny length is reported for the same reason, however many zeros it has" {
+  (before, after, problem) = each(
+    ("0.", "1", Problem.out_of_range),
+    (".", "70<30", Problem.out_of_range),
+    ("-0.", "1", Problem.negative_length),
+    ("0.", "<30", Problem.zero_length_with_angle),
+  )
+
+  for zeros in 6..500 {
+    var entry = entry_on([], at(0, 0))
+    entry.move_pointer(at(10, 10), 0s)
+    entry.type_keys(before + "0".repeat(zeros) + after)
+    expect entry.propose().outcome == :problem(problem)
+  }
+}
+
 test "a length just above the tolerance gives a point" {
   var entry = entry_on([], at(0, 0))
   entry.type_keys("0.0000011<90")
