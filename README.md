@@ -108,7 +108,7 @@ works them out, so none of them shows that the geometry is right.
 | No point is proposed while a field holds text that isn't read as a number, a negative length, a length above zero but within a millionth, a zero length with an angle, or a value with nothing to measure from. The reason that's given is true. | That `out_of_range` is only given when it has to be is only tested. |
 | With nothing typed, a pointer at a finite place always gives a point. | |
 | A key that doesn't delete or change field goes into the field in focus. Changing field leaves the text alone, and selects it unless it's blank. The next character replaces what's selected, and doesn't move a pinned base. | Backspace and Escape, which field a key goes to, and that `type_keys` passes on each key but Enter are only tested. |
-| Text is never read as a number if it has anything but digits, white space and `. / + -`. | Which number is read is only tested. |
+| Text is never read as a number if it has anything but digits, white space and `. / + -`. A decimal is only read as zero if all of its digits are 0. | Which number is read is only tested. |
 | An endpoint or a center within a hundredth of the reach from the base never steers a typed value. | The rest of what the margin passes over is only tested. |
 | Every point names a clue. Of the clues that were found and that agree with a typed value, the one that's named is never of a lower kind than another. So a crossing beats a single guide. The exception is a typed length with the pointer on its base. | That the point is where its clue says, and which clues agree with a typed value, are only tested. |
 | The endpoint or center that's named is the nearest of those. So is a single guide, to within the tolerance. | That the nearest crossing wins is only tested, apart from the step that picks between one pair's two. |

@@ -136,7 +136,13 @@ fn read_decimal(text: Str) -> F64? {
     every c in text.bytes { c is '0' | '.' }
   }
 
-  if text.bytes.all(c => c.is_digit() or c == '.') { text.to_float() } else { none }
+  if not text.bytes.all(c => c.is_digit() or c == '.') { return none }
+  number = try text.to_float()
+
+  // A number that's too small for a float mustn't become zero, which is a length that can be
+  // placed.
+  has_underflowed = number == 0.0 and text.bytes.any(c => c is '1'..='9')
+  if has_underflowed { F64.smallest_normal() } else { number }
 }
 
 fn read_digits(text: Str) -> F64? {
