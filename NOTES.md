@@ -38,8 +38,8 @@
 - A typed angle's point is never behind the base. With only the pointer to go by, it's at least one
   reach out, and at least twice the tolerance.
 - An endpoint, center or crossing is passed over if it isn't ahead along a typed angle.
-- An arc that passes within the margin of the base can be met again further on. That counts if, half
-  way there, the arc and what it meets aren't both within the margin of the straight way.
+- An arc that passes within the margin of the base can meet a typed angle, or another such guide,
+  again further on. That counts unless both also pass within the margin of the place halfway there.
 - A typed length meets a guide only on the pointer's side of the base.
 - A straight guide within a degree of a typed angle counts only if they meet within reach.
 - A guide that lies exactly along a typed value, such as an arc of the typed length around the base,

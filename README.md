@@ -108,8 +108,8 @@ works them out, so none of them shows that the geometry is right.
 | No point is proposed while a field holds text that isn't read as a number, a negative length, a length above zero but within a millionth, a zero length with an angle, or a value with nothing to measure from. The reason that's given is true. | That `out_of_range` is only given when it has to be is only tested. |
 | With nothing typed, a pointer at a finite place always gives a point. | |
 | A key that doesn't delete or change field goes into the field in focus. Changing field leaves the text alone, and selects it unless it's blank. The next character replaces what's selected, and doesn't move a pinned base. | Backspace and Escape, which field a key goes to, and that `type_keys` passes on each key but Enter are only tested. |
-| Text is never read as a number if it has anything but digits, white space and `. / + -`. A decimal is only read as zero if all of its digits are 0. | Which number is read is only tested. |
-| An endpoint or a center within a hundredth of the reach from the base never steers a typed value. | The rest of what the margin passes over is only tested. |
+| Text is never read as a number if it has anything but digits, white space and `. / + -`. The step that reads a decimal only gives zero if all of its digits are 0. | Which number is read in the end is only tested. |
+| An endpoint or a center within a hundredth of the reach from the base is never the clue beside a typed value. | That the rest of what the margin covers is passed over is only tested. |
 | Every point names a clue. Of the clues that were found and that agree with a typed value, the one that's named is never of a lower kind than another. So a crossing beats a single guide. The exception is a typed length with the pointer on its base. | That the point is where its clue says, and which clues agree with a typed value, are only tested. |
 | The endpoint or center that's named is the nearest of those. So is a single guide, to within the tolerance. | That the nearest crossing wins is only tested, apart from the step that picks between one pair's two. |
 | The search for guides returns none that's out of reach. Of the shapes whose bounds are near the pointer and the guides that were extended, it drops none that's within reach. | That the bounds enclose a shape, which guides are extended, that every endpoint and center within reach is found, and that all of these are passed on to be chosen from are only tested. |
@@ -119,9 +119,10 @@ works them out, so none of them shows that the geometry is right.
 | Every proposal has the references and the base, even beside a problem. A problem has no clues or construction lines. | |
 
 ### Checked on every call
-The point is finite, and has each typed value to within a millionth, whatever the tolerance. With
-only an angle typed, it's more than a hundredth of the reach from the base. It's proved that nothing
-gets past this check. A point that fails it is reported as `out_of_range`.
+The point is finite, and has each typed value to within a millionth (plus the allowance for large
+coordinates), whatever the tolerance. With only an angle typed, it's more than a hundredth of the
+reach from the base. It's proved that nothing gets past this check. A point that fails it is
+reported as `out_of_range`.
 
 ### Only tested
 Besides the right-hand column: all of the geometry, the one-degree rule, the fields, the construction
