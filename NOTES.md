@@ -1,9 +1,7 @@
 # Notes
 
 ## Open questions about the spec
-- **Should the most that a direction can be off grow with the tolerance?** It's taken not to, and
-  stays a thousandth of a radian. So very short pieces of one wall in a coarse drawing can still
-  cross (see README.md). Raising it would lose real crossings at shallow angles.
+None.
 
 ## Rules that must always hold
 1. If I type a length or an angle, the point has it, wherever the pointer is and whatever is near.
@@ -15,13 +13,22 @@
 5. The clues are true: the point is where they say, and nothing out of reach pulls on it.
 6. Only an endpoint or a center that I paused over becomes a reference.
 7. A slip in my typing is never read as some other number.
-8. If I type only an angle, I never get a line shorter than a hundredth of the reach.
+8. If I type only an angle, I never get a point within a hundredth of the reach from the base.
 9. A number that I type on returning to a field is never joined to the old one, unless I press
    Backspace first.
+10. If I type an offset, the point has it, sign and all, to within a millionth, or I'm told why and
+    nothing is placed.
+11. Once I've chosen a reference to measure from, no pointing, pausing or zooming moves the base.
+12. If I never press `x` or `y` or choose a reference to measure from, neither feature changes any
+    point.
 
 ## Other rules
 - No point satisfies a negative length, a length of zero with an angle, text that isn't a number, a
-  value with nothing to measure from, or a length that the coordinates can't hold.
+  value with nothing to measure from, or a length or an offset that the coordinates can't hold.
+- All but the last of those are reported before three or four values, an angle that never reaches
+  its offset, or an offset that's larger than the length. These three mark every typed field as at
+  fault. A zero length with an angle marks just those two, and what the coordinates can't hold marks
+  the typed length and offsets.
 - A pause goes on while the same endpoint or center is the nearest within reach, even if the pointer
   trembles. Zooming or a new shape can end a pause, but only a move begins one.
 - Pausing over a reference again makes it the newest, and doesn't release it. When there are too
@@ -31,7 +38,9 @@
 - After `place`, `start_from` or `forget_references`, the pointer has to leave the point that it's
   over before that can be adopted.
 - With no start, typing pins the base to the newest reference, until Backspace or Escape leaves
-  both fields blank. Replacing text never moves it, even if a space leaves them blank meanwhile.
+  all four fields blank. Replacing text never moves it, even if a space leaves them blank meanwhile.
+- A reference that was chosen to measure from stays the base after `set_shapes` too. Once it's been
+  dropped or forgotten it has no guides, as a pinned base has none.
 - A typed length with the pointer on the base goes along the x axis. A length of zero gives the
   base, and one above zero but within a millionth is reported. The pointer is on the base if it's
   within the tolerance of it.
@@ -41,7 +50,13 @@
 - An arc that passes within the margin of the base can meet a typed angle, or another such guide,
   again further on. That counts unless both also pass within the margin of the place halfway there.
 - A typed length meets a guide only on the pointer's side of the base.
-- A straight guide within a degree of a typed angle counts only if they meet within reach.
+- A straight guide within a degree of a typed angle, or of a typed offset's line, counts only if
+  they meet within reach.
+- The whole ray of an angle only has an offset if that's exactly zero, and the angle is exactly along
+  the other axis. An angle and an offset that meet within a millionth of the base are reported.
+- An offset that's larger than the length by up to a millionth is met exactly, unless the length is
+  zero, which gives the base. One that's smaller leaves two points, unless that's only by rounding.
+- An untyped offset is never shown as `-0.00`.
 - A guide that lies exactly along a typed value, such as an arc of the typed length around the base,
   picks no place and is dropped.
 - A tangent or a perpendicular to an arc has to meet the part that's drawn. A whole circle has no
@@ -52,8 +67,9 @@
 - Of guides along one line, the clue names a shape of the drawing first, then a guide that a shape
   implies, then an axis. The start's guides come before a reference's.
 - A character that belongs in no number, such as a comma, a unit or an exponent's "e", stays in the
-  field and is reported. So does a `<` in an angle that's been begun and isn't selected, or a
-  line's end inside a number. CR and LF at either end of what `type_keys` is given are ignored, and
-  so is ASCII white space around a number. A field with only white space is blank.
+  field and is reported. So does a `<` in an angle that's been begun and isn't selected, an `x` or
+  a `y` in such a length or in its own such field, or a line's end inside a number. CR and LF at
+  either end of what `type_keys` is given are ignored, and so is ASCII white space around a number.
+  A field with only white space is blank.
 - A line no longer than the tolerance, or an arc of no more radius, can be snapped to and adopted,
   but gives no direction. A number that isn't finite, or a negative radius, is refused.
