@@ -61,7 +61,7 @@ pub data Proposal {
   // What decided the point, strongest first. It's empty if there's a problem.
   clues: List<Clue>,
   construction_lines: List<ConstructionLine>,
-  // The length, and then the angle.
+  // The length, the angle, x and y, in that order.
   fields: List<Field>,
   // The adopted points, oldest first.
   references: List<KeyPoint>,

@@ -1,4 +1,4 @@
-// The length and angle fields that are shown beside the cursor.
+// The length, angle, x and y fields that are shown beside the cursor.
 
 import ./constraint { Problem }
 import ./plane { Point, Tolerance, least_tolerance }
@@ -71,7 +71,15 @@ fn measure(
     :angle if base.is_at(point, shortest) => ""
     // Rounding comes first, so that 359.999 is shown as 0.00.
     :angle => base.angle_to(point).round_to(places).floor_mod(360.0).to_fixed(places)
+    :x => offset_text(point.x - base.x, places)
+    :y => offset_text(point.y - base.y, places)
   }
+}
+
+// An offset that rounds to zero has no sign.
+fn offset_text(offset: F64, places: DecimalPlaces) -> Text {
+  size = offset.abs().to_fixed(places)
+  if offset < 0.0 and size != (0.0).to_fixed(places) { "-{size}" } else { size }
 }
 
 fn blames(problem: Problem, name: FieldName) -> Bool {

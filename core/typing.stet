@@ -1,6 +1,6 @@
-// The text in the length and angle fields, and the numbers that it stands for.
+// The text in the fields, and the numbers that it stands for.
 
-pub type FieldName = length | angle
+pub type FieldName = length | angle | x | y
 
 pub type Typing {
   pub readonly length: Text = "",
@@ -92,7 +92,12 @@ spec fn Typing.in_focus(self) -> Str {
 
 // Returns what's been typed in a field, or none if that's blank.
 pub fn Typing.text_of(self, field: FieldName) -> Str? {
-  text = if field is :length { @length[..] } else { @angle[..] }
+  text = match field {
+    :length => @length[..]
+    :angle => @angle[..]
+    :x | :y => ""
+  }
+
   if text.is_blank() { none } else { text }
 }
 

@@ -29,7 +29,7 @@ test "placing or starting afresh clears the fields, the focus and the references
   if each(true, false) { _ = entry.place() } else { entry.start_from(at(10, 5)) }
   expect adopted(entry).is_empty()
   expect entry.propose().fields.map(field => (field.is_typed, field.has_focus))
-    == [(false, true), (false, false)]
+    == [(false, true), (false, false), (false, false), (false, false)]
   entry.type_keys("2<0")
   expect entry.place() == at(12, 5)
 }
@@ -38,7 +38,7 @@ test "new shapes, or forgetting, clear the references and leave what's typed and
   var entry = half_entered()
   if each(true, false) { entry.set_shapes(shapes()) } else { entry.forget_references() }
   expect adopted(entry).is_empty()
-  expect texts(entry) == ["5", "90"]
+  expect texts(entry) == ["5", "90", "0.00", "5.00"]
   expect entry.place() == at(10, 5)
 }
 

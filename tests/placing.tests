@@ -177,7 +177,7 @@ test "two pasted lines, or two angles, aren't run together into one number" {
 test "Enter, or a line's end around what's pasted, leaves nothing in the field" {
   var entry = entry_on([], at(0, 0))
   for keys in ["\r", "\n25<", "90\r\n", "\n"] { entry.type_keys(keys) }
-  expect texts(entry) == ["25", "90"]
+  expect texts(entry) == ["25", "90", "0.00", "25.00"]
   expect entry.place() == at(0, 25)
 }
 

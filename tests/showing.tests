@@ -5,32 +5,56 @@ import ./drafting { entry_on, pause_over, texts }
 test "the fields measure the proposed point, and not the pointer" {
   var entry = entry_on([], at(1, 1))
   entry.move_pointer(at(1.5, -9), 0s)
-  expect texts(entry) == ["10.00", "270.00"]
+  expect texts(entry) == ["10.00", "270.00", "0.00", "-10.00"]
 }
 
-test "a typed field shows what was typed, and the other goes on measuring" {
+test "a typed field shows what was typed, and the others go on measuring" {
   var entry = entry_on([], at(0, 0))
   entry.move_pointer(at(30, 40), 0s)
   entry.type_keys("1 1/3\t")
   expect entry.propose().fields == [
     Field { name: :length, text: "1 1/3", is_typed: true, has_focus: false, is_at_fault: false },
     Field { name: :angle, text: "53.13", is_typed: false, has_focus: true, is_at_fault: false },
+    Field { name: :x, text: "0.80", is_typed: false, has_focus: false, is_at_fault: false },
+    Field { name: :y, text: "1.07", is_typed: false, has_focus: false, is_at_fault: false },
   ]
 }
 
 test "a field is empty when there's nothing to measure" {
   var entry = entry_on([])
   entry.move_pointer(at(3, 4), 0s)
-  expect texts(entry) == ["", ""]
+  expect texts(entry) == ["", "", "", ""]
   _ = entry.place()
-  expect texts(entry) == ["0.00", ""]
+  expect texts(entry) == ["0.00", "", "0.00", "0.00"]
 }
 
 test "an angle just short of a whole turn is shown as zero" {
   var entry = Entry.new([], 1.0, Settings { decimal_places: 1 })
   entry.start_from(at(0, 0))
   entry.move_pointer(at(10000, -2), 0s)
-  expect texts(entry) == ["10000.0", "0.0"]
+  expect texts(entry) == ["10000.0", "0.0", "10000.0", "-2.0"]
+}
+
+test "an offset that rounds to zero is shown without a sign" {
+  var entry = entry_on([], at(10, 20))
+  entry.type_keys("100<90.001")
+  expect texts(entry) == ["100", "90.001", "0.00", "100.00"]
+}
+
+test "an offset keeps its sign once it shows a digit, at any number of decimals" {
+  (decimal_places, offset, text) = each(
+    (2, -0.0, "0.00"),
+    (2, -0.0049, "0.00"),
+    (2, -0.0051, "-0.01"),
+    (0, -0.4, "0"),
+    (0, -0.5, "-1"),
+    (15, -1e-16, "0.000000000000000"),
+  )
+
+  var entry = Entry.new([], 1e-20, Settings { decimal_places })
+  entry.start_from(at(0, 0))
+  entry.move_pointer(at(offset, offset), 0s)
+  expect texts(entry)[2..] == [text, text]
 }
 
 test "the field that's at fault is marked" {
@@ -44,7 +68,7 @@ test "the field that's at fault is marked" {
   )
 
   entry.type_keys(keys)
-  expect entry.propose().fields.map(field => field.is_at_fault) == marks
+  expect entry.propose().fields.map(field => field.is_at_fault) == marks[..] + [false, false]
 }
 
 test "each guide that decided the point is drawn from its origin, and so is a typed value" {
@@ -94,6 +118,8 @@ test "a refused field keeps its text, and nothing is measured" {
   expect entry.propose().fields == [
     Field { name: :length, text: "1,5", is_typed: true, has_focus: false, is_at_fault: true },
     Field { name: :angle, text: "", is_typed: false, has_focus: true, is_at_fault: false },
+    Field { name: :x, text: "", is_typed: false, has_focus: false, is_at_fault: false },
+    Field { name: :y, text: "", is_typed: false, has_focus: false, is_at_fault: false },
   ]
 }
 
@@ -101,7 +127,7 @@ test "every typed field is at fault when there's nothing to measure from" {
   var entry = entry_on([])
   (keys, marks) = each(("5", [true, false]), ("<30", [false, true]), ("5<30", [true, true]))
   entry.type_keys(keys)
-  expect entry.propose().fields.map(field => field.is_at_fault) == marks
+  expect entry.propose().fields.map(field => field.is_at_fault) == marks[..] + [false, false]
 }
 
 test "each clue has a label" {

@@ -64,14 +64,14 @@ test "a length below the tolerance follows a guide through the base, and is show
   entry.type_keys("0.0005")
   expect proposed(entry) is some(point) and is_close(point, at(0, 0.0005))
   expect entry.propose().clues.last() == :guide(:on_shape(0))
-  expect texts(entry) == ["0.0005", "90.00"]
+  expect texts(entry) == ["0.0005", "90.00", "0.00", "0.00"]
   expect entry.propose().construction_lines.map(line => line.role) == [:typed]
 }
 
 test "a pointer within the tolerance of the base is on it" {
   var entry = entry_with(0.001, [line_from(at(0, 0.0004), at(0, 0.0004))], at(0, 0))
   entry.move_pointer(at(0, 0.0009), 0s)
-  expect texts(entry) == ["0.00", ""]
+  expect texts(entry) == ["0.00", "", "0.00", "0.00"]
   entry.type_keys("50")
   expect proposed(entry) == at(50, 0)
   entry.move_pointer(at(0, 0.0011), 0s)
