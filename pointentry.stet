@@ -1,5 +1,5 @@
-// Combines the pointer, hovered references and typed lengths or angles into the next exact point of
-// a technical drawing.
+// Combines the pointer, hovered references and typed lengths, angles or offsets into the next exact
+// point of a technical drawing.
 
 pub module
 
@@ -217,9 +217,10 @@ pub fn Entry.forget_references(edit self) {
   @references.forget()
 }
 
-// Types characters into the field in focus. Tab goes to the other field and "<" to the angle,
-// Backspace deletes a character, and Escape clears both fields. Going to a field selects its text,
-// which the next character replaces. For Enter, call `place`.
+// Types characters into the field in focus. Tab goes between the length and the angle, or between
+// x and y, and "<", "x" and "y" go to their own fields. Backspace deletes a character, and Escape
+// clears every field. Going to a field selects its text, which the next character replaces. For
+// Enter, call `place`.
 pub fn Entry.type_keys(edit self, keys: Str) {
   claim identical(@references, old @references)
 
@@ -239,10 +240,10 @@ pub fn Entry.propose(self) -> Proposal {
     result.outcome is :point(_)
   }
 
-  // An angle alone never gives a line that's too short to see, and no endpoint or center that's too
-  // near the base to see steers a typed value.
+  // An angle alone never gives a point that's too near the base to see, and no endpoint or center
+  // that's so near steers a typed length or angle.
   claim if result.outcome is :point(point) and @has_only_angle() { @is_visibly_off_base(point) }
-  claim if result.clues.last() is some(:key_point(key)) and not @typing.is_blank() {
+  claim if result.clues.last() is some(:key_point(key)) and @has_length_or_angle() {
     @is_visibly_off_base(key.at)
   }
 
@@ -306,6 +307,8 @@ spec fn Entry.is_fresh_from(self, start: Point?) -> Bool {
     and @pinned_base is none
     and @typing.length.is_empty()
     and @typing.angle.is_empty()
+    and @typing.x.is_empty()
+    and @typing.y.is_empty()
     and @typing.focus is :length
     and not @typing.is_selected
     and @has_no_references()
@@ -361,6 +364,10 @@ spec fn Entry.has_only_angle(self) -> Bool {
   @typing.text_of(:length) is none and @typing.text_of(:angle) is not none
 }
 
+spec fn Entry.has_length_or_angle(self) -> Bool {
+  @typing.text_of(:length) is not none or @typing.text_of(:angle) is not none
+}
+
 spec fn Entry.is_visibly_off_base(self, point: Point) -> Bool {
   @base() is some(base) and base.distance_to(point) > @reach / 100.0
 }
@@ -374,6 +381,7 @@ spec fn Entry.has_problem(self, problem: Problem) -> Bool {
     :nothing_to_measure_from => not @typing.is_blank() and @base() is none
     :no_pointer =>
       @pointer is none and (@typed_number(:length) is none or @typed_number(:angle) is none)
+    :too_many_values => @typing.text_of(:x) is not none or @typing.text_of(:y) is not none
     // Whether the coordinates could have held the point is left to the tests.
     :out_of_range => true
   }

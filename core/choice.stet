@@ -4,6 +4,7 @@ import ./constraint { Constraint, Problem }
 import ./curves { crossings }
 import ./drawing { KeyPoint }
 import ./guides { Guide, Track }
+import ./offsets { Offset }
 import ./plane { Point, Tolerance }
 
 // Something that helped to decide the point. Beside a typed value, the point is aimed at a key
@@ -11,6 +12,8 @@ import ./plane { Point, Tolerance }
 pub type Clue =
   | typed_length(F64)
   | typed_angle(F64)
+  | typed_x(F64)
+  | typed_y(F64)
   | key_point(KeyPoint)
   | crossing(Guide, Guide)
   | guide(Guide)
@@ -22,6 +25,8 @@ Clue is Shown {
     match self {
       :typed_length(_) => "typed length"
       :typed_angle(_) => "typed angle"
+      :typed_x(_) => "typed x"
+      :typed_y(_) => "typed y"
       :key_point(key) => key.kind.name
       :crossing(first, second) => "{first} × {second}"
       :guide(guide) => "{guide}"
@@ -69,7 +74,7 @@ pub fn choose(constraint: Constraint, near: Surroundings?) -> Choice fails Probl
 // Nothing that outranks this clue was passed over for it.
 pub spec fn is_best_clue(constraint: Constraint, near: Surroundings, clue: Clue) -> Bool {
   match clue {
-    :typed_length(_) | :typed_angle(_) => false
+    :typed_length(_) | :typed_angle(_) | :typed_x(_) | :typed_y(_) => false
     :key_point(key) => is_nearest_key_point(constraint, near, key)
     :crossing(..) => has_no_key_point(constraint, near)
     :guide(guide) => has_no_key_point(constraint, near)
@@ -300,9 +305,14 @@ pub fn clues_for(constraint: Constraint, choice: Choice) -> List<Clue> {
     :free => []
     :length(_, length) => [:typed_length(length)]
     :angle(_, degrees) => [:typed_angle(degrees)]
+    :offset(_, offset) => [offset_clue(offset)]
     :both(_, length, degrees) => [:typed_length(length), :typed_angle(degrees)]
   }
 
   if choice.inferred is some(clue) { clues.push(clue) }
   clues
+}
+
+fn offset_clue(offset: Offset) -> Clue {
+  if offset.axis is :x { :typed_x(offset.amount) } else { :typed_y(offset.amount) }
 }

@@ -1,6 +1,7 @@
 // What the typed values demand of the point, and why sometimes no point will do.
 
 import ./curves { Arc, Curve, Straight, crossings, stay_together }
+import ./offsets { Offset }
 import ./plane { Point, Tolerance, cross, direction_at, dot }
 import ./typing { FieldName, Typing, read_number }
 
@@ -12,6 +13,7 @@ pub type Problem =
   | nothing_to_measure_from
   | out_of_range
   | no_pointer
+  | too_many_values
 
 Problem is Shown {
   fn text(self) -> Text {
@@ -20,17 +22,23 @@ Problem is Shown {
       :negative_length => "a length can't be negative"
       :zero_length_with_angle => "a length of zero has no angle"
       :nothing_to_measure_from => "there's no start point or reference to measure from"
-      :out_of_range => "the length is too small or too large for the coordinates to hold"
+      :out_of_range => "the length or offset is too small or too large for the coordinates to hold"
       :no_pointer => "the pointer hasn't been placed yet"
+      :too_many_values => "too many values are typed, since two fix a point"
     }
   }
 }
 
 // Each case begins with the base, which the values are measured from.
-pub type Constraint = free | length(Base, F64) | angle(Base, F64) | both(Point, F64, F64)
+pub type Constraint =
+  | free
+  | length(Base, F64)
+  | angle(Base, F64)
+  | offset(Point, Offset)
+  | both(Point, F64, F64)
 
-// The base of a single value. What's within the margin of it is too near to see apart from it, and
-// may only be off it by rounding, so it mustn't supply the other value.
+// The base of a length or an angle alone. What's within the margin of it is too near to see apart
+// from it, and may only be off it by rounding, so it mustn't supply the other value.
 pub data Base { at: Point, margin: F64 }
 
 fn Base.new(at: Point, reach: F64, tolerance: Tolerance) -> Base {
@@ -47,17 +55,22 @@ pub fn read_constraint(
 ) -> Constraint fails Problem {
   length = read_field(typing, :length)
   angle = read_field(typing, :angle)
+  x = read_field(typing, :x).map(amount => Offset { axis: :x, amount })
+  y = read_field(typing, :y).map(amount => Offset { axis: :y, amount })
   if length is some(distance) {
     if distance < 0.0 { fail :negative_length }
     if distance == 0.0 and angle is not none { fail :zero_length_with_angle }
   }
 
-  match (measured_from, length, angle) {
-    (_, none, none) => :free
-    (none, _, _) => fail :nothing_to_measure_from
-    (some(base), some(distance), none) => :length(Base.new(base, reach, tolerance), distance)
-    (some(base), none, some(degrees)) => :angle(Base.new(base, reach, tolerance), degrees)
-    (some(base), some(distance), some(degrees)) => :both(base, distance, degrees)
+  if typing.is_blank() { return :free }
+  base = measured_from else fail :nothing_to_measure_from
+  if x is not none and y is not none { fail :too_many_values }
+  match (length, angle, x else y) {
+    (some(distance), none, none) => :length(Base.new(base, reach, tolerance), distance)
+    (none, some(degrees), none) => :angle(Base.new(base, reach, tolerance), degrees)
+    (none, none, some(offset)) => :offset(base, offset)
+    (some(distance), some(degrees), none) => :both(base, distance, degrees)
+    else => fail :too_many_values
   }
 }
 
@@ -70,7 +83,7 @@ pub fn Constraint.base(self) -> Point? {
   match self {
     :free => none
     :length(base, _) | :angle(base, _) => base.at
-    :both(base, _, _) => base
+    :offset(base, _) | :both(base, _, _) => base
   }
 }
 
@@ -88,8 +101,8 @@ pub fn Constraint.lacks_direction(self, pointer: Point, tolerance: Tolerance) ->
   self is :length(base, _) and base.at.is_at(pointer, tolerance)
 }
 
-// Returns the point nearest to `target` that has the typed values. It's none if the target is
-// within the margin of the base, or isn't more than that ahead of it for an angle.
+// Returns the point nearest to `target` that has the typed values. For a length or an angle, it's
+// none if the target is within the margin of the base, or isn't more than that ahead for an angle.
 pub fn Constraint.aim_at(self, target: Point) -> Point? {
   if self is :length(base, _) | :angle(base, _) and not base.is_clear_of(target) { return none }
   @nearest_to(target)
@@ -101,6 +114,7 @@ fn Constraint.nearest_to(self, target: Point) -> Point? {
     :length(base, length) => base.at + (try base.at.direction_to(target)) * length
     :angle(base, degrees) =>
       base.at + direction_at(degrees) * dot(target - base.at, direction_at(degrees))
+    :offset(base, offset) => offset.nearest_to(base, target)
     :both(..) => try @only_point()
   }
 
@@ -113,7 +127,7 @@ pub fn Constraint.can_aim_at_crossing(self, first: Curve, second: Curve, crossin
   @aim_at(crossing) is not none and match self {
     :length(base, _) | :angle(base, _) =>
       not stay_together(first, second, base.at, crossing, base.margin)
-    :free | :both(..) => true
+    :free | :offset(..) | :both(..) => true
   }
 }
 
@@ -143,6 +157,12 @@ pub fn Constraint.meet(
       @meetings(curve, typed, tolerance)
         .filter(point => not stay_together(curve, typed, base.at, point, base.margin))
         .filter(point => not runs_along(curve, direction) or pointer.distance_to(point) <= reach)
+    }
+    :offset(base, offset) => {
+      typed = offset.line(base)
+      @meetings(curve, :straight(typed), tolerance).filter(
+        point => not runs_along(curve, typed.direction) or pointer.distance_to(point) <= reach
+      )
     }
     :both(..) => []
   }
@@ -178,6 +198,7 @@ pub fn Constraint.follow(self, pointer: Point, reach: F64, tolerance: Tolerance)
       shortest = max(reach, 2.0 * base.margin)
       base.at + direction * max(dot(pointer - base.at, direction), shortest)
     }
+    :offset(base, offset) => offset.nearest_to(base, pointer)
     :both(base, length, degrees) => base + direction_at(degrees) * length
   }
 }
@@ -189,6 +210,7 @@ pub fn Constraint.allows(self, point: Point) -> Bool {
     :free => true
     :length(base, length) => is_at_length(base.at, length, point)
     :angle(base, degrees) => is_at_angle(base.at, degrees, point) and base.is_clear_of(point)
+    :offset(base, offset) => offset.is_met(base, point)
     :both(base, length, degrees) =>
       is_at_length(base, length, point) and is_at_angle(base, degrees, point)
   }

@@ -85,8 +85,10 @@ fn offset_text(offset: F64, places: DecimalPlaces) -> Text {
 fn blames(problem: Problem, name: FieldName) -> Bool {
   match problem {
     :not_a_number(field) => field == name
-    :negative_length | :out_of_range => name == :length
-    :zero_length_with_angle | :nothing_to_measure_from => true
+    :negative_length => name == :length
+    :out_of_range => name != :angle
+    :zero_length_with_angle => name is :length | :angle
+    :nothing_to_measure_from | :too_many_values => true
     :no_pointer => false
   }
 }

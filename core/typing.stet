@@ -5,11 +5,13 @@ pub type FieldName = length | angle | x | y
 pub type Typing {
   pub readonly length: Text = "",
   pub readonly angle: Text = "",
+  pub readonly x: Text = "",
+  pub readonly y: Text = "",
   pub readonly focus: FieldName = :length,
   // Whether the next character replaces the text in focus.
   pub readonly is_selected: Bool = false,
   // Whether something has been typed, and not all deleted. A space that replaces a selection can
-  // leave both fields blank, but it only begins the next number.
+  // leave every field blank, but it only begins the next number.
   pub readonly is_begun: Bool = false,
 }
 
@@ -23,23 +25,33 @@ pub fn Typing.press(edit self, key: Char) {
   claim if not (old self).is_command(key) {
     @focus == old @focus
       and not @is_selected
-      and if @focus is :length {
-        @length == kept + "{key}" and @angle == old @angle
-      } else {
-        @angle == kept + "{key}" and @length == old @length
+      and @in_focus() == kept + "{key}"
+      and every field: FieldName {
+        field == @focus or @contents(field) == (old self).contents(field)
       }
   }
 
-  claim if key == '\t' or (key == '<' and (old self).is_command(key)) {
-    @length == old @length and @angle == old @angle and @is_selected == not @in_focus().is_blank()
+  claim if (old self).is_command(key) and not deletes(key) {
+    (every field: FieldName { @contents(field) == (old self).contents(field) })
+      and @is_selected == not @in_focus().is_blank()
   }
 
   claim @is_begun == (not @is_blank() or (old @is_begun and not deletes(key)))
 
-  edit text = if @focus is :length { @length } else { @angle }
+  edit text = match @focus {
+    :length => @length
+    :angle => @angle
+    :x => @x
+    :y => @y
+  }
+
+  is_midway = not @is_selected and not text.is_blank()
   match key {
-    '\t' => @enter(if @focus is :length { :angle } else { :length })
-    '<' if @focus is :length or @is_selected or text.is_blank() => @enter(:angle)
+    '\t' => @enter(partner(@focus))
+    '<' if not (is_midway and @focus is :angle) => @enter(:angle)
+    // "1200x600" is a size, and mustn't be read as a length and an offset.
+    'x' | 'X' if not (is_midway and @focus is :length | :x) => @enter(:x)
+    'y' | 'Y' if not (is_midway and @focus is :length | :y) => @enter(:y)
     '\u{8}' | '\u{7f}' => {
       _ = text.pop()
       @is_selected = false
@@ -56,16 +68,31 @@ pub fn Typing.press(edit self, key: Char) {
   if not @is_blank() { @is_begun = true }
 }
 
+// Returns the field that Tab goes to.
+table partner(field: FieldName) -> FieldName {
+  :length => :angle
+  :angle  => :length
+  :x      => :y
+  :y      => :x
+}
+
 fn Typing.enter(edit self, field: FieldName) {
   @focus = field
   @is_selected = @text_of(field) is not none
 }
 
-// The key deletes or changes field. A "<" in an angle that's being typed has nowhere to go.
+// The key deletes or changes field. A field's own key has nowhere to go while that's being typed,
+// and an "x" or a "y" doesn't leave a length that's being typed.
 spec fn Typing.is_command(self, key: Char) -> Bool {
   key == '\t'
     or deletes(key)
-    or (key == '<' and (@focus is :length or @is_selected or @text_of(:angle) is none))
+    or (key == '<' and not @is_midway_in(:angle))
+    or (key is 'x' | 'X' and not @is_midway_in(:length) and not @is_midway_in(:x))
+    or (key is 'y' | 'Y' and not @is_midway_in(:length) and not @is_midway_in(:y))
+}
+
+spec fn Typing.is_midway_in(self, field: FieldName) -> Bool {
+  @focus == field and not @is_selected and @text_of(field) is not none
 }
 
 // The key is Backspace, in either of its forms, or Escape.
@@ -86,22 +113,26 @@ fn Typing.after(self, key: Char) -> Typing {
   typing
 }
 
-spec fn Typing.in_focus(self) -> Str {
-  if @focus is :length { @length } else { @angle }
+spec fn Typing.in_focus(self) -> Str { @contents(@focus) }
+
+fn Typing.contents(self, field: FieldName) -> Str {
+  match field {
+    :length => @length
+    :angle => @angle
+    :x => @x
+    :y => @y
+  }
 }
 
 // Returns what's been typed in a field, or none if that's blank.
 pub fn Typing.text_of(self, field: FieldName) -> Str? {
-  text = match field {
-    :length => @length[..]
-    :angle => @angle[..]
-    :x | :y => ""
-  }
-
+  text = @contents(field)
   if text.is_blank() { none } else { text }
 }
 
-pub fn Typing.is_blank(self) -> Bool { @text_of(:length) is none and @text_of(:angle) is none }
+pub fn Typing.is_blank(self) -> Bool {
+  @length.is_blank() and @angle.is_blank() and @x.is_blank() and @y.is_blank()
+}
 
 // Reads a decimal, a fraction or a mixed number, such as "12.5", "3/8" or "-1 3/8".
 pub fn read_number(text: Str) -> F64? {

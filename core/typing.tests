@@ -1,7 +1,64 @@
-fn after(keys: Str) -> (Text, Text, FieldName) {
+fn typed(keys: Str) -> Typing {
   var typing = Typing.new()
   for key in keys.chars { typing.press(key) }
+  typing
+}
+
+fn after(keys: Str) -> (Text, Text, FieldName) {
+  typing = typed(keys)
   (typing.length, typing.angle, typing.focus)
+}
+
+// Shows all four fields, with a caret after the one in focus, or brackets if that's selected.
+fn shown(keys: Str) -> Text {
+  typing = typed(keys)
+  FieldName.all
+    .map(field => {
+      text = typing.contents(field)
+      if field != typing.focus {
+        "{text}"
+      } else if typing.is_selected {
+        "[{text}]"
+      } else {
+        "{text}^"
+      }
+    })
+    .join("|")
+}
+
+test "x and y go to their fields, unless they're in a length or their own field that's midway" {
+  (keys, fields) = each(
+    ("x", "||^|"),
+    ("Y2X1", "||1^|2"),
+    ("x1y2x", "||[1]|2"),
+    ("x1y2xx", "||[1]|2"),
+    ("x1y2x3", "||3^|2"),
+    ("x1y2x\u{8}x3", "||3^|2"),
+    ("x12y2x\u{8}x", "||1x^|2"),
+    ("<35y7", "|35||7^"),
+    (" x5", " ||5^|"),
+    ("50\t\tx5", "50||5^|"),
+    ("1200x600", "1200x600^|||"),
+    ("1200 Y", "1200 Y^|||"),
+    ("x1X2", "||1X2^|"),
+    ("y-y", "|||-y^"),
+  )
+
+  expect shown(keys) == fields
+}
+
+test "from an offset, Tab goes to the other and < to the angle, and Escape clears all four" {
+  (keys, fields) = each(
+    ("x1\t2", "||1|2^"),
+    ("y2\t1\t", "||1|[2]"),
+    ("x1<3", "|3^|1|"),
+    ("<3y2<", "|[3]||2"),
+    ("y2<\t5", "5^|||2"),
+    ("x12\u{8}", "||1^|"),
+    ("5<3x1y2\u{1b}", "^|||"),
+  )
+
+  expect shown(keys) == fields
 }
 
 test "Tab goes to the other field, and < to the angle" {
@@ -128,6 +185,7 @@ test "any other character is kept, and spoils the number wherever it's typed" (k
   // A form feed and a line's end are white space, so they're let off along with the space.
   if "0123456789./+- \u{c}\t<\u{8}\u{7f}\u{1b}\r\n".contains("{key}") { return }
   keys = each("{key}15", "1{key}5", "15{key}", "1 {key}1/2", "1 1/2{key}")
+  if keys[0] is 'x' | 'X' | 'y' | 'Y' { return }  // That goes to an offset.
   expect after(keys) == (keys, "", :length)
   expect read_number(keys) is none
 }

@@ -155,7 +155,10 @@ test "each problem says what's wrong" {
     (Problem.negative_length, "a length can't be negative"),
     (Problem.zero_length_with_angle, "a length of zero has no angle"),
     (Problem.nothing_to_measure_from, "there's no start point or reference to measure from"),
-    (Problem.out_of_range, "the length is too small or too large for the coordinates to hold"),
+    (
+      Problem.out_of_range,
+      "the length or offset is too small or too large for the coordinates to hold",
+    ),
     (Problem.no_pointer, "the pointer hasn't been placed yet"),
   )
 

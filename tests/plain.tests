@@ -2,7 +2,7 @@
 // or without a typed value. The plain version tries every key point, pair of guides and guide.
 
 import pointentry { Arc, Clue, Entry, Guide, KeyPoint, Point, Shape }
-import ../core/helpers { Spot, at }
+import ../core/helpers { Coordinate, Spot, at }
 import ./drafting { pause_over }
 import ./geometry {
   Course, Drawn, Radius, Twelfths, along, ends_of, heading, meetings, size, tolerance, unit,
@@ -87,7 +87,7 @@ fn guides(shapes: [Shape], origins: [Point]) -> List<Named> {
   all
 }
 
-type Typed = nothing | length(Radius) | angle(Twelfths)
+type Typed = nothing | length(Radius) | angle(Twelfths) | x(Coordinate) | y(Coordinate)
 
 // The typed value and its base. A length is a whole number from 1 up, so it often just touches.
 data Rule { typed: Typed, base: Point }
@@ -97,6 +97,8 @@ fn Rule.keys(self) -> Text {
     :nothing => ""
     :length(n) => "{n + 1}"
     :angle(n) => "<{n * 30}"
+    :x(n) => "x{n}"
+    :y(n) => "y{n}"
   }
 }
 
@@ -107,13 +109,16 @@ fn Rule.aim(self, target: Point) -> Point? {
     :length(n) if size(step) > margin => @base + unit(heading(step)) * F64(n + 1)
     :angle(n) if along(step, F64(n * 30)) > margin =>
       @base + unit(F64(n * 30)) * along(step, F64(n * 30))
+    :x(n) => at(@base.x + F64(n), target.y)
+    :y(n) => at(target.x, @base.y + F64(n))
     else => none
   }
 }
 
-// Says whether a value is typed, and a guide stays within the margin from the base toward a point.
+// Says whether a length or an angle is typed, and a guide stays within the margin from the base
+// toward a point.
 fn Rule.is_carried(self, course: Course, point: Point) -> Bool {
-  @typed is not :nothing
+  @typed is :length(_) | :angle(_)
     and course.distance_to(@base) <= margin
     and course.distance_to((@base + point) / 2.0) <= margin
 }
@@ -124,15 +129,20 @@ fn Rule.meet(self, course: Course, pointer: Point) -> List<Point> {
     :nothing => [course.nearest_to(pointer)]
     :length(n) => meetings(course, :arc(Arc { center: @base, radius: F64(n + 1) }))
       .filter(point => along(point - @base, heading(pointer - @base)) >= 0.0)
-    :angle(n) => {
-      degrees = F64(n * 30)
-      is_shallow =
-        course is :line(_, other, _) and not 1.0 <= (other - degrees).floor_mod(180.0) <= 179.0
-      meetings(course, :line(@base, degrees, none))
-        .filter(point => along(point - @base, degrees) > margin and not @is_carried(course, point))
-        .filter(point => not is_shallow or size(point - pointer) <= reach)
-    }
+    :angle(n) => line_meetings(course, @base, F64(n * 30), pointer).filter(
+      point => along(point - @base, F64(n * 30)) > margin and not @is_carried(course, point)
+    )
+    :x(n) => line_meetings(course, @base + at(F64(n), 0), 90.0, pointer)
+    :y(n) => line_meetings(course, @base + at(0, F64(n)), 0.0, pointer)
   }
+}
+
+// Returns where a guide meets a typed line, if the one-degree rule lets that count.
+fn line_meetings(course: Course, origin: Point, degrees: F64, pointer: Point) -> List<Point> {
+  is_shallow =
+    course is :line(_, other, _) and not 1.0 <= (other - degrees).floor_mod(180.0) <= 179.0
+  meetings(course, :line(origin, degrees, none))
+    .filter(point => not is_shallow or size(point - pointer) <= reach)
 }
 
 fn Rule.follow(self, pointer: Point) -> Point {

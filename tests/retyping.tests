@@ -62,7 +62,7 @@ test "deleting the space that replaced a number lets go of the base" {
   expect entry.propose().base == at(100, 0)
 }
 
-type Key = one | two | space | tab | less | backspace | escape
+type Key = one | two | space | tab | less | x | y | backspace | escape
 
 table text_of(key: Key) -> Str {
   :one       => "1"
@@ -70,6 +70,8 @@ table text_of(key: Key) -> Str {
   :space     => " "
   :tab       => "\t"
   :less      => "<"
+  :x         => "x"
+  :y         => "Y"
   :backspace => "\u{8}"
   :escape    => "\u{1b}"
 }
@@ -84,9 +86,13 @@ test "whatever was typed before, a field that's just been entered holds only the
 ) {
   var entry = entry_on([], at(0, 0))
   for key in before { entry.type_keys(text_of(key)) }
-  entry.type_keys(
-    if focused(entry).name is :length { each("\t", "<", "<<") } else { each("\t", "\t\t", "\t<") }
-  )
+  entry.type_keys(match focused(entry).name {
+    :length => each("\t", "<", "<<", "\tx", "\t\ty")
+    :angle => each("\t", "\t\t", "\t<", "x", "yy")
+    :x => each("\t", "\t\t", "<", "y", "yx")
+    :y => each("\t", "\t\t", "<", "x", "xy")
+  })
+
   entry.type_keys("{number}")
   expect focused(entry).text.trim() == "{number}"
 }

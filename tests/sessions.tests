@@ -51,6 +51,8 @@ fn is_true(
   match clue {
     :typed_length(length) => size(point - start).is_near(length, 1e-9)
     :typed_angle(degrees) => is_close((point - start) / size(point - start), unit(degrees))
+    :typed_x(x) => (point.x - start.x).is_near(x, 1e-9)
+    :typed_y(y) => (point.y - start.y).is_near(y, 1e-9)
     :key_point(key) => is_close(key.at, target) and size(target - pointer) <= 1.0
     :crossing(a, b) => miss(shapes, a, target) < 1e-9
       and miss(shapes, b, target) < 1e-9
@@ -141,6 +143,6 @@ test "no finite numbers or keys cause a panic, or a point that isn't finite" (
   entry.move_pointer(pointer, 0s) catch _ { return }
   entry.tick(1s)
   expect entry.propose().outcome is :point(point) and point.is_finite()
-  entry.type_keys(each(keys, "5", "<30"))
+  entry.type_keys(each(keys, "5", "<30", "x5", "y{keys}"))
   if entry.propose().outcome is :point(typed) { expect typed.is_finite() }
 }

@@ -1,0 +1,37 @@
+// Offsets from the base along the x and y axes.
+
+import ./curves { Straight }
+import ./plane { Point, least_tolerance }
+
+pub type Axis = x | y
+
+pub data Offset { axis: Axis, amount: F64 }
+
+// Returns a point's coordinate on this axis.
+pub fn Axis.along(self, point: Point) -> F64 {
+  if self is :x { point.x } else { point.y }
+}
+
+// Returns a point's coordinate on the other axis.
+pub fn Axis.across(self, point: Point) -> F64 {
+  if self is :x { point.y } else { point.x }
+}
+
+fn Axis.point(self, along: F64, across: F64) -> Point {
+  if self is :x { Point { x: along, y: across } } else { Point { x: across, y: along } }
+}
+
+// Returns the line of all the points that have this offset from the base.
+pub fn Offset.line(self, base: Point) -> Straight {
+  Straight { origin: @nearest_to(base, base), direction: @axis.point(0.0, 1.0) }
+}
+
+// Returns the point of that line that's nearest to `target`.
+pub fn Offset.nearest_to(self, base: Point, target: Point) -> Point {
+  @axis.point(@axis.along(base) + @amount, @axis.across(target))
+}
+
+// There's no allowance for large coordinates here, so an offset that they'd round is reported.
+pub fn Offset.is_met(self, base: Point, point: Point) -> Bool {
+  @axis.along(point - base).is_near(@amount, least_tolerance)
+}

@@ -1,0 +1,112 @@
+// One typed offset puts the point on a line.
+
+import pointentry { ConstructionLine, Entry, FieldName, Point, Settings, Shape }
+import ../core/helpers { arc_around, at, line_from }
+import ./drafting { entry_on, pause_over, proposed, proposes, texts }
+
+// An entry with a reach of 2.
+fn typed_on(shapes: [Shape], start: Point?, keys: Str) -> Entry {
+  var entry = Entry.new(shapes, 2.0)
+  entry.start_from(start)
+  entry.type_keys(keys)
+  entry
+}
+
+test "an endpoint, a guide or the pointer picks the place on an offset's line" {
+  var entry = typed_on([line_from(at(0, 0), at(40, 30))], at(0, 0), "x25")
+  (pointer, y, clue) = each(
+    (at(10, 8), 18.75, "on shape"),
+    (at(39.5, 30.5), 30.0, "endpoint"),
+    (at(0.3, 0.4), 0.0, "endpoint"),
+    (at(0.5, 60), 60.0, "pointer"),
+    (at(-50, 17), 17.0, "pointer"),
+  )
+
+  entry.move_pointer(pointer, 0s)
+  expect proposes(entry, 25, y)
+  expect entry.propose().clues.map(found => "{found}") == ["typed x", clue]
+}
+
+test "a crossing beats a single guide beside an offset, and is aimed at" {
+  shapes = [line_from(at(30, 10), at(50, 30)), line_from(at(30, 30), at(50, 10))]
+  var entry = typed_on(shapes, at(0, 0), "y-5")
+  entry.move_pointer(at(41, 21), 0s)
+  expect proposes(entry, 40, -5)
+  expect entry.propose().clues == [:typed_y(-5), :crossing(:on_shape(0), :on_shape(1))]
+  expect entry.propose().construction_lines.map(line => line.role) == [:typed, :aim]
+}
+
+test "a guide within a degree of an offset's line only counts if they meet within reach" {
+  var entry = typed_on([line_from(at(20, -100), at(21, 100))], at(0, -200), "x20.5")
+  entry.move_pointer(at(20.6, 50), 0s)
+  expect proposes(entry, 20.5, 50) and entry.propose().clues.last() == :pointer
+  entry.move_pointer(at(20.6, 1), 0s)
+  expect proposes(entry, 20.5, 0) and entry.propose().clues.last() == :guide(:on_shape(0))
+}
+
+test "a guide along an offset's line is dropped" {
+  var entry = typed_on([line_from(at(20, -100), at(20, 100))], at(0, -200), "x20")
+  entry.move_pointer(at(20.6, 50), 0s)
+  expect proposed(entry) == at(20, 50)
+  expect entry.propose().clues == [:typed_x(20), :pointer]
+}
+
+test "an offset meets a circle at the place that's nearer to the pointer" {
+  var entry = typed_on([arc_around(at(60, 0), 25)], at(0, 0), "y15")
+  (pointer, x) = each((at(84, 8), 80.0), (at(36, -8), 40.0))
+  entry.move_pointer(pointer, 0s)
+  expect proposes(entry, x, 15)
+}
+
+test "the margin plays no part beside an offset" {
+  var entry = typed_on([line_from(at(0, 0.001), at(0, 0.001))], at(0, 0), "x0")
+  entry.move_pointer(each(at(0, 0), at(0.5, 0.5)), 0s)
+  expect proposed(entry) == at(0, 0.001)
+  expect entry.propose().clues is [_, :key_point(_)]
+}
+
+test "an offset below the tolerance is met, sign and all, and is drawn" {
+  var entry = Entry.new([line_from(at(0, 9), at(0, 50))], 2.0, Settings { tolerance: 0.01 })
+  entry.start_from(at(0, 0))
+  entry.move_pointer(at(0.3, 30), 0s)
+  entry.type_keys("x-0.005")
+  expect proposed(entry) == at(-0.005, 30)
+  expect entry.propose().construction_lines
+    == [ConstructionLine { role: :typed, from: at(0, 0), to: at(-0.005, 30) }]
+}
+
+test "an offset alone needs a pointer, and something to measure from" {
+  var entry = typed_on([], at(0, 0), "x5")
+  expect entry.place() fails :no_pointer
+  entry = typed_on([], none, "x5")
+  entry.move_pointer(at(5, 5), 0s)
+  expect entry.place() fails :nothing_to_measure_from
+  expect entry.propose().fields.map(field => field.is_at_fault) == [false, false, true, false]
+}
+
+test "an x or a y that stays in the text is reported" {
+  (keys, field) = each(("1200x600", FieldName.length), ("x1x2", FieldName.x), ("y1Y2", FieldName.y))
+  var entry = typed_on([], at(0, 0), keys)
+  entry.move_pointer(at(5, 5), 0s)
+  expect entry.propose().outcome == :problem(:not_a_number(field))
+  expect entry.propose().fields.all(shown => shown.is_at_fault == (shown.name == field))
+}
+
+test "an offset that the coordinates would round or overflow is reported" {
+  (x, amount) = each((1e20, "5"), (1e12, "0.1"), (1.7e308, "9".repeat(308)))
+  var entry = typed_on([], at(x, 0), "x{amount}")
+  entry.move_pointer(at(x, 5), 0s)
+  expect entry.place() fails :out_of_range
+  expect entry.propose().fields.map(field => field.is_at_fault) == [false, false, true, false]
+}
+
+test "a typed offset pins the base, until it's deleted" {
+  var entry = entry_on([line_from(at(0, 0), at(100, 0))])
+  pause_over(edit entry, [at(0, 0)])
+  entry.type_keys("y5")
+  pause_over(edit entry, [at(100, 0)])
+  expect entry.propose().base == at(0, 0)
+  expect texts(entry) == ["100.12", "2.86", "100.00", "5"]
+  entry.type_keys(each("\u{8}", "\u{1b}"))
+  expect entry.propose().base == at(100, 0)
+}
