@@ -400,7 +400,10 @@ spec fn Entry.length_without_direction(self) -> F64? {
 
 spec fn Entry.is_typed_or_best(self, clue: Clue) -> Bool {
   typed = @constraint() catch _ { return false }
-  if clue is :typed_length(_) | :typed_angle(_) { return typed.only_point() is not none }
+  if clue is :typed_length(_) | :typed_angle(_) | :typed_x(_) | :typed_y(_) {
+    return typed.only_point() is not none
+  }
+
   @surroundings() is some(near) and is_best_clue(typed, near, clue)
 }
 

@@ -306,7 +306,8 @@ pub fn clues_for(constraint: Constraint, choice: Choice) -> List<Clue> {
     :length(_, length) => [:typed_length(length)]
     :angle(_, degrees) => [:typed_angle(degrees)]
     :offset(_, offset) => [offset_clue(offset)]
-    :both(_, length, degrees) => [:typed_length(length), :typed_angle(degrees)]
+    :length_and_angle(_, length, degrees) => [:typed_length(length), :typed_angle(degrees)]
+    :x_and_y(_, x, y) => [offset_clue(x), offset_clue(y)]
   }
 
   if choice.inferred is some(clue) { clues.push(clue) }

@@ -35,7 +35,8 @@ pub type Constraint =
   | length(Base, F64)
   | angle(Base, F64)
   | offset(Point, Offset)
-  | both(Point, F64, F64)
+  | length_and_angle(Point, F64, F64)
+  | x_and_y(Point, Offset, Offset)
 
 // The base of a length or an angle alone. What's within the margin of it is too near to see apart
 // from it, and may only be off it by rounding, so it mustn't supply the other value.
@@ -64,12 +65,12 @@ pub fn read_constraint(
 
   if typing.is_blank() { return :free }
   base = measured_from else fail :nothing_to_measure_from
-  if x is not none and y is not none { fail :too_many_values }
-  match (length, angle, x else y) {
-    (some(distance), none, none) => :length(Base.new(base, reach, tolerance), distance)
-    (none, some(degrees), none) => :angle(Base.new(base, reach, tolerance), degrees)
-    (none, none, some(offset)) => :offset(base, offset)
-    (some(distance), some(degrees), none) => :both(base, distance, degrees)
+  match (length, angle, x, y) {
+    (some(distance), none, none, none) => :length(Base.new(base, reach, tolerance), distance)
+    (none, some(degrees), none, none) => :angle(Base.new(base, reach, tolerance), degrees)
+    (none, none, some(offset), none) | (none, none, none, some(offset)) => :offset(base, offset)
+    (some(distance), some(degrees), none, none) => :length_and_angle(base, distance, degrees)
+    (none, none, some(across), some(up)) => :x_and_y(base, across, up)
     else => fail :too_many_values
   }
 }
@@ -83,14 +84,15 @@ pub fn Constraint.base(self) -> Point? {
   match self {
     :free => none
     :length(base, _) | :angle(base, _) => base.at
-    :offset(base, _) | :both(base, _, _) => base
+    :offset(base, _) | :length_and_angle(base, ..) | :x_and_y(base, ..) => base
   }
 }
 
 // Returns the point, if the typed values leave just one.
 pub fn Constraint.only_point(self) -> Point? {
   match self {
-    :both(base, length, degrees) => base + direction_at(degrees) * length
+    :length_and_angle(base, length, degrees) => base + direction_at(degrees) * length
+    :x_and_y(base, x, y) => base + Point { x: x.amount, y: y.amount }
     :length(base, length) if length == 0.0 => base.at
     else => none
   }
@@ -115,7 +117,7 @@ fn Constraint.nearest_to(self, target: Point) -> Point? {
     :angle(base, degrees) =>
       base.at + direction_at(degrees) * dot(target - base.at, direction_at(degrees))
     :offset(base, offset) => offset.nearest_to(base, target)
-    :both(..) => try @only_point()
+    :length_and_angle(..) | :x_and_y(..) => try @only_point()
   }
 
   if @allows(point) { point } else { none }
@@ -127,7 +129,7 @@ pub fn Constraint.can_aim_at_crossing(self, first: Curve, second: Curve, crossin
   @aim_at(crossing) is not none and match self {
     :length(base, _) | :angle(base, _) =>
       not stay_together(first, second, base.at, crossing, base.margin)
-    :free | :offset(..) | :both(..) => true
+    :free | :offset(..) | :length_and_angle(..) | :x_and_y(..) => true
   }
 }
 
@@ -164,7 +166,7 @@ pub fn Constraint.meet(
         point => not runs_along(curve, typed.direction) or pointer.distance_to(point) <= reach
       )
     }
-    :both(..) => []
+    :length_and_angle(..) | :x_and_y(..) => []
   }
 
   points.filter(point => @allows(point)).min_by(point => pointer.distance_to(point))
@@ -199,7 +201,8 @@ pub fn Constraint.follow(self, pointer: Point, reach: F64, tolerance: Tolerance)
       base.at + direction * max(dot(pointer - base.at, direction), shortest)
     }
     :offset(base, offset) => offset.nearest_to(base, pointer)
-    :both(base, length, degrees) => base + direction_at(degrees) * length
+    :length_and_angle(base, length, degrees) => base + direction_at(degrees) * length
+    :x_and_y(base, x, y) => base + Point { x: x.amount, y: y.amount }
   }
 }
 
@@ -211,8 +214,9 @@ pub fn Constraint.allows(self, point: Point) -> Bool {
     :length(base, length) => is_at_length(base.at, length, point)
     :angle(base, degrees) => is_at_angle(base.at, degrees, point) and base.is_clear_of(point)
     :offset(base, offset) => offset.is_met(base, point)
-    :both(base, length, degrees) =>
+    :length_and_angle(base, length, degrees) =>
       is_at_length(base, length, point) and is_at_angle(base, degrees, point)
+    :x_and_y(base, x, y) => x.is_met(base, point) and y.is_met(base, point)
   }
 }
 

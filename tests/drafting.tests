@@ -9,6 +9,14 @@ pub fn entry_on(shapes: [Shape], start: Point? = none) -> Entry {
   entry
 }
 
+// An entry with a reach of 2, and some keys typed.
+pub fn typed_on(shapes: [Shape], start: Point?, keys: Str) -> Entry {
+  var entry = Entry.new(shapes, 2.0)
+  entry.start_from(start)
+  entry.type_keys(keys)
+  entry
+}
+
 pub fn proposed(entry: Entry) -> Point? {
   if entry.propose().outcome is :point(point) { point } else { none }
 }

@@ -1,16 +1,8 @@
 // One typed offset puts the point on a line.
 
-import pointentry { ConstructionLine, Entry, FieldName, Point, Settings, Shape }
+import pointentry { ConstructionLine, Entry, FieldName, Settings }
 import ../core/helpers { arc_around, at, line_from }
-import ./drafting { entry_on, pause_over, proposed, proposes, texts }
-
-// An entry with a reach of 2.
-fn typed_on(shapes: [Shape], start: Point?, keys: Str) -> Entry {
-  var entry = Entry.new(shapes, 2.0)
-  entry.start_from(start)
-  entry.type_keys(keys)
-  entry
-}
+import ./drafting { entry_on, pause_over, proposed, proposes, texts, typed_on }
 
 test "an endpoint, a guide or the pointer picks the place on an offset's line" {
   var entry = typed_on([line_from(at(0, 0), at(40, 30))], at(0, 0), "x25")
