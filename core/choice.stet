@@ -304,7 +304,11 @@ pub fn clues_for(constraint: Constraint, choice: Choice) -> List<Clue> {
   var clues: List<Clue> = match constraint {
     :free => []
     :length(_, length) => [:typed_length(length)]
-    :angle(_, degrees) => [:typed_angle(degrees)]
+    :angle(_, degrees, none) => [:typed_angle(degrees)]
+    :angle(_, degrees, some(offset)) | :angle_and_offset(_, degrees, offset) => [
+      :typed_angle(degrees),
+      offset_clue(offset),
+    ]
     :offset(_, offset) => [offset_clue(offset)]
     :length_and_angle(_, length, degrees) => [:typed_length(length), :typed_angle(degrees)]
     :x_and_y(_, x, y) => [offset_clue(x), offset_clue(y)]

@@ -14,6 +14,7 @@ pub type Problem =
   | out_of_range
   | no_pointer
   | too_many_values
+  | angle_misses_offset
 
 Problem is Shown {
   fn text(self) -> Text {
@@ -25,6 +26,7 @@ Problem is Shown {
       :out_of_range => "the length or offset is too small or too large for the coordinates to hold"
       :no_pointer => "the pointer hasn't been placed yet"
       :too_many_values => "too many values are typed, since two fix a point"
+      :angle_misses_offset => "no point along that angle has that offset"
     }
   }
 }
@@ -33,9 +35,11 @@ Problem is Shown {
 pub type Constraint =
   | free
   | length(Base, F64)
-  | angle(Base, F64)
+  // An offset here is one that the angle's whole ray has, so it decides nothing.
+  | angle(Base, F64, Offset?)
   | offset(Point, Offset)
   | length_and_angle(Point, F64, F64)
+  | angle_and_offset(Point, F64, Offset)
   | x_and_y(Point, Offset, Offset)
 
 // The base of a length or an angle alone. What's within the margin of it is too near to see apart
@@ -67,12 +71,22 @@ pub fn read_constraint(
   base = measured_from else fail :nothing_to_measure_from
   match (length, angle, x, y) {
     (some(distance), none, none, none) => :length(Base.new(base, reach, tolerance), distance)
-    (none, some(degrees), none, none) => :angle(Base.new(base, reach, tolerance), degrees)
+    (none, some(degrees), none, none) => :angle(Base.new(base, reach, tolerance), degrees, none)
     (none, none, some(offset), none) | (none, none, none, some(offset)) => :offset(base, offset)
     (some(distance), some(degrees), none, none) => :length_and_angle(base, distance, degrees)
+    (none, some(degrees), some(offset), none) | (none, some(degrees), none, some(offset)) =>
+      angle_with_offset(Base.new(base, reach, tolerance), degrees, offset)
     (none, none, some(across), some(up)) => :x_and_y(base, across, up)
     else => fail :too_many_values
   }
+}
+
+fn angle_with_offset(base: Base, degrees: F64, offset: Offset) -> Constraint fails Problem {
+  rate = offset.axis.along(direction_at(degrees))
+  if rate == 0.0 and offset.amount == 0.0 { return :angle(base, degrees, offset) }
+  is_ahead = (rate > 0.0 and offset.amount > 0.0) or (rate < 0.0 and offset.amount < 0.0)
+  if not is_ahead { fail :angle_misses_offset }
+  :angle_and_offset(base.at, degrees, offset)
 }
 
 fn read_field(typing: Typing, field: FieldName) -> F64? fails Problem {
@@ -83,8 +97,11 @@ fn read_field(typing: Typing, field: FieldName) -> F64? fails Problem {
 pub fn Constraint.base(self) -> Point? {
   match self {
     :free => none
-    :length(base, _) | :angle(base, _) => base.at
-    :offset(base, _) | :length_and_angle(base, ..) | :x_and_y(base, ..) => base
+    :length(base, _) | :angle(base, ..) => base.at
+    :offset(base, _)
+      | :length_and_angle(base, ..)
+      | :angle_and_offset(base, ..)
+      | :x_and_y(base, ..) => base
   }
 }
 
@@ -92,6 +109,7 @@ pub fn Constraint.base(self) -> Point? {
 pub fn Constraint.only_point(self) -> Point? {
   match self {
     :length_and_angle(base, length, degrees) => base + direction_at(degrees) * length
+    :angle_and_offset(base, degrees, offset) => offset.toward(base, direction_at(degrees))
     :x_and_y(base, x, y) => base + Point { x: x.amount, y: y.amount }
     :length(base, length) if length == 0.0 => base.at
     else => none
@@ -106,7 +124,7 @@ pub fn Constraint.lacks_direction(self, pointer: Point, tolerance: Tolerance) ->
 // Returns the point nearest to `target` that has the typed values. For a length or an angle, it's
 // none if the target is within the margin of the base, or isn't more than that ahead for an angle.
 pub fn Constraint.aim_at(self, target: Point) -> Point? {
-  if self is :length(base, _) | :angle(base, _) and not base.is_clear_of(target) { return none }
+  if self is :length(base, _) | :angle(base, ..) and not base.is_clear_of(target) { return none }
   @nearest_to(target)
 }
 
@@ -114,10 +132,10 @@ fn Constraint.nearest_to(self, target: Point) -> Point? {
   point = match self {
     :free => target
     :length(base, length) => base.at + (try base.at.direction_to(target)) * length
-    :angle(base, degrees) =>
+    :angle(base, degrees, _) =>
       base.at + direction_at(degrees) * dot(target - base.at, direction_at(degrees))
     :offset(base, offset) => offset.nearest_to(base, target)
-    :length_and_angle(..) | :x_and_y(..) => try @only_point()
+    :length_and_angle(..) | :angle_and_offset(..) | :x_and_y(..) => try @only_point()
   }
 
   if @allows(point) { point } else { none }
@@ -127,9 +145,9 @@ fn Constraint.nearest_to(self, target: Point) -> Point? {
 // they meet at the base, since only rounding says which side of the base it's on.
 pub fn Constraint.can_aim_at_crossing(self, first: Curve, second: Curve, crossing: Point) -> Bool {
   @aim_at(crossing) is not none and match self {
-    :length(base, _) | :angle(base, _) =>
+    :length(base, _) | :angle(base, ..) =>
       not stay_together(first, second, base.at, crossing, base.margin)
-    :free | :offset(..) | :length_and_angle(..) | :x_and_y(..) => true
+    :free | :offset(..) | :length_and_angle(..) | :angle_and_offset(..) | :x_and_y(..) => true
   }
 }
 
@@ -153,7 +171,7 @@ pub fn Constraint.meet(
       :round(Arc { center: base.at, radius: length }),
       tolerance,
     ).filter(point => dot(point - base.at, pointer - base.at) >= 0.0)
-    :angle(base, degrees) => {
+    :angle(base, degrees, _) => {
       direction = direction_at(degrees)
       typed: Curve = :straight(Straight { origin: base.at, direction })
       @meetings(curve, typed, tolerance)
@@ -166,7 +184,7 @@ pub fn Constraint.meet(
         point => not runs_along(curve, typed.direction) or pointer.distance_to(point) <= reach
       )
     }
-    :length_and_angle(..) | :x_and_y(..) => []
+    :length_and_angle(..) | :angle_and_offset(..) | :x_and_y(..) => []
   }
 
   points.filter(point => @allows(point)).min_by(point => pointer.distance_to(point))
@@ -195,13 +213,14 @@ pub fn Constraint.follow(self, pointer: Point, reach: F64, tolerance: Tolerance)
     :free => pointer
     :length(base, length) =>
       base.at + (base.at.direction_to(pointer, tolerance) else Point { x: 1.0, y: 0.0 }) * length
-    :angle(base, degrees) => {
+    :angle(base, degrees, _) => {
       direction = direction_at(degrees)
       shortest = max(reach, 2.0 * base.margin)
       base.at + direction * max(dot(pointer - base.at, direction), shortest)
     }
     :offset(base, offset) => offset.nearest_to(base, pointer)
     :length_and_angle(base, length, degrees) => base + direction_at(degrees) * length
+    :angle_and_offset(base, degrees, offset) => offset.toward(base, direction_at(degrees))
     :x_and_y(base, x, y) => base + Point { x: x.amount, y: y.amount }
   }
 }
@@ -212,10 +231,14 @@ pub fn Constraint.allows(self, point: Point) -> Bool {
   point.is_finite() and match self {
     :free => true
     :length(base, length) => is_at_length(base.at, length, point)
-    :angle(base, degrees) => is_at_angle(base.at, degrees, point) and base.is_clear_of(point)
+    :angle(base, degrees, implied) => is_at_angle(base.at, degrees, point)
+      and base.is_clear_of(point)
+      and (implied.map(offset => offset.is_met(base.at, point)) else true)
     :offset(base, offset) => offset.is_met(base, point)
     :length_and_angle(base, length, degrees) =>
       is_at_length(base, length, point) and is_at_angle(base, degrees, point)
+    :angle_and_offset(base, degrees, offset) =>
+      is_at_angle(base, degrees, point) and offset.is_met(base, point)
     :x_and_y(base, x, y) => x.is_met(base, point) and y.is_met(base, point)
   }
 }

@@ -9,7 +9,7 @@ fn typed(keys: Str, base: Point? = at(1, 2), reach: F64 = 0.5) -> Constraint {
 test "each field that isn't blank constrains the point" {
   expect typed(" <", none) == :free
   expect typed("5") == :length(Base { at: at(1, 2), margin: 0.005 }, 5)
-  expect typed("<-30") == :angle(Base { at: at(1, 2), margin: 0.005 }, -30)
+  expect typed("<-30") == :angle(Base { at: at(1, 2), margin: 0.005 }, -30, none)
   expect typed("5<90").only_point() == at(1, 7)
   expect typed("0").only_point() == at(1, 2)
   expect typed("5").only_point() is none

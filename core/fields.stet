@@ -88,7 +88,7 @@ fn blames(problem: Problem, name: FieldName) -> Bool {
     :negative_length => name == :length
     :out_of_range => name != :angle
     :zero_length_with_angle => name is :length | :angle
-    :nothing_to_measure_from | :too_many_values => true
+    :nothing_to_measure_from | :too_many_values | :angle_misses_offset => true
     :no_pointer => false
   }
 }

@@ -31,6 +31,12 @@ pub fn Offset.nearest_to(self, base: Point, target: Point) -> Point {
   @axis.point(@axis.along(base) + @amount, @axis.across(target))
 }
 
+// Returns the point with this offset on the line through the base in a direction, which has to
+// cross the offset's own line.
+pub fn Offset.toward(self, base: Point, direction: Point) -> Point {
+  base + @axis.point(@amount, @amount / @axis.along(direction) * @axis.across(direction))
+}
+
 // There's no allowance for large coordinates here, so an offset that they'd round is reported.
 pub fn Offset.is_met(self, base: Point, point: Point) -> Bool {
   @axis.along(point - base).is_near(@amount, least_tolerance)

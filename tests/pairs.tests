@@ -1,8 +1,9 @@
 // An offset and another value, which don't snap.
 
-import pointentry { Entry, FieldName, Problem }
-import ../core/helpers { at, line_from }
-import ./drafting { proposed, texts, typed_on }
+import pointentry { Clue, Entry, FieldName, Problem }
+import ../core/helpers { Spot, at, line_from }
+import ./drafting { proposed, proposes, texts, typed_on }
+import ./geometry { Drawn }
 
 fn at_fault(entry: Entry) -> List<FieldName> {
   entry.propose().fields.filter(field => field.is_at_fault).map(field => field.name)
@@ -35,6 +36,59 @@ test "x and y don't snap to an endpoint beside them" {
   var entry = typed_on([line_from(at(30.5, 40), at(90, 90))], at(0, 0), "x30y40")
   entry.move_pointer(at(30.5, 40), 0s)
   expect entry.place() == at(30, 40)
+}
+
+test "an angle and an offset give the point along the angle that has the offset" {
+  (keys, x, y, clues) = each<(Str, F64, F64, List<Clue>)>(
+    ("<35x3000", 3000, 2100.623, [:typed_angle(35), :typed_x(3000)]),
+    ("y-10<210", -17.321, -10, [:typed_angle(210), :typed_y(-10)]),
+    ("<-90y-7", 0, -7, [:typed_angle(-90), :typed_y(-7)]),
+  )
+
+  var entry = typed_on([], at(0, 0), keys)
+  expect proposes(entry, x, y) and entry.propose().clues == clues
+  _ = entry.add_shape(line_from(at(x + 1.0, y), at(0, 0)))
+  entry.move_pointer(at(x + 1.0, y), 0s)
+  expect proposes(entry, x, y) and entry.propose().clues == clues
+}
+
+test "an offset that an angle doesn't reach ahead of the base is reported" {
+  keys = each("<30x-10", "<30x0", "<90x10", "<270x-10", "<90.001x0", "<90x0.0000001", "<180x1")
+  var entry = typed_on([], at(0, 0), keys)
+  expect entry.place() fails :angle_misses_offset
+  expect at_fault(entry) == [:angle, :x]
+}
+
+test "an angle and an offset that meet within a millionth of the base are reported" {
+  var entry = typed_on([], at(0, 0), "<30y0.0000001")
+  expect entry.place() fails :out_of_range
+}
+
+test "an offset that the whole ray has leaves the point to the pointer" {
+  var entry = typed_on([], at(0, 0), "<90x0")
+  expect entry.place() fails :no_pointer
+  entry.move_pointer(at(3, 40), 0s)
+  expect proposed(entry) == at(0, 40)
+  expect entry.propose().clues == [:typed_angle(90), :typed_x(0), :pointer]
+  entry.move_pointer(at(3, -40), 0s)
+  expect proposed(entry) == at(0, 2)
+}
+
+test "an offset that the whole ray has snaps as the angle alone does" (
+  drawn: [Drawn; 4],
+  start: Spot,
+) {
+  (angle, offset) = each(("<90", "x0"), ("<-90", "x-0"), ("<360", "y0"), ("<180", "y0"))
+  shapes = drawn.map(item => item.shape())
+  var alone = typed_on(shapes, start.point(), angle)
+  var paired = typed_on(shapes, start.point(), angle + offset)
+  for cell in 0..49 {
+    pointer = at(F64(cell % 7) - 3.1, F64(cell / 7) - 2.9) * 2.3
+    alone.move_pointer(pointer, 0s)
+    paired.move_pointer(pointer, 0s)
+    expect proposed(alone) is not none and proposed(paired) == proposed(alone)
+    expect paired.propose().clues.last() == alone.propose().clues.last()
+  }
 }
 
 test "three or four values are reported, even if they agree" {
