@@ -381,7 +381,7 @@ spec fn Entry.has_problem(self, problem: Problem) -> Bool {
     :nothing_to_measure_from => not @typing.is_blank() and @base() is none
     :no_pointer =>
       @pointer is none and (@typed_number(:length) is none or @typed_number(:angle) is none)
-    :too_many_values | :angle_misses_offset =>
+    :too_many_values | :angle_misses_offset | :offset_exceeds_length =>
       @typing.text_of(:x) is not none or @typing.text_of(:y) is not none
     // Whether the coordinates could have held the point is left to the tests.
     :out_of_range => true

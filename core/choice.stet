@@ -156,9 +156,7 @@ fn infer(constraint: Constraint, near: Surroundings) -> Choice {
   claim if result.inferred is not some(:pointer) { constraint.allows(result.point) }
   claim result.inferred is some(clue) and is_best_clue(constraint, near, clue)
 
-  // On the base, the pointer is on all of the base's guides and favors neither end of any, so
-  // snapping would leave the direction to their order and to rounding.
-  if not constraint.lacks_direction(near.pointer, near.tolerance) {
+  if constraint.can_snap(near.pointer, near.tolerance) {
     if nearest_key_point(constraint, near) is some(choice) { return choice }
     if nearest_crossing(constraint, near) is some(choice) { return choice }
     if nearest_guide(constraint, near) is some(choice) { return choice }
@@ -311,6 +309,7 @@ pub fn clues_for(constraint: Constraint, choice: Choice) -> List<Clue> {
     ]
     :offset(_, offset) => [offset_clue(offset)]
     :length_and_angle(_, length, degrees) => [:typed_length(length), :typed_angle(degrees)]
+    :length_and_offset(_, length, offset) => [:typed_length(length), offset_clue(offset)]
     :x_and_y(_, x, y) => [offset_clue(x), offset_clue(y)]
   }
 

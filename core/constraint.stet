@@ -15,6 +15,7 @@ pub type Problem =
   | no_pointer
   | too_many_values
   | angle_misses_offset
+  | offset_exceeds_length
 
 Problem is Shown {
   fn text(self) -> Text {
@@ -27,6 +28,7 @@ Problem is Shown {
       :no_pointer => "the pointer hasn't been placed yet"
       :too_many_values => "too many values are typed, since two fix a point"
       :angle_misses_offset => "no point along that angle has that offset"
+      :offset_exceeds_length => "an offset can't be larger than the length"
     }
   }
 }
@@ -39,6 +41,7 @@ pub type Constraint =
   | angle(Base, F64, Offset?)
   | offset(Point, Offset)
   | length_and_angle(Point, F64, F64)
+  | length_and_offset(Point, F64, Offset)
   | angle_and_offset(Point, F64, Offset)
   | x_and_y(Point, Offset, Offset)
 
@@ -74,6 +77,10 @@ pub fn read_constraint(
     (none, some(degrees), none, none) => :angle(Base.new(base, reach, tolerance), degrees, none)
     (none, none, some(offset), none) | (none, none, none, some(offset)) => :offset(base, offset)
     (some(distance), some(degrees), none, none) => :length_and_angle(base, distance, degrees)
+    (some(distance), none, some(offset), none) | (some(distance), none, none, some(offset)) => {
+      if offset.exceeds(distance) { fail :offset_exceeds_length }
+      :length_and_offset(base, distance, offset)
+    }
     (none, some(degrees), some(offset), none) | (none, some(degrees), none, some(offset)) =>
       angle_with_offset(Base.new(base, reach, tolerance), degrees, offset)
     (none, none, some(across), some(up)) => :x_and_y(base, across, up)
@@ -100,6 +107,7 @@ pub fn Constraint.base(self) -> Point? {
     :length(base, _) | :angle(base, ..) => base.at
     :offset(base, _)
       | :length_and_angle(base, ..)
+      | :length_and_offset(base, ..)
       | :angle_and_offset(base, ..)
       | :x_and_y(base, ..) => base
   }
@@ -112,6 +120,9 @@ pub fn Constraint.only_point(self) -> Point? {
     :angle_and_offset(base, degrees, offset) => offset.toward(base, direction_at(degrees))
     :x_and_y(base, x, y) => base + Point { x: x.amount, y: y.amount }
     :length(base, length) if length == 0.0 => base.at
+    :length_and_offset(base, length, _) if length == 0.0 => base
+    :length_and_offset(base, length, offset) if offset.uses_up(length) =>
+      offset.nearest_to(base, base)
     else => none
   }
 }
@@ -119,6 +130,13 @@ pub fn Constraint.only_point(self) -> Point? {
 // Says whether only a length is typed, and the pointer is on its base.
 pub fn Constraint.lacks_direction(self, pointer: Point, tolerance: Tolerance) -> Bool {
   self is :length(base, _) and base.at.is_at(pointer, tolerance)
+}
+
+// Says whether an endpoint, a center or a guide may supply what wasn't typed. On the base, the
+// pointer is on all of the base's guides and favors neither end of any, so snapping would leave a
+// length's direction to their order and to rounding.
+pub fn Constraint.can_snap(self, pointer: Point, tolerance: Tolerance) -> Bool {
+  self is not :length_and_offset(..) and not @lacks_direction(pointer, tolerance)
 }
 
 // Returns the point nearest to `target` that has the typed values. For a length or an angle, it's
@@ -135,7 +153,8 @@ fn Constraint.nearest_to(self, target: Point) -> Point? {
     :angle(base, degrees, _) =>
       base.at + direction_at(degrees) * dot(target - base.at, direction_at(degrees))
     :offset(base, offset) => offset.nearest_to(base, target)
-    :length_and_angle(..) | :angle_and_offset(..) | :x_and_y(..) => try @only_point()
+    :length_and_angle(..) | :length_and_offset(..) | :angle_and_offset(..) | :x_and_y(..) =>
+      try @only_point()
   }
 
   if @allows(point) { point } else { none }
@@ -147,7 +166,12 @@ pub fn Constraint.can_aim_at_crossing(self, first: Curve, second: Curve, crossin
   @aim_at(crossing) is not none and match self {
     :length(base, _) | :angle(base, ..) =>
       not stay_together(first, second, base.at, crossing, base.margin)
-    :free | :offset(..) | :length_and_angle(..) | :angle_and_offset(..) | :x_and_y(..) => true
+    :free
+      | :offset(..)
+      | :length_and_angle(..)
+      | :length_and_offset(..)
+      | :angle_and_offset(..)
+      | :x_and_y(..) => true
   }
 }
 
@@ -184,7 +208,7 @@ pub fn Constraint.meet(
         point => not runs_along(curve, typed.direction) or pointer.distance_to(point) <= reach
       )
     }
-    :length_and_angle(..) | :angle_and_offset(..) | :x_and_y(..) => []
+    :length_and_angle(..) | :length_and_offset(..) | :angle_and_offset(..) | :x_and_y(..) => []
   }
 
   points.filter(point => @allows(point)).min_by(point => pointer.distance_to(point))
@@ -219,6 +243,8 @@ pub fn Constraint.follow(self, pointer: Point, reach: F64, tolerance: Tolerance)
       base.at + direction * max(dot(pointer - base.at, direction), shortest)
     }
     :offset(base, offset) => offset.nearest_to(base, pointer)
+    :length_and_offset(base, length, offset) =>
+      @only_point() else offset.at_length(base, length, pointer, tolerance)
     :length_and_angle(base, length, degrees) => base + direction_at(degrees) * length
     :angle_and_offset(base, degrees, offset) => offset.toward(base, direction_at(degrees))
     :x_and_y(base, x, y) => base + Point { x: x.amount, y: y.amount }
@@ -237,6 +263,8 @@ pub fn Constraint.allows(self, point: Point) -> Bool {
     :offset(base, offset) => offset.is_met(base, point)
     :length_and_angle(base, length, degrees) =>
       is_at_length(base, length, point) and is_at_angle(base, degrees, point)
+    :length_and_offset(base, length, offset) =>
+      is_at_length(base, length, point) and offset.is_met(base, point)
     :angle_and_offset(base, degrees, offset) =>
       is_at_angle(base, degrees, point) and offset.is_met(base, point)
     :x_and_y(base, x, y) => x.is_met(base, point) and y.is_met(base, point)

@@ -88,7 +88,8 @@ fn blames(problem: Problem, name: FieldName) -> Bool {
     :negative_length => name == :length
     :out_of_range => name != :angle
     :zero_length_with_angle => name is :length | :angle
-    :nothing_to_measure_from | :too_many_values | :angle_misses_offset => true
+    :nothing_to_measure_from | :too_many_values | :angle_misses_offset | :offset_exceeds_length =>
+      true
     :no_pointer => false
   }
 }

@@ -1,7 +1,7 @@
 // Offsets from the base along the x and y axes.
 
 import ./curves { Straight }
-import ./plane { Point, least_tolerance }
+import ./plane { Point, Tolerance, least_tolerance }
 
 pub type Axis = x | y
 
@@ -35,6 +35,31 @@ pub fn Offset.nearest_to(self, base: Point, target: Point) -> Point {
 // cross the offset's own line.
 pub fn Offset.toward(self, base: Point, direction: Point) -> Point {
   base + @axis.point(@amount, @amount / @axis.along(direction) * @axis.across(direction))
+}
+
+// Says whether this is larger than a length by more than a millionth.
+pub fn Offset.exceeds(self, length: F64) -> Bool {
+  @amount.abs() - length > least_tolerance + rounding_of(length)
+}
+
+// Says whether this is as large as a length, and so leaves none of it for the other axis.
+pub fn Offset.uses_up(self, length: F64) -> Bool { length - @amount.abs() <= rounding_of(length) }
+
+// How far apart two ways of typing one number, such as "1.14" and "1 14/100", can be read.
+fn rounding_of(number: F64) -> F64 { 2.0 * F64.epsilon() * number }
+
+// Of the two points at a length from the base that have this offset, returns the one on the
+// pointer's side. If the pointer is on the axis that mirrors them, that's the positive side.
+pub fn Offset.at_length(
+  self,
+  base: Point,
+  length: F64,
+  pointer: Point,
+  tolerance: Tolerance,
+) -> Point {
+  rest = ((length - @amount) * (length + @amount)).sqrt()
+  is_negative = @axis.across(pointer - base) < -base.tolerance(tolerance)
+  base + @axis.point(@amount, if is_negative { -rest } else { rest })
 }
 
 // There's no allowance for large coordinates here, so an offset that they'd round is reported.

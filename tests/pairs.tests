@@ -1,6 +1,6 @@
 // An offset and another value, which don't snap.
 
-import pointentry { Clue, Entry, FieldName, Problem }
+import pointentry { Clue, Entry, FieldName, Problem, Settings }
 import ../core/helpers { Spot, at, line_from }
 import ./drafting { proposed, proposes, texts, typed_on }
 import ./geometry { Drawn }
@@ -89,6 +89,60 @@ test "an offset that the whole ray has snaps as the angle alone does" (
     expect proposed(alone) is not none and proposed(paired) == proposed(alone)
     expect paired.propose().clues.last() == alone.propose().clues.last()
   }
+}
+
+test "a length and an offset give the point on the pointer's side" {
+  var entry = typed_on([], at(0, 0), "50\ty30")
+  expect entry.place() fails :no_pointer
+  (pointer, x) = each((at(-5, -70), -40.0), (at(5, -70), 40.0), (at(0, -70), 40.0))
+  entry.move_pointer(pointer, 0s)
+  expect entry.propose().clues == [:typed_length(50), :typed_y(30), :pointer]
+  expect entry.place() == at(x, 30)
+}
+
+test "a pointer within the tolerance of the mirroring axis gives the positive side" {
+  var entry = Entry.new([], 2.0, Settings { tolerance: 0.01 })
+  entry.start_from(at(100, 200))
+  entry.type_keys("50\tx-30")
+  (y, expected) = each((199.991, 240.0), (199.989, 160.0))
+  entry.move_pointer(at(700, y), 0s)
+  expect entry.place() == at(70, expected)
+}
+
+test "a length and an offset don't snap, even to an endpoint on the other side" {
+  var entry = typed_on([line_from(at(30, -0.5), at(30, -90))], at(0, 0), "50\tx30")
+  entry.move_pointer(at(30, 0.5), 0s)
+  expect entry.propose().clues.last() == :pointer
+  expect entry.place() == at(30, 40)
+}
+
+test "an offset as large as the length leaves one point, and needs no pointer" {
+  (keys, point) = each(
+    ("50\tx-50", at(-50, 0)),
+    ("5\ty5.000001", at(0, 5.000001)),
+    ("1 14/100\tx1.14", at(1.14, 0)),
+    ("0\tx0", at(0, 0)),
+    ("0\ty0.0000005", at(0, 0)),
+  )
+
+  var entry = typed_on([], at(0, 0), keys)
+  if each(true, false) { entry.move_pointer(at(-9, -9), 0s) }
+  expect entry.propose().clues is [:typed_length(_), :typed_x(_) | :typed_y(_)]
+  expect entry.place() == point
+}
+
+test "an offset that's just smaller than the length still leaves two points" {
+  var entry = typed_on([], at(0, 0), "50\tx49.9999995")
+  entry.move_pointer(at(-9, -9), 0s)
+  expect proposes(entry, 50, -0.007)
+}
+
+test "an offset that's larger than the length is reported, whatever the tolerance" {
+  var entry = Entry.new([], 2.0, Settings { tolerance: each(1e-6, 0.01) })
+  entry.start_from(at(0, 0))
+  entry.type_keys(each("50\ty50.001", "50\ty-50.0000011", "0\ty1"))
+  expect entry.place() fails :offset_exceeds_length
+  expect at_fault(entry) == [:length, :y]
 }
 
 test "three or four values are reported, even if they agree" {

@@ -160,6 +160,10 @@ test "each problem says what's wrong" {
       "the length or offset is too small or too large for the coordinates to hold",
     ),
     (Problem.no_pointer, "the pointer hasn't been placed yet"),
+    (Problem.not_a_number(:x), "the x isn't a number"),
+    (Problem.too_many_values, "too many values are typed, since two fix a point"),
+    (Problem.angle_misses_offset, "no point along that angle has that offset"),
+    (Problem.offset_exceeds_length, "an offset can't be larger than the length"),
   )
 
   expect "{problem}" == text
