@@ -12,7 +12,7 @@ import ./core/fields { measured_fields, refused_fields }
 import ./core/guides { tracks_near }
 import ./core/plane { cross, direction_at, dot, least_tolerance }
 import ./core/references { References }
-import ./core/typing { Typing, deletes, read_number }
+import ./core/typing { Typing, deletes, escape, read_number }
 
 pub type Point = plane.Point
 pub type Tolerance = plane.Tolerance
@@ -53,6 +53,13 @@ NotFinite is Shown {
   fn text(self) -> Text { "a point's coordinates have to be finite" }
 }
 
+// No point has been paused over, or they've all been forgotten.
+pub data NoReference {}
+
+NoReference is Shown {
+  fn text(self) -> Text { "there's no reference to measure from" }
+}
+
 pub type Outcome = point(Point) | problem(Problem)
 
 // What would be placed now, and what to show for it.
@@ -65,7 +72,8 @@ pub data Proposal {
   fields: List<Field>,
   // The adopted points, oldest first.
   references: List<KeyPoint>,
-  // Where lengths and angles are measured from: the start, or else a reference.
+  // Where values are measured from: a reference that was chosen, or else the start, or else the
+  // newest reference when typing began.
   base: Point?,
 }
 
@@ -84,6 +92,8 @@ pub type Entry {
   references: References,
   // The base of what's been typed, which pausing over another reference mustn't move.
   pinned_base: Point? = none,
+  // The place of the reference that the drafter chose to measure from. It outranks the start.
+  chosen_base: Point? = none,
 }
   // `new` makes these two true, and each call keeps them so.
   claim every pub method {
@@ -107,11 +117,14 @@ pub type Entry {
       and (@references.due() is none or identical(@references.stay, (old self).references.stay))
   }
 
-  // Only the drafter's own keys, or beginning afresh, change what's typed or what it's measured
-  // from.
+  // Only the drafter's own keys, or beginning afresh, change what's typed.
   claim every pub method except [type_keys, start_from, place] {
-    identical(@typing, (old self).typing)
-      and identical(@start, (old self).start)
+    identical(@typing, (old self).typing) and identical(@start, (old self).start)
+  }
+
+  // Only those, or choosing a reference, move a base that's pinned or chosen.
+  claim every pub method except [type_keys, start_from, place, measure_from_reference] {
+    identical(@chosen_base, (old self).chosen_base)
       and if (old self).is_pinned_while_typing() and (old self).pinned_base is some(base) {
         identical(@base(), (old self).base())
       }
@@ -217,10 +230,26 @@ pub fn Entry.forget_references(edit self) {
   @references.forget()
 }
 
+// Makes the newest reference the base, even if there's a start, and keeps what's typed. That lasts
+// until Escape, `place`, `start_from` or the next such call.
+pub fn Entry.measure_from_reference(edit self) fails NoReference {
+  claim fails == (old @references.adopted).is_empty()
+  claim if succeeds {
+    identical(@chosen_base, @references.adopted.last()?.at)
+      and identical(@references, old @references)
+  } else {
+    identical(self, old self)
+  }
+
+  newest = @references.adopted.last() else fail NoReference {}
+  @chosen_base = newest.at
+  @pin_base()
+}
+
 // Types characters into the field in focus. Tab goes between the length and the angle, or between
 // x and y, and "<", "x" and "y" go to their own fields. Backspace deletes a character, and Escape
-// clears every field. Going to a field selects its text, which the next character replaces. For
-// Enter, call `place`.
+// clears every field and lets go of a chosen base. Going to a field selects its text, which the
+// next character replaces. For Enter, call `place`.
 pub fn Entry.type_keys(edit self, keys: Str) {
   claim identical(@references, old @references)
 
@@ -263,7 +292,10 @@ pub fn Entry.propose(self) -> Proposal {
 
   // The references and the base are shown whether or not there's a point.
   claim identical(result.references, @references.adopted)
-  claim identical(result.base, @start else @pinned_base else result.references.last()?.at)
+  claim identical(
+    result.base,
+    @chosen_base else @start else @pinned_base else result.references.last()?.at,
+  )
   claim if result.outcome is :problem(_) {
     result.clues.is_empty() and result.construction_lines.is_empty()
   }
@@ -305,6 +337,7 @@ pub fn Entry.place(edit self) -> Point fails Problem {
 spec fn Entry.is_fresh_from(self, start: Point?) -> Bool {
   identical(@start, start)
     and @pinned_base is none
+    and @chosen_base is none
     and @typing.length.is_empty()
     and @typing.angle.is_empty()
     and @typing.x.is_empty()
@@ -467,7 +500,9 @@ fn Entry.key_point_under_pointer(self) -> KeyPoint? {
   @drawing.key_points_near(pointer, @reach).min_by(key => pointer.distance_to(key.at))
 }
 
-fn Entry.base(self) -> Point? { @start else @pinned_base else @references.adopted.last()?.at }
+fn Entry.base(self) -> Point? {
+  @chosen_base else @start else @pinned_base else @references.adopted.last()?.at
+}
 
 fn Entry.press(edit self, key: Char) {
   // Replacing text never moves a pinned base. Only deleting can.
@@ -477,7 +512,10 @@ fn Entry.press(edit self, key: Char) {
     identical(@pinned_base, old @pinned_base) and identical(@base(), (old self).base())
   }
 
+  claim identical(@chosen_base, if key == escape { none } else { old @chosen_base })
+
   @typing.press(key)
+  if key == escape { @chosen_base = none }
   @pin_base()
 }
 
@@ -489,5 +527,6 @@ fn Entry.restart(edit self, start: Point?) {
   @start = start
   @typing = Typing.new()
   @pinned_base = none
+  @chosen_base = none
   @references.forget()
 }

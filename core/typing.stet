@@ -2,6 +2,8 @@
 
 pub type FieldName = length | angle | x | y
 
+pub const escape = '\u{1b}'
+
 pub type Typing {
   pub readonly length: Text = "",
   pub readonly angle: Text = "",
@@ -57,7 +59,7 @@ pub fn Typing.press(edit self, key: Char) {
       @is_selected = false
       @is_begun = false
     }
-    '\u{1b}' => self = Typing.new()
+    typing.escape => self = Typing.new()
     else => {
       if @is_selected { text.clear() }
       text.push_char(key)
