@@ -4,7 +4,7 @@
 pub module
 
 import ./core/choice { Surroundings, choose, clues_for, has_no_crossing, is_best_clue, is_nearer }
-import ./core/constraint { Constraint, read_constraint }
+import ./core/constraint { Base, Constraint, read_constraint }
 import ./core/construction { construction_lines }
 import ./core/curves
 import ./core/drawing { Drawing }
@@ -263,7 +263,10 @@ pub fn Entry.propose(self) -> Proposal {
   claim if result.outcome is :point(point) { point.is_finite() }
   claim if result.outcome is :point(point) { @has_typed_length(point) }
   claim if result.outcome is :point(point) { @has_typed_angle(point) }
+  claim if result.outcome is :point(point) { @has_typed_offsets(point) }
   claim if result.outcome is :point(point) { @is_exactly_as_typed(point) }
+  claim if result.outcome is :point(point) { @is_exactly_at_offsets(point) }
+  claim if result.outcome is :point(_) { @typed_count() <= 2 }
   claim if result.outcome is :problem(problem) { @has_problem(problem) }
   claim if @typing.is_blank() and @pointer is some(pointer) and pointer.is_finite() {
     result.outcome is :point(_)
@@ -274,6 +277,11 @@ pub fn Entry.propose(self) -> Proposal {
   claim if result.outcome is :point(point) and @has_only_angle() { @is_visibly_off_base(point) }
   claim if result.clues.last() is some(:key_point(key)) and @has_length_or_angle() {
     @is_visibly_off_base(key.at)
+  }
+
+  // Two values don't snap, unless the offset adds nothing to the angle.
+  claim if result.clues.last() is some(:key_point(_) | :crossing(..) | :guide(_)) {
+    @typed_count() <= 1 or @has_offset_along_angle()
   }
 
   // What wasn't typed comes from the best clue within reach.
@@ -384,7 +392,40 @@ spec fn Entry.has_typed_angle(self, point: Point) -> Bool {
     and cross(direction_at(degrees), point - base).abs() <= max(base.tolerance(), point.tolerance())
 }
 
-// With both values typed, nothing else has any part in the point.
+// Unlike the other values, an offset gets no allowance for large coordinates.
+spec fn Entry.has_typed_offsets(self, point: Point) -> Bool {
+  base = @base() else return @typing.is_blank()
+  @has_typed_offset(:x, point.x - base.x) and @has_typed_offset(:y, point.y - base.y)
+}
+
+spec fn Entry.has_typed_offset(self, field: FieldName, actual: F64) -> Bool {
+  text = @typing.text_of(field) else return true
+  read_number(text) is some(offset) and (actual - offset).abs() <= 1e-6
+}
+
+// With x and y typed, nothing else has any part in the point.
+spec fn Entry.is_exactly_at_offsets(self, point: Point) -> Bool {
+  x = @typed_number(:x) else return true
+  y = @typed_number(:y) else return true
+  @base() is some(base) and identical(point, base + Point { x, y })
+}
+
+// An angle is typed along one axis, with an offset of zero on the other.
+spec fn Entry.has_offset_along_angle(self) -> Bool {
+  degrees = @typed_number(:angle) else return false
+  (@typed_number(:x) == 0.0 and direction_at(degrees).x == 0.0)
+    or (@typed_number(:y) == 0.0 and direction_at(degrees).y == 0.0)
+}
+
+spec fn Entry.typed_count(self) -> Int {
+  @count_of(:length) + @count_of(:angle) + @count_of(:x) + @count_of(:y)
+}
+
+spec fn Entry.count_of(self, field: FieldName) -> Int {
+  if @typing.text_of(field) is none { 0 } else { 1 }
+}
+
+// With a length and an angle typed, nothing else has any part in the point.
 spec fn Entry.is_exactly_as_typed(self, point: Point) -> Bool {
   length_text = @typing.text_of(:length) else return true
   angle_text = @typing.text_of(:angle) else return true
@@ -394,7 +435,7 @@ spec fn Entry.is_exactly_as_typed(self, point: Point) -> Bool {
 }
 
 spec fn Entry.has_only_angle(self) -> Bool {
-  @typing.text_of(:length) is none and @typing.text_of(:angle) is not none
+  @typed_count() == 1 and @typing.text_of(:angle) is not none
 }
 
 spec fn Entry.has_length_or_angle(self) -> Bool {
@@ -412,13 +453,30 @@ spec fn Entry.has_problem(self, problem: Problem) -> Bool {
     :negative_length => @typed_number(:length) is some(length) and length < 0.0
     :zero_length_with_angle => @typed_number(:length) == 0.0 and @typed_number(:angle) is not none
     :nothing_to_measure_from => not @typing.is_blank() and @base() is none
-    :no_pointer =>
-      @pointer is none and (@typed_number(:length) is none or @typed_number(:angle) is none)
-    :too_many_values | :angle_misses_offset | :offset_exceeds_length =>
-      @typing.text_of(:x) is not none or @typing.text_of(:y) is not none
+    :no_pointer => @pointer is none and @may_need_pointer()
+    :too_many_values => @typed_count() >= 3
+    :angle_misses_offset => @typed_number(:angle) is some(degrees)
+      and not @has_offset_along_angle()
+      and (@is_not_ahead(:x, direction_at(degrees).x) or @is_not_ahead(:y, direction_at(degrees).y))
+    :offset_exceeds_length => @typed_number(:length) is some(length)
+      and (@typed_number(:x) else @typed_number(:y)) is some(offset)
+      and offset.abs() - length > 1e-6
     // Whether the coordinates could have held the point is left to the tests.
     :out_of_range => true
   }
+}
+
+spec fn Entry.may_need_pointer(self) -> Bool {
+  @typed_count() <= 1
+    or @has_offset_along_angle()
+    or (@typed_number(:length) is not none and @typed_number(:angle) is none)
+}
+
+// This offset is typed, and going along the angle, which changes it at `rate`, doesn't lead to it.
+spec fn Entry.is_not_ahead(self, field: FieldName, rate: F64) -> Bool {
+  @typed_number(field) is some(offset)
+    and not (offset > 0.0 and rate > 0.0)
+    and not (offset < 0.0 and rate < 0.0)
 }
 
 spec fn Entry.typed_number(self, field: FieldName) -> F64? {
@@ -429,7 +487,32 @@ spec fn Entry.typed_number(self, field: FieldName) -> F64? {
 spec fn Entry.length_without_direction(self) -> F64? {
   length = try @typed_number(:length)
   is_on_base = (try @base()).is_at(try @pointer, @tolerance)
-  if length > 0.0 and @typing.text_of(:angle) is none and is_on_base { length } else { none }
+  if length > 0.0 and @typed_count() == 1 and is_on_base { length } else { none }
+}
+
+// The constraint is of the kind that the typed fields call for.
+spec fn Entry.is_read_as(self, typed: Constraint) -> Bool {
+  match typed {
+    :free => @typed_count() == 0
+    :length(base, length) => @typed_count() == 1
+      and identical(@typed_number(:length), some(length))
+      and length >= 0.0
+      and @has_margin(base)
+    :angle(base, ..) => @typing.text_of(:length) is none
+      and (@typed_count() == 1 or @has_offset_along_angle())
+      and @has_margin(base)
+    :offset(..) => @typed_count() == 1 and not @has_length_or_angle()
+    :length_and_offset(..) =>
+      @typed_count() == 2 and @typed_number(:length) is not none and @typing.text_of(:angle) is none
+    :length_and_angle(..) | :angle_and_offset(..) | :x_and_y(..) => @typed_count() == 2
+      and typed.only_point() is some(point)
+      and @is_exactly_as_typed(point)
+      and @is_exactly_at_offsets(point)
+  }
+}
+
+spec fn Entry.has_margin(self, base: Base) -> Bool {
+  identical(@base(), some(base.at)) and not base.margin < @reach / 100.0
 }
 
 spec fn Entry.is_typed_or_best(self, clue: Clue) -> Bool {
@@ -468,6 +551,26 @@ fn Entry.try_to_propose(self) -> Proposal fails Problem {
 }
 
 fn Entry.constraint(self) -> Constraint fails Problem {
+  claim if fails problem { @has_problem(problem) and not @typing.is_blank() }
+  claim if succeeds { @is_read_as(result) }
+  claim if succeeds {
+    every point: Point {
+      if result.can_give(point) { @has_typed_length(point) }
+    }
+  }
+
+  claim if succeeds {
+    every point: Point {
+      if result.can_give(point) { @has_typed_angle(point) }
+    }
+  }
+
+  claim if succeeds {
+    every point: Point {
+      if result.can_give(point) { @has_typed_offsets(point) }
+    }
+  }
+
   read_constraint(@typing, @base(), @reach, @tolerance)
 }
 

@@ -299,6 +299,13 @@ fn improves(best: Candidate?, distance: F64, near: Surroundings) -> Bool {
 
 // Returns the clues that decided a choice, strongest first.
 pub fn clues_for(constraint: Constraint, choice: Choice) -> List<Clue> {
+  claim if choice.inferred is not none {
+    identical(result.last(), choice.inferred)
+  } else {
+    constraint is :free
+      or result.last() is some(:typed_length(_) | :typed_angle(_) | :typed_x(_) | :typed_y(_))
+  }
+
   var clues: List<Clue> = match constraint {
     :free => []
     :length(_, length) => [:typed_length(length)]

@@ -153,8 +153,8 @@ fn Constraint.nearest_to(self, target: Point) -> Point? {
     :angle(base, degrees, _) =>
       base.at + direction_at(degrees) * dot(target - base.at, direction_at(degrees))
     :offset(base, offset) => offset.nearest_to(base, target)
-    :length_and_angle(..) | :length_and_offset(..) | :angle_and_offset(..) | :x_and_y(..) =>
-      try @only_point()
+    :length_and_offset(..) => return none  // Only the pointer picks the side.
+    :length_and_angle(..) | :angle_and_offset(..) | :x_and_y(..) => try @only_point()
   }
 
   if @allows(point) { point } else { none }
@@ -269,6 +269,11 @@ pub fn Constraint.allows(self, point: Point) -> Bool {
       is_at_angle(base, degrees, point) and offset.is_met(base, point)
     :x_and_y(base, x, y) => x.is_met(base, point) and y.is_met(base, point)
   }
+}
+
+// The point is allowed, and is the only point if there's one.
+pub spec fn Constraint.can_give(self, point: Point) -> Bool {
+  @allows(point) and identical(point, @only_point() else point)
 }
 
 // A length within a millionth can't be told from zero, so no point has it, not even the base.

@@ -38,6 +38,11 @@ pub fn Typing.press(edit self, key: Char) {
       and @is_selected == not @in_focus().is_blank()
   }
 
+  // Nobody lands in an offset without pressing x or y.
+  claim if (old self).is_clear_of_offsets() and key is not 'x' | 'X' | 'y' | 'Y' {
+    @is_clear_of_offsets()
+  }
+
   claim @is_begun == (not @is_blank() or (old @is_begun and not deletes(key)))
 
   edit text = match @focus {
@@ -95,6 +100,10 @@ spec fn Typing.is_command(self, key: Char) -> Bool {
 
 spec fn Typing.is_midway_in(self, field: FieldName) -> Bool {
   @focus == field and not @is_selected and @text_of(field) is not none
+}
+
+spec fn Typing.is_clear_of_offsets(self) -> Bool {
+  @focus is :length | :angle and @x.is_empty() and @y.is_empty()
 }
 
 // The key is Backspace, in either of its forms, or Escape.
