@@ -36,6 +36,11 @@ fn scattered(rows: Int) {
   entry.start_from(at(50, 70))
   for i in 0..4 { entry.move_pointer(at(i, i) * 100.0, 1s * i) }
   time_moves("{shapes.size} shapes and 4 references", edit entry, move => at(1055 + move * 100, 70))
+
+  // The newest reference is at (300, 300), and the start's horizontal supplies the y.
+  entry.measure_from_reference()
+  entry.type_keys("x755")
+  time_moves("{shapes.size} shapes and an offset", edit entry, _ => at(1055, 70))
 }
 
 // The view is zoomed so far out that all of the lines are within reach.
@@ -47,6 +52,10 @@ fn crowded(name: Str, count: Int, is_grid: Bool) {
   }
 
   time_moves(name, edit entry, move => at(move, move) * F64(count / moves))
+
+  entry.start_from(at(-50_000, -50_000))
+  entry.type_keys("x50007")
+  time_moves("{name}, and an offset", edit entry, move => at(7, move * (count / moves)))
 }
 
 fn main() {

@@ -1,6 +1,6 @@
 // The edges of the reach and of the tolerance, and very large and very small numbers.
 
-import pointentry { Entry, Point, Shape }
+import pointentry { Entry, Point, Settings, Shape }
 import ../core/helpers { Spot, arc_around, at, line_from }
 import ./drafting { adopted, entry_on, pause_over, proposed }
 import ./geometry { Drawn, Twelfths, size, unit }
@@ -64,6 +64,42 @@ test "values that the coordinates can hold give a point that has them, at any sc
   (step, slack) = (point - start, 2.0 * max(tolerance_at(start), tolerance_at(point)))
   if distance is some(value) { expect size(step).is_near(value, slack) }
   if degrees is some(value) { expect size(step - unit(value) * size(step)) <= slack }
+}
+
+test "an offset is met to a millionth at any scale and tolerance, or else is too large to be" (
+  drawn: [Drawn; 3],
+  base: (Spot, Power),
+  pointer: (Spot, Power),
+  offsets: (Spot, Power),
+  reach: Power,
+) {
+  (start, step) = (base.0.point() * ten_to(base.1), offsets.0.point() * ten_to(offsets.1) * 1.1)
+  (x, y) = (step.x.to_fixed(9), step.y.to_fixed(9))
+  keys = each(
+    "x{x}",
+    "y{y}",
+    "x{x}y{y}",
+    "{(size(step) + 1.0).to_fixed(9)}\ty{y}",
+    "<{if step.x == 0.0 { 90 } else if step.x > 0.0 { -35 } else { 125 }}x{x}",
+  )
+
+  settings = Settings { tolerance: each(1e-6, 0.1) }
+  var entry = Entry.new(drawn.map(item => item.shape()), ten_to(reach), settings)
+  entry.start_from(start)
+  entry.move_pointer(pointer.0.point() * ten_to(pointer.1), 0s)
+  entry.type_keys(keys)
+  point = entry.place() catch problem {
+    expect problem == :out_of_range and size(start) + size(step) > 1e9
+    return
+  }
+
+  if keys.has('x') {
+    expect (point.x - start.x).is_near(x.to_float() else F64.nan(), 1e-6)
+  }
+
+  if keys.has('y') {
+    expect (point.y - start.y).is_near(y.to_float() else F64.nan(), 1e-6)
+  }
 }
 
 test "a long way out from the origin, or back to it, is within the far end's tolerance" {

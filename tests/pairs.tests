@@ -1,9 +1,9 @@
 // An offset and another value, which don't snap.
 
-import pointentry { Clue, Entry, FieldName, Problem, Settings }
-import ../core/helpers { Spot, at, line_from }
+import pointentry { Clue, Entry, FieldName, Outcome, Point, Problem, Settings }
+import ../core/helpers { Coordinate, Spot, at, line_from }
 import ./drafting { proposed, proposes, texts, typed_on }
-import ./geometry { Drawn }
+import ./geometry { Drawn, Radius, Twelfths, along, size, unit }
 
 fn at_fault(entry: Entry) -> List<FieldName> {
   entry.propose().fields.filter(field => field.is_at_fault).map(field => field.name)
@@ -171,4 +171,47 @@ test "a fault in the values themselves, or having no base, is reported before th
   entry = typed_on([], none, keys)
   expect entry.propose().outcome == :problem(problem)
   expect at_fault(entry) == fields
+}
+
+// These give the step from the base, worked out in angles. `axis` is the offset's own direction,
+// and the other axis is positive at `90 - axis`.
+fn plain_with_length(length: F64, axis: F64, offset: F64, pointer: Point) -> Outcome {
+  if offset.abs() > length { return :problem(:offset_exceeds_length) }
+  if length == 0.0 { return :point(at(0, 0)) }
+  side = if along(pointer, 90.0 - axis) < -1e-6 { -1.0 } else { 1.0 }
+  :point(unit(axis) * offset + unit(90.0 - axis) * (side * length * (offset / length).acos().sin()))
+}
+
+fn plain_with_angle(degrees: F64, axis: F64, offset: F64) -> Outcome {
+  rate = (degrees - axis).to_radians().cos()
+  if rate.abs() < 1e-9 or offset / rate <= 0.0 { return :problem(:angle_misses_offset) }
+  :point(unit(degrees) * (offset / rate))
+}
+
+test "a length or an angle with an offset gives the plain version's answer, whatever is near" (
+  drawn: [Drawn; 3],
+  start: Spot,
+  pointer: Spot,
+  length: Radius,
+  twelfths: Twelfths,
+  offset: Coordinate,
+) {
+  (key, axis) = each(("x", 0.0), ("y", 90.0))
+  degrees = twelfths * 30 + each(0, 1)
+  is_along_ray = offset == 0 and (F64(degrees) - axis).floor_mod(180.0) == 90.0
+  (keys, expected) = if is_along_ray or each(true, false) {
+    (
+      "{length}\t",
+      plain_with_length(F64(length), axis, F64(offset), pointer.point() - start.point()),
+    )
+  } else {
+    ("<{degrees}", plain_with_angle(F64(degrees), axis, F64(offset)))
+  }
+
+  var entry = typed_on(drawn.map(item => item.shape()), start.point(), "{keys}{key}{offset}")
+  entry.move_pointer(pointer.point(), 0s)
+  match expected {
+    :point(step) => expect size(entry.place() - start.point() - step) < 1e-9
+    :problem(_) => expect entry.propose().outcome == expected
+  }
 }

@@ -162,6 +162,7 @@ test "a drawing that's enlarged along with its tolerance snaps the same" (
     ("", ""),
     ("{length + 1}", "{F64(length + 1) * scale}"),
     ("<{twelfths * 30}", "<{twelfths * 30}"),
+    ("x{length - 3}", "x{F64(length - 3) * scale}"),
   )
 
   small.type_keys(small_keys)
