@@ -52,8 +52,9 @@ None.
 - A typed length meets a guide only on the pointer's side of the base.
 - A straight guide within a degree of a typed angle, or of a typed offset's line, counts only if
   they meet within reach.
-- The whole ray of an angle only has an offset if that's exactly zero, and the angle is exactly along
-  the other axis. An angle and an offset that meet within a millionth of the base are reported.
+- The whole ray of an angle only has an offset if that's exactly zero, and the angle is exactly
+  along the other axis. An angle and an offset that meet within a millionth of the base are
+  reported.
 - An offset that's larger than the length by up to a millionth is met exactly, unless the length is
   zero, which gives the base. One that's smaller leaves two points, unless that's only by rounding.
 - An untyped offset is never shown as `-0.00`.

@@ -1,8 +1,8 @@
 # pointentry
 A Stet package that turns rough pointing and exact numbers into the next point of a technical
 drawing. You give it lines and arcs, pointer movement and typed characters. It gives you the point,
-the clues that decided it, construction lines, and the length and angle fields. It draws nothing and
-reads no clock.
+the clues that decided it, construction lines, and the length, angle, x and y fields. It draws
+nothing and reads no clock.
 
 Add it with `stet add PATH/TO/THIS/FOLDER cad/pointentry`.
 
@@ -28,6 +28,16 @@ fn main() {
 }
 ```
 
+To go on to a hole that's 4.5 left of the wall's end and 3 below it, type offsets from that corner:
+
+```stet
+entry.move_pointer(Point { x: 40.5, y: 29.2 }, now: 1s)  // Pause over the corner.
+entry.tick(now: 1500ms)
+entry.measure_from_reference()
+entry.type_keys("x-4.5y-3")
+hole = entry.place()  // 35.5, 27
+```
+
 demo/main.stet draws a whole bracket. Build it with `stet build demo/main.stet -o tmp/demo`.
 
 ## Calls
@@ -36,26 +46,36 @@ demo/main.stet draws a whole bracket. Build it with `stet build demo/main.stet -
 | `Entry.new(shapes, reach, settings)` | Once. `reach` is the snapping distance in the drawing's units. The optional `Settings` has `pause` (400 ms), `max_references` (4), `decimal_places` (2) and `tolerance` (a millionth). |
 | `move_pointer(to, now)` | The pointer moves. `now` is a Duration on any clock that doesn't go back. |
 | `tick(now)` | On each frame, or at the time that `next_tick()` gives, so that a pause is noticed. |
-| `type_keys(keys)` | Characters are typed. Tab changes field, `<` goes to the angle, Backspace deletes, and Escape clears. |
+| `type_keys(keys)` | Characters are typed. Tab changes field, `<`, `x` and `y` go to the angle and the offsets, Backspace deletes, and Escape clears. |
+| `measure_from_reference()` | The drafter asks to measure from the newest reference, even if there's a start. It fails with `NoReference` if there's none. |
 | `propose()` | You repaint. It returns `outcome` (a point or a problem), `clues`, `construction_lines`, `fields`, `references` and `base`. |
 | `place()` | On a click or Enter. It returns the point, which becomes the next start, or fails with the problem. |
 | `start_from(point)`, `forget_references()` | A command begins or is canceled. The point may be `none`. |
 | `add_shape(shape)`, `set_shapes(shapes)`, `set_reach(reach)` | The drawing or the zoom changes. |
 
 Angles are in degrees, from the x axis toward the y axis. Numbers can be typed as `12.5`, `3/8` or
-`1 3/8`. They're measured from the start, or if there's none, from the newest reference.
+`1 3/8`. They're measured from the *base*, which is the start, or if there's none, the newest
+reference. *x* and *y* are the point's offsets from it, and can be zero or negative.
 
-When Tab or `<` goes to a field that isn't blank, its text is selected, and the field's
-`is_selected` says to highlight it. The next character replaces it all. Backspace instead deletes
-its last character and ends the selection. Tab leaves the text as it was, and so does `<`.
+`measure_from_reference` makes the newest reference the base, and keeps what's typed. That lasts
+until Escape, `place`, `start_from` or the next such call, even if the fields are emptied or the
+reference is dropped or forgotten. The start keeps its guides.
+
+Tab goes between the length and the angle, or between x and y. The keys `x` and `y` can be in either
+case. In a length or their own field that's been begun and isn't selected, they stay in the text, so
+`1200x600` and `x1x2` are reported. To add an offset to a length, press Tab first.
+
+When a key goes to a field that isn't blank, its text is selected, and the field's `is_selected`
+says to highlight it. The next character replaces it all. Backspace instead deletes its last
+character and ends the selection. Changing field leaves the text as it was.
 
 ## How the point is chosen
 Pausing over an endpoint or a center adopts it as a reference. Through the start and each reference
 run a horizontal, a vertical, and the parallels, perpendiculars and tangents of every shape that
 ends or is centered at any of them. The drawing's own shapes are guides too.
 
-A typed length and angle together fix the point. Otherwise the first of these that's within reach of
-the pointer supplies the rest, and the nearest wins among its own kind:
+With no more than one value typed, the first of these that's within reach of the pointer supplies
+the rest, and the nearest wins among its own kind:
 
 | | With nothing typed, the point is | With one value typed, it has that value and is |
 |-|-|-|
@@ -66,16 +86,25 @@ the pointer supplies the rest, and the nearest wins among its own kind:
 
 A typed length with the pointer on the base snaps to nothing, and goes along the x axis.
 
+Two values don't snap, and three or four are reported as `too_many_values`, even if they agree.
+
+| Typed | The point is |
+|-|-|
+| A length and an angle, or x and y | fixed by them. |
+| An angle and an offset | where the angle reaches the offset. If that isn't ahead of the base, the problem is `angle_misses_offset`. If the whole ray has the offset, as in `<90x0`, it's as for the angle alone, and snaps. |
+| A length and an offset | the one of two mirrored points that's on the pointer's side. If the pointer is within the tolerance of the axis between them, the other offset is positive. An offset as large as the length leaves one point. If it's larger by more than a millionth, the problem is `offset_exceeds_length`. |
+
 Places less than the *tolerance* apart are the same place. That's the setting, plus 1e-14 of the
 larger coordinate. The setting is a millionth of a unit by default, and its type only holds finite
 numbers of at least that, so check a user's own with `Tolerance.of`. No coordinate is rounded to it.
 
 It never loosens what's typed. A typed value is met to a millionth, plus the same allowance, and a
 length below the setting can be typed. If a guide only comes within the tolerance of meeting a typed
-value, the point has the value, and is within the tolerance of the guide.
+value, the point has the value, and is within the tolerance of the guide. An offset doesn't even get
+the allowance, so beyond about 1e10, one that the coordinates would round is `out_of_range`.
 
-The *margin* is a hundredth of the reach, or the tolerance if that's more. With exactly one value
-typed, these are passed over, and the next best clue decides:
+The *margin* is a hundredth of the reach, or the tolerance if that's more. With only a length or
+only an angle typed, these are passed over, and the next best clue decides:
 - an endpoint, center or crossing within the margin of the base
 - the meeting there of guides that pass within the margin, however shallow their angle
 - whatever would put a typed angle's point no further than the margin from the base.
@@ -94,8 +123,8 @@ too, add 1 in that place for every 50 units of the largest radius.
 | 3 | 0.002 | 0.01 |
 
 A shape that's no bigger than the tolerance gives no direction. And a direction is never taken to be
-off by more than a thousandth of a radian, so a piece of a wall that's shorter than 1,500 in the last
-place (1.5 units at three decimals) can still seem to cross another.
+off by more than a thousandth of a radian, so a piece of a wall that's shorter than 1,500 in the
+last place (1.5 units at three decimals) can still seem to cross another.
 
 ## How sure it is
 ### Proved
@@ -104,35 +133,38 @@ works them out, so none of them shows that the geometry is right.
 
 | What's proved | Where the proof stops |
 |-|-|
-| With both values typed, the point is worked out from them and the base alone. A length of zero gives the base. A length alone, with the pointer on the base, goes along the x axis. | That such values give a point, and not a problem, is only tested. |
-| No point is proposed while a field holds text that isn't read as a number, a negative length, a length above zero but within a millionth, a zero length with an angle, or a value with nothing to measure from. The reason that's given is true. | That `out_of_range` is only given when it has to be is only tested. |
+| With a length and an angle typed, or x and y, the point is worked out from them and the base alone. A length of zero gives the base. A length alone, with the pointer on the base, goes along the x axis. | That such values give a point, and not a problem, is only tested. |
+| With two values typed, the last clue is never an endpoint, a center, a crossing or a guide, unless an angle's whole ray has the offset. | Which of two mirrored points wins, when there's only one, and that such a ray snaps as the angle alone does are only tested. |
+| No point is proposed while a field holds text that isn't read as a number, a negative length, a length above zero but within a millionth, a zero length with an angle, a value with nothing to measure from, or while three or four are typed. The reason that's given is true. | That `out_of_range` is only given when it has to be, that a length and an offset only ask for a pointer when they leave two points, and which reason comes first are only tested. |
 | With nothing typed, a pointer at a finite place always gives a point. | |
-| A key that doesn't delete or change field goes into the field in focus. Changing field leaves the text alone, and selects it unless it's blank. The next character replaces what's selected, and doesn't move a pinned base. | Backspace and Escape, which field a key goes to, and that `type_keys` passes on each key but Enter are only tested. |
+| A key that doesn't delete or change field goes into the field in focus. Changing field leaves the text alone, and selects it unless it's blank. The next character replaces what's selected, and doesn't move a pinned base. From the length and the angle, only `x` or `y` leads to an offset. | What Backspace and Escape do to the text, which field a key goes to, and that `type_keys` passes on each key but Enter are only tested. |
 | Text is never read as a number if it has anything but digits, white space and `. / + -`. The step that reads a decimal only gives zero if all of its digits are 0. | Which number is read in the end is only tested. |
-| An endpoint or a center within a hundredth of the reach from the base is never the clue beside a typed value. | That the rest of what the margin covers is passed over is only tested. |
+| An endpoint or a center within a hundredth of the reach from the base is never the clue beside a typed length or angle. | That the rest of what the margin covers is passed over is only tested. |
 | Every point names a clue. Of the clues that were found and that agree with a typed value, the one that's named is never of a lower kind than another. So a crossing beats a single guide. The exception is a typed length with the pointer on its base. | That the point is where its clue says, and which clues agree with a typed value, are only tested. |
 | The endpoint or center that's named is the nearest of those. So is a single guide, to within the tolerance. | That the nearest crossing wins is only tested, apart from the step that picks between one pair's two. |
 | The search for guides returns none that's out of reach. Of the shapes whose bounds are near the pointer and the guides that were extended, it drops none that's within reach. | That the bounds enclose a shape, which guides are extended, that every endpoint and center within reach is found, and that all of these are passed on to be chosen from are only tested. |
 | `place` returns exactly the point that `propose` shows. If that shows a problem, `place` fails with it and changes nothing. | |
 | Every reference is an endpoint or a center of the current drawing. A pause begins only when the pointer moves, over the nearest one that's found within reach. It's adopted when the pause is over and no sooner, and nothing else is. Typing, a tick or a tremble doesn't cut the pause short. There are never more than `max_references`. | That the drawing holds the shapes that you gave, that two references within the tolerance are one, which reference makes room, that a pause adopts only once, and that zooming or a new shape can end a pause are only tested. |
-| `place` and `start_from` clear the fields, the references and the pinned base. `set_shapes` and `forget_references` clear the references. Only keys, `place` and `start_from` change what's typed, or the base that it's pinned to. | That the other calls clear no references is only tested. |
+| `place` and `start_from` clear the fields, the references and the pinned base. `set_shapes` and `forget_references` clear the references. Only keys, `place` and `start_from` change what's typed. Only those and `measure_from_reference` move the base that it's pinned to. | That the other calls clear no references is only tested. |
+| `measure_from_reference` makes the newest reference the base, or if there's none, fails and changes nothing. Only keys, `place`, `start_from` and another such call move that base. Escape lets go of it, and no other key does. | That's proved of each key, and that `type_keys` does no more than press them is only tested. |
 | Every proposal has the references and the base, even beside a problem. A problem has no clues or construction lines. | |
 
 ### Checked on every call
-The point is finite, and has each typed value to within a millionth (plus the allowance for large
-coordinates), whatever the tolerance. With only an angle typed, it's more than a hundredth of the
-reach from the base. It's proved that nothing gets past this check. A point that fails it is
-reported as `out_of_range`.
+The point is finite, and has each typed value to within a millionth, whatever the tolerance. A
+length or an angle also gets the allowance for large coordinates. With only an angle typed, the
+point is more than a hundredth of the reach from the base. It's proved that nothing gets past this
+check. A point that fails it is reported as `out_of_range`.
 
 ### Only tested
-Besides the right-hand column: all of the geometry, the one-degree rule, the fields, the construction
-lines, which shapes are refused, and that nothing panics.
+Besides the right-hand column: all of the geometry, the one-degree rule, the fields, the
+construction lines, which shapes are refused, and that nothing panics.
 - Snapping is compared with two plain versions, on generated drawings. One has lines, in whole
-  numbers. The other has lines, arcs and a typed value, and checks the clue too.
+  numbers. The other has lines, arcs and a typed value, and checks the clue too. A third works out
+  a length or an angle with an offset.
 - Typed values are tried at scales from 1e-4 to 1e14, and snapping is repeated at a surveyor's
   coordinates.
-- Bases and shapes are moved by less than the tolerance, to see that this doesn't steer a typed value
-  or make up a crossing. So are lines within the margin, at many zooms.
+- Bases and shapes are moved by less than the tolerance, to see that this doesn't steer a typed
+  value or make up a crossing. So are lines within the margin, at many zooms.
 - A drawing that's enlarged along with its tolerance has to snap the same. The advice on decimals is
   tried on the corners of rounded arcs.
 - Reading a number is compared with a plain reader, on every text of up to six characters from a set
@@ -141,5 +173,5 @@ lines, which shapes are refused, and that nothing panics.
 ## Speed
 A move and a proposal together took about 1.3 ms with 100,000 shapes, and 15 ms with a million. The
 guides within reach aren't limited, and the time grows with their square. It was 50 ms with 2,000.
-With a typed value, it took 0.7 s beside a start where 2,000 lines end, and 2.5 s with 20,000
-lines within reach behind a typed angle.
+With a typed length or angle, it took 0.7 s beside a start where 2,000 lines end, and 2.5 s with
+20,000 lines within reach behind a typed angle.
