@@ -1,7 +1,9 @@
 # Notes
 
 ## Open questions about the spec
-None.
+- Should a step round along a drawn line that points at the base but stops short of it, such as a
+  wall beyond a doorway? It doesn't now, since that line doesn't pass the base. That's so even if
+  the base's horizontal lies along it, because the clue names the line.
 
 ## Rules that must always hold
 1. If I type a length or an angle, the point has it, wherever the pointer is and whatever is near.
@@ -21,6 +23,11 @@ None.
 11. Once I've chosen a reference to measure from, no pointing, pausing or zooming moves the base.
 12. If I never press `x` or `y` or choose a reference to measure from, neither feature changes any
     point.
+13. If the clues name the step, the point's distance from the base is a multiple of it, as exactly
+    as a typed length is met.
+14. A step never changes a length or an offset that I typed, or moves the point off an endpoint, a
+    center or a crossing.
+15. With no step set, no proposal is changed by that feature, even if one was set before.
 
 ## Other rules
 - No point satisfies a negative length, a length of zero with an angle, text that isn't a number, a
@@ -45,7 +52,12 @@ None.
   base, and one above zero but within a millionth is reported. The pointer is on the base if it's
   within the tolerance of it.
 - A typed angle's point is never behind the base. With only the pointer to go by, it's at least one
-  reach out, and at least twice the tolerance.
+  reach out, and at least twice the tolerance. A step then rounds that distance, and may shorten it.
+- A step never rounds a typed angle's length to zero, which would break rules 1 and 8. The point is
+  one step out instead.
+- A step never rounds a point past the end of the drawn line that its clue names, which would break
+  rule 5. The point is at the last multiple on the line instead.
+- If the coordinates can't hold a step's multiple, the point isn't rounded and doesn't name the step.
 - An endpoint, center or crossing is passed over if it isn't ahead along a typed angle.
 - An arc that passes within the margin of the base can meet a typed angle, or another such guide,
   again further on. That counts unless both also pass within the margin of the place halfway there.
