@@ -3,7 +3,9 @@
 
 pub module
 
-import ./core/choice { Surroundings, choose, clues_for, has_no_crossing, is_best_clue, is_nearer }
+import ./core/choice {
+  Choice, Surroundings, choose, clues_for, has_no_crossing, is_best_clue, is_nearer,
+}
 import ./core/constraint { Base, Constraint, read_constraint }
 import ./core/construction { construction_lines }
 import ./core/curves
@@ -12,6 +14,7 @@ import ./core/fields { measured_fields, refused_fields }
 import ./core/guides { tracks_near }
 import ./core/plane { cross, direction_at, dot, least_tolerance }
 import ./core/references { References }
+import ./core/stepping { round_to_step }
 import ./core/typing { Typing, deletes, escape, read_number }
 
 pub type Point = plane.Point
@@ -31,6 +34,7 @@ pub type FieldName = typing.FieldName
 pub type Problem = constraint.Problem
 pub type Capacity = references.Capacity
 pub type DecimalPlaces = fields.DecimalPlaces
+pub type Step = stepping.Step
 
 // How near the pointer has to come to something to snap to it, in the drawing's units.
 pub type Reach = F64 where it > 0.0 and it.is_finite()
@@ -40,7 +44,7 @@ pub data Settings {
   pause: Duration = 400ms,
   // Each reference adds guides, so past this many the oldest is dropped.
   max_references: Capacity = 4,
-  // This only affects what the fields show. The point itself is never rounded.
+  // This only affects what the fields show, and never the point itself.
   decimal_places: DecimalPlaces = 2,
   // Raise this for a drawing whose numbers were rounded. It never loosens a typed value.
   tolerance: Tolerance = least_tolerance,
@@ -85,6 +89,7 @@ pub type Entry {
   reach: Reach,
   tolerance: Tolerance,
   decimal_places: DecimalPlaces,
+  step: Step? = none,
   // The point that the next one follows, such as the first end of the line that's being drawn.
   pub readonly start: Point? = none,
   pointer: Point? = none,
@@ -184,6 +189,10 @@ pub fn Entry.set_reach(edit self, reach: Reach) {
   @reach = reach
   @references.leave_unless_over(@key_point_under_pointer())
 }
+
+// Rounds the lengths that the pointer supplies to multiples of a step, or with none, stops that.
+// Check a drafter's own number with `Step.of`.
+pub fn Entry.set_step(edit self, step: Step?) { @step = step }
 
 // Begins afresh from a point, or with none, from nowhere.
 pub fn Entry.start_from(edit self, start: Point?) fails NotFinite {
@@ -539,7 +548,8 @@ spec fn Entry.is_nearest_in_reach(self, place: Point) -> Bool {
 
 fn Entry.try_to_propose(self) -> Proposal fails Problem {
   typed = @constraint()
-  chosen = choose(typed, @surroundings())
+  unrounded = choose(typed, @surroundings())
+  chosen = @rounded(typed, unrounded) else unrounded
   Proposal {
     outcome: :point(chosen.point),
     clues: clues_for(typed, chosen),
@@ -548,6 +558,10 @@ fn Entry.try_to_propose(self) -> Proposal fails Problem {
     references: @references.adopted,
     base: @base(),
   }
+}
+
+fn Entry.rounded(self, typed: Constraint, choice: Choice) -> Choice? {
+  round_to_step(typed, choice, try @base(), try @step)
 }
 
 fn Entry.constraint(self) -> Constraint fails Problem {

@@ -14,6 +14,8 @@ pub type Clue =
   | typed_angle(F64)
   | typed_x(F64)
   | typed_y(F64)
+  // The distance from the base is a multiple of this. It comes just before the last clue.
+  | step(F64)
   | key_point(KeyPoint)
   | crossing(Guide, Guide)
   | guide(Guide)
@@ -27,6 +29,7 @@ Clue is Shown {
       :typed_angle(_) => "typed angle"
       :typed_x(_) => "typed x"
       :typed_y(_) => "typed y"
+      :step(_) => "step"
       :key_point(key) => key.kind.name
       :crossing(first, second) => "{first} × {second}"
       :guide(guide) => "{guide}"
@@ -50,6 +53,8 @@ pub data Choice {
   target: Point,
   // What supplied the values that weren't typed. It's none if the typed ones were enough.
   inferred: Clue?,
+  // The step that the point was rounded to, if it was.
+  step: F64? = none,
 }
 
 pub fn choose(constraint: Constraint, near: Surroundings?) -> Choice fails Problem {
@@ -74,7 +79,7 @@ pub fn choose(constraint: Constraint, near: Surroundings?) -> Choice fails Probl
 // Nothing that outranks this clue was passed over for it.
 pub spec fn is_best_clue(constraint: Constraint, near: Surroundings, clue: Clue) -> Bool {
   match clue {
-    :typed_length(_) | :typed_angle(_) | :typed_x(_) | :typed_y(_) => false
+    :typed_length(_) | :typed_angle(_) | :typed_x(_) | :typed_y(_) | :step(_) => false
     :key_point(key) => is_nearest_key_point(constraint, near, key)
     :crossing(..) => has_no_key_point(constraint, near)
     :guide(guide) => has_no_key_point(constraint, near)
@@ -320,6 +325,7 @@ pub fn clues_for(constraint: Constraint, choice: Choice) -> List<Clue> {
     :x_and_y(_, x, y) => [offset_clue(x), offset_clue(y)]
   }
 
+  if choice.step is some(step) { clues.push(:step(step)) }
   if choice.inferred is some(clue) { clues.push(clue) }
   clues
 }

@@ -277,7 +277,7 @@ pub spec fn Constraint.can_give(self, point: Point) -> Bool {
 }
 
 // A length within a millionth can't be told from zero, so no point has it, not even the base.
-fn is_at_length(base: Point, length: F64, point: Point) -> Bool {
+pub fn is_at_length(base: Point, length: F64, point: Point) -> Bool {
   base.distance_to(point).is_near(length, max(base.tolerance(), point.tolerance()))
     and (length == 0.0 or (length > base.tolerance() and not base.is_at(point)))
 }

@@ -53,6 +53,7 @@ fn is_true(
     :typed_angle(degrees) => is_close((point - start) / size(point - start), unit(degrees))
     :typed_x(x) => (point.x - start.x).is_near(x, 1e-9)
     :typed_y(y) => (point.y - start.y).is_near(y, 1e-9)
+    :step(step) => size(point - start).is_near((size(point - start) / step).round() * step, 1e-9)
     :key_point(key) => is_close(key.at, target) and size(target - pointer) <= 1.0
     :crossing(a, b) => miss(shapes, a, target) < 1e-9
       and miss(shapes, b, target) < 1e-9

@@ -1,0 +1,122 @@
+// Rounding a pointed length to a step.
+
+import pointentry { Clue, Entry, Point, Settings, Shape, Step }
+import ../core/helpers { arc_around, at, line_from }
+import ./drafting { adopted, pause_over, proposed, proposes, texts }
+
+// An entry with a reach of 60 and a step of 100.
+fn stepping(shapes: [Shape], start: Point? = at(0, 0), settings: Settings = Settings {}) -> Entry {
+  var entry = Entry.new(shapes, 60.0, settings)
+  entry.set_step(100.0)
+  entry.start_from(start)
+  entry
+}
+
+fn post() -> Shape { line_from(at(1234, -500), at(1234, 777)) }
+
+fn names_step(entry: Entry) -> Bool { entry.propose().clues.any(clue => clue is :step(_)) }
+
+test "a step is finite and at least a thousandth" {
+  expect Step.of(each(0.001, 0.125, F64.max_value())) is not none
+  expect Step.of(each(0.0009, 0.0, -5.0, F64.infinity(), F64.nan())) is none
+}
+
+test "the pointer's distance is rounded, and the step is named even if it was a multiple" {
+  var entry = stepping([], at(15, 25))
+  entry.set_reach(each(60.0, 0.01, 500.0))
+  entry.move_pointer(each(at(633, 849), at(615, 825)), 0s)
+  expect proposes(entry, 615, 825)
+  expect entry.propose().clues == [:step(100.0), :pointer]
+  expect texts(entry) == ["1000.00", "53.13", "600.00", "800.00"]
+  expect entry.propose().construction_lines.is_empty()
+  expect "{Clue.step(100.0)}" == "step"
+}
+
+test "a distance within a millionth of halfway goes to the longer multiple" {
+  var entry = stepping([], at(15, 25))
+  entry.move_pointer(at(645, 865) - at(0.6, 0.8) * each(0.0, 0.99e-6), 0s)
+  expect proposes(entry, 675, 905)
+  entry.move_pointer(at(645, 865) - at(0.6, 0.8) * 1.01e-6, 0s)
+  expect proposes(entry, 615, 825)
+}
+
+test "zero is a multiple, even with the pointer on a base that has no guides" {
+  var entry = stepping([post()])
+  pause_over(edit entry, [at(1234, 777)])
+  entry.measure_from_reference()
+  entry.set_shapes([])
+  entry.move_pointer(each(at(1234, 777), at(1260, 800)), 1s)
+  expect proposed(entry) == at(1234, 777) and entry.propose().clues == [:step(100.0), :pointer]
+  expect texts(entry) == ["0.00", "", "0.00", "0.00"]
+}
+
+test "the step is off at first, and outlasts every call but its own" {
+  var entry = Entry.new([], 60.0)
+  entry.start_from(at(0, 0))
+  entry.move_pointer(at(618, 824), 0s)
+  unrounded = entry.propose()
+  expect unrounded.clues == [:pointer]
+  entry.set_step(100.0)
+  expect entry.place() == at(600, 800)
+  entry.type_keys("5\u{1b}")
+  entry.set_shapes([])
+  entry.forget_references()
+  entry.start_from(at(0, 0))
+  expect proposed(entry) == at(600, 800)
+  entry.set_step(none)
+  expect entry.propose() == unrounded
+}
+
+test "an endpoint, a crossing and a line that misses the base aren't rounded" {
+  var entry = stepping([post()])
+  entry.move_pointer(at(1240, 770), 0s)
+  expect proposed(entry) == at(1234, 777) and entry.propose().clues is [:key_point(_)]
+  entry.move_pointer(at(1240, 10), 0s)
+  expect proposed(entry) == at(1234, 0) and entry.propose().clues is [:crossing(..)]
+  entry.move_pointer(at(1240, 333), 0s)
+  expect proposed(entry) == at(1234, 333) and entry.propose().clues == [:guide(:on_shape(0))]
+}
+
+test "a center isn't rounded, and nor is a point on an arc through the base" {
+  var entry = stepping([arc_around(at(333, 444), 555)])
+  entry.move_pointer(at(340, 440), 0s)
+  expect proposed(entry) == at(333, 444) and entry.propose().clues is [:key_point(_)]
+  entry.move_pointer(at(900, 444), 0s)
+  expect proposed(entry) == at(888, 444) and entry.propose().clues == [:guide(:on_shape(0))]
+}
+
+test "a point with a typed length or offset isn't rounded" {
+  var entry = stepping([])
+  entry.move_pointer(at(618, 824), 0s)
+  (keys, point) = each(
+    ("1234", at(740.4, 987.2)),
+    ("x130", at(130, 824)),
+    ("x0", at(0, 824)),
+    ("0", at(0, 0)),
+    ("1234<90", at(0, 1234)),
+    ("130\tx50", at(50, 120)),
+    ("<45y130", at(130, 130)),
+    ("x130y7", at(130, 7)),
+  )
+
+  entry.type_keys(keys)
+  expect proposes(entry, point.x, point.y) and not names_step(entry)
+}
+
+test "with no start, nothing is rounded until there's a reference" {
+  var entry = stepping([post()], none)
+  entry.move_pointer(at(618, 824), 0s)
+  expect proposed(entry) == at(618, 824) and not names_step(entry)
+  pause_over(edit entry, [at(1234, 777)])
+  entry.move_pointer(at(1234, 777) + at(618, 824), 1s)
+  expect proposes(entry, 1834, 1577) and names_step(entry)
+}
+
+test "an endpoint that only the rounded point is near isn't snapped to or adopted" {
+  var entry = stepping([line_from(at(601, 800), at(900, 0))])
+  entry.set_reach(5.0)
+  entry.move_pointer(at(618, 824), 0s)
+  entry.tick(1s)
+  expect proposes(entry, 600, 800) and entry.propose().clues == [:step(100.0), :pointer]
+  expect adopted(entry).is_empty()
+}
