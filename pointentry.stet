@@ -561,7 +561,7 @@ fn Entry.try_to_propose(self) -> Proposal fails Problem {
 }
 
 fn Entry.rounded(self, typed: Constraint, choice: Choice) -> Choice? {
-  round_to_step(typed, choice, try @base(), try @step)
+  round_to_step(typed, choice, try @base(), try @step, @tolerance)
 }
 
 fn Entry.constraint(self) -> Constraint fails Problem {

@@ -1,7 +1,7 @@
 // Chooses the point. The pointer picks what to snap to, and the typed values have the last word.
 
 import ./constraint { Constraint, Problem }
-import ./curves { crossings }
+import ./curves { Curve, crossings }
 import ./drawing { KeyPoint }
 import ./guides { Guide, Track }
 import ./offsets { Offset }
@@ -53,6 +53,8 @@ pub data Choice {
   target: Point,
   // What supplied the values that weren't typed. It's none if the typed ones were enough.
   inferred: Clue?,
+  // The curve, if that was a single guide. Its clue doesn't say which of two tangents it is.
+  along: Curve? = none,
   // The step that the point was rounded to, if it was.
   step: F64? = none,
 }
@@ -281,7 +283,7 @@ fn nearest_guide(constraint: Constraint, near: Surroundings) -> Choice? {
     if not improves(best, distance, near) { continue }
     point = constraint.meet(track.curve, near.pointer, near.reach, near.tolerance) else continue
     best = Candidate {
-      choice: Choice { point, target: point, inferred: :guide(track.guide) },
+      choice: Choice { point, target: point, inferred: :guide(track.guide), along: track.curve },
       distance,
     }
   }

@@ -72,7 +72,7 @@ pub fn stay_together(first: Curve, second: Curve, from: Point, to: Point, margin
 }
 
 // Far from the origin, floats can be coarser than the margin.
-fn Curve.passes(self, point: Point, margin: F64) -> Bool {
+pub fn Curve.passes(self, point: Point, margin: F64) -> Bool {
   point.distance_to(@nearest_to(point)) <= max(margin, point.tolerance())
 }
 

@@ -2,19 +2,33 @@
 
 import ./choice { Choice }
 import ./constraint { Constraint, is_at_length }
-import ./plane { Point, least_tolerance }
+import ./plane { Point, Tolerance, least_tolerance }
 
 // What a pointed length is rounded to a multiple of, in the drawing's units.
 pub type Step = F64 where it >= 0.001 and it.is_finite()
 
 // Returns the choice with its distance from the base rounded. It's none if the step doesn't apply
 // to such a choice, or the coordinates can't hold the multiple.
-pub fn round_to_step(constraint: Constraint, choice: Choice, base: Point, step: Step) -> Choice? {
+pub fn round_to_step(
+  constraint: Constraint,
+  choice: Choice,
+  base: Point,
+  step: Step,
+  tolerance: Tolerance,
+) -> Choice? {
   distance = base.distance_to(choice.point)
   outward = (choice.point - base) / distance
   nearest = ((distance + least_tolerance) / step).round()
   (direction, count) = match (constraint, choice.inferred) {
     (:free, some(:pointer)) => (outward, nearest)
+    (:free, some(:guide(_))) => {
+      curve = try choice.along
+      if curve is :round(_) or not curve.passes(base, base.tolerance(tolerance)) { return none }
+
+      // Past the end of a drawn line, the point wouldn't be where its clue says.
+      fits = curve.spans(base + outward * (nearest * step), tolerance)
+      (outward, if fits { nearest } else { (distance / step).floor() })
+    }
     else => return none
   }
 

@@ -1,6 +1,14 @@
 // What the tests of the whole package share.
 
 import pointentry { Entry, Point, Shape }
+import ../core/helpers { at, line_from }
+
+// A room that's 6000 by 4000.
+pub const corners = [at(0, 0), at(6000, 0), at(6000, 4000), at(0, 4000)]
+
+pub fn walls() -> List<Shape> {
+  List.filled_by(4, i => line_from(corners[i], corners[(i + 1) % 4]))
+}
 
 // An entry with a reach of 1.
 pub fn entry_on(shapes: [Shape], start: Point? = none) -> Entry {

@@ -1,14 +1,8 @@
 // Measuring from a reference, even when there's a start.
 
-import pointentry { Entry, NoReference, Point, Settings, Shape }
+import pointentry { Entry, NoReference, Point, Settings }
 import ../core/helpers { Spot, at, line_from }
-import ./drafting { adopted, pause_over, proposed, proposes, texts }
-
-const corners = [at(0, 0), at(6000, 0), at(6000, 4000), at(0, 4000)]
-
-fn walls() -> List<Shape> {
-  List.filled_by(4, i => line_from(corners[i], corners[(i + 1) % 4]))
-}
+import ./drafting { adopted, corners, pause_over, proposed, proposes, texts, walls }
 
 fn in_room(start: Point? = at(1500, 0), settings: Settings = Settings {}) -> Entry {
   var entry = Entry.new(walls(), 60.0, settings)

@@ -2,7 +2,7 @@
 
 import pointentry { Clue, Entry, Point, Settings, Shape, Step }
 import ../core/helpers { arc_around, at, line_from }
-import ./drafting { adopted, pause_over, proposed, proposes, texts }
+import ./drafting { adopted, pause_over, proposed, proposes, texts, walls }
 
 // An entry with a reach of 60 and a step of 100.
 fn stepping(shapes: [Shape], start: Point? = at(0, 0), settings: Settings = Settings {}) -> Entry {
@@ -119,4 +119,80 @@ test "an endpoint that only the rounded point is near isn't snapped to or adopte
   entry.tick(1s)
   expect proposes(entry, 600, 800) and entry.propose().clues == [:step(100.0), :pointer]
   expect adopted(entry).is_empty()
+}
+
+test "a point on a guide through the base is rounded, and its construction line follows" {
+  var entry = stepping(walls(), at(1500, 0))
+  entry.move_pointer(at(1512, 2403.7), 0s)
+  expect entry.propose().clues == [:step(100.0), :guide(:vertical(at(1500, 0)))]
+  expect entry.propose().construction_lines is [line]
+    and (line.from, line.to) == (at(1500, 0), at(1500, 2400))
+  expect proposed(entry) == at(1500, 2400)
+  expect entry.place() == at(1500, 2400)
+
+  entry.move_pointer(at(2741, 2410), 0s)
+  expect proposed(entry) == at(2700, 2400)
+  entry.type_keys("\u{1b}")
+  expect proposed(entry) == at(2700, 2400)
+  entry.set_step(250.0)
+  expect proposed(entry) == at(2750, 2400) and entry.propose().clues.first() == :step(250.0)
+  entry.set_step(none)
+  expect proposed(entry) == at(2741, 2400)
+}
+
+test "only a guide through the chosen base is rounded along, and not the start's" {
+  var entry = stepping(walls(), at(1550, 0))
+  pause_over(edit entry, [at(6000, 4000)])
+  entry.measure_from_reference()
+  entry.move_pointer(at(5130, 4010), 1s)
+  expect proposed(entry) == at(5100, 4000)
+  expect entry.propose().clues == [:step(100.0), :guide(:on_shape(2))]
+  entry.move_pointer(at(1562, 2403.7), 1s)
+  expect proposed(entry) == at(1550, 2403.7) and not names_step(entry)
+}
+
+test "a step can be a fraction" {
+  var entry = stepping([])
+  (step, x) = each((0.125, -3.375), (0.001, -3.4))
+  entry.set_reach(0.5)
+  entry.set_step(Step.of(step))
+  entry.move_pointer(at(-3.4, 0.1), 0s)
+  expect proposed(entry) == at(x, 0) and entry.propose().clues.first() == :step(step)
+}
+
+test "a guide has to pass within the tolerance of the base, which doesn't move halfway" {
+  (y, x) = each((0.0099, 1000.0), (0.0101, 1049.999))
+  var entry = stepping([line_from(at(-9, y), at(5000, y))], settings: Settings { tolerance: 0.01 })
+  entry.move_pointer(at(1049.999, 20), 0s)
+  expect proposes(entry, x, y) and entry.propose().clues.last() == :guide(:on_shape(0))
+}
+
+test "a drawn line that stops short of the base doesn't pass it" {
+  var entry = stepping([line_from(at(900, 0), at(5000, 0))])
+  entry.move_pointer(at(2030, 10), 0s)
+  expect proposed(entry) == at(2030, 0) and entry.propose().clues == [:guide(:on_shape(0))]
+}
+
+test "of two tangents from one point, only the one through the base is rounded along" {
+  side = each(1.0, -1.0)
+  base = at(-400, -300.0 * side)
+  var entry = stepping([arc_around(at(5000, 0), 3000), line_from(base, base)])
+  pause_over(edit entry, [base])
+  entry.measure_from_reference()
+  pause_over(edit entry, [at(5000, 0)])
+  entry.move_pointer(at(824, 618.0 * side), 1s)
+  expect proposes(entry, 800, 600.0 * side)
+  expect entry.propose().clues == [:step(100.0), :guide(:tangent(at(0, 0), 0))]
+  entry.move_pointer(at(824, -618.0 * side), 1s)
+  expect entry.propose().clues == [:guide(:tangent(at(0, 0), 0))]
+}
+
+test "a point is rounded as far as the end of its drawn line, but never past it" {
+  (end, length) = each((1500.0, 1500.0), (1499.99, 1000.0), (1400.0, 1000.0))
+  way = at(0.6, 0.8) * each(1.0, -1.0)
+  var entry = stepping([line_from(at(0.6, 0.8) * -end, at(0.6, 0.8) * end)])
+  entry.set_step(500.0)
+  entry.move_pointer(way * 1300.0, 0s)
+  expect proposes(entry, way.x * length, way.y * length)
+  expect entry.propose().clues == [:step(500.0), :guide(:on_shape(0))]
 }
