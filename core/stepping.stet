@@ -2,7 +2,7 @@
 
 import ./choice { Choice }
 import ./constraint { Constraint, is_at_length }
-import ./plane { Point, Tolerance, least_tolerance }
+import ./plane { Point, Tolerance, direction_at, least_tolerance }
 
 // What a pointed length is rounded to a multiple of, in the drawing's units.
 pub type Step = F64 where it >= 0.001 and it.is_finite()
@@ -29,6 +29,8 @@ pub fn round_to_step(
       fits = curve.spans(base + outward * (nearest * step), tolerance)
       (outward, if fits { nearest } else { (distance / step).floor() })
     }
+    // On the base, the point wouldn't have the angle.
+    (:angle(_, degrees, _), some(:pointer)) => (direction_at(degrees), max(nearest, 1.0))
     else => return none
   }
 

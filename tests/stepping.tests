@@ -196,3 +196,42 @@ test "a point is rounded as far as the end of its drawn line, but never past it"
   expect proposes(entry, way.x * length, way.y * length)
   expect entry.propose().clues == [:step(500.0), :guide(:on_shape(0))]
 }
+
+test "the length that the pointer gives a typed angle is rounded" {
+  var entry = stepping([])
+  entry.move_pointer(at(900, 500), 0s)
+  entry.type_keys("<30")
+  expect proposes(entry, 866.025, 500)
+  expect entry.propose().clues == [:typed_angle(30.0), :step(100.0), :pointer]
+  expect texts(entry) == ["1000.00", "30", "866.03", "500.00"]
+  expect entry.propose().construction_lines is [line] and proposed(entry) == line.to
+}
+
+test "so is that of an angle whose whole ray has the typed offset" {
+  var entry = stepping([])
+  entry.move_pointer(at(200, 470), 0s)
+  entry.type_keys("<90x0")
+  expect proposed(entry) == at(0, 500)
+  expect entry.propose().clues == [:typed_angle(90.0), :typed_x(0.0), :step(100.0), :pointer]
+}
+
+test "the length that a guide, an endpoint or a crossing gives a typed angle isn't rounded" {
+  var entry = stepping([post()])
+  entry.type_keys("<30")
+  entry.move_pointer(at(1240, 600), 0s)
+  expect proposes(entry, 1234, 712.450)
+  expect entry.propose().clues == [:typed_angle(30.0), :guide(:on_shape(0))]
+  entry.move_pointer(each(at(1240, 770), at(1240, 10)), 0s)
+  stepped = entry.propose()
+  entry.set_step(none)
+  expect stepped == entry.propose() and stepped.clues is [_, :key_point(_) | :crossing(..)]
+}
+
+test "a typed angle's least length is rounded too, but never to zero" {
+  var entry = stepping([])
+  (step, length) = each((50.0, 50.0), (25.0, 50.0), (100.0, 100.0), (121.0, 121.0), (1e9, 1e9))
+  entry.set_step(Step.of(step))
+  entry.move_pointer(each(at(0, 0), at(200, 30), at(200, -900)), 0s)
+  entry.type_keys(each("<90", "<90x0"))
+  expect proposed(entry) == at(0, length) and names_step(entry)
+}
