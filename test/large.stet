@@ -9,11 +9,16 @@ fn at(x: Int, y: Int) -> Point { Point { x: F64(x), y: F64(y) } }
 fn line(from: Point, to: Point) -> Shape { :line(Line { from, to }) }
 
 // Moves the pointer to just beside each of a series of points, which it should snap to.
-fn time_moves(name: Str, edit entry: Entry, expected_at: fn(Int) -> Point) {
+fn time_moves(
+  name: Str,
+  edit entry: Entry,
+  expected_at: fn(Int) -> Point,
+  miss: Point = Point { x: 0.0, y: 0.3 },
+) {
   began = Clock.monotonic()
   for move in 0..moves {
     expected = expected_at(move)
-    entry.move_pointer(expected + Point { x: 0.0, y: 0.3 }, 1h)
+    entry.move_pointer(expected + miss, 1h)
     if not (entry.propose().outcome is :point(point) and point.is_at(expected)) {
       panic("{name}: move {move} snapped to the wrong place")
     }
@@ -36,6 +41,15 @@ fn scattered(rows: Int) {
   entry.start_from(at(50, 70))
   for i in 0..4 { entry.move_pointer(at(i, i) * 100.0, 1s * i) }
   time_moves("{shapes.size} shapes and 4 references", edit entry, move => at(1055 + move * 100, 70))
+
+  entry.set_step(100.0)
+  time_moves(
+    "{shapes.size} shapes and a step",
+    edit entry,
+    move => at(1050 + move * 100, 70),
+    at(5, 0),
+  )
+  entry.set_step(none)
 
   // The newest reference is at (300, 300), and the start's horizontal supplies the y.
   entry.measure_from_reference()

@@ -1,6 +1,6 @@
 // The edges of the reach and of the tolerance, and very large and very small numbers.
 
-import pointentry { Entry, Point, Settings, Shape }
+import pointentry { Entry, Point, Settings, Shape, Step }
 import ../core/helpers { Spot, arc_around, at, line_from }
 import ./drafting { adopted, entry_on, pause_over, proposed }
 import ./geometry { Drawn, Twelfths, size, unit }
@@ -100,6 +100,39 @@ test "an offset is met to a millionth at any scale and tolerance, or else is too
   if keys.has('y') {
     expect (point.y - start.y).is_near(y.to_float() else F64.nan(), 1e-6)
   }
+}
+
+test "a pointed length goes to the nearest multiple that the coordinates can hold, at any scale" (
+  base: (Spot, Power),
+  pointer: (Spot, Power),
+  power: Power,
+  twelfths: Twelfths?,
+) {
+  (start, step) = (base.0.point() * ten_to(base.1), 11.0 * ten_to(power))
+  var entry = entry_on([], start)
+  entry.move_pointer(pointer.0.point() * ten_to(pointer.1) + start * each(0.0, 1.0), 0s)
+  if twelfths is some(n) { entry.type_keys("<{n * 31}") }
+  before = entry.propose()
+  :point(pointed) = before.outcome else panic("these values can be satisfied")
+  entry.set_step(Step.of(step))
+  :point(point) = entry.propose().outcome else panic("a step never causes a problem")
+  slack = max(tolerance_at(start), tolerance_at(point))
+  if entry.propose().clues.has(:step(step)) {
+    length = size(point - start)
+    expect length.is_near((length / step).round() * step, slack)
+    expect size(point - pointed) <= step / 2.0 + 2.0 * slack
+      or (twelfths is not none and length.is_near(step, slack))
+  } else {
+    expect entry.propose() == before
+    expect before.clues.last() is some(:crossing(..)) or size(pointed - start) < 2.0 * slack
+  }
+}
+
+test "a point isn't rounded to a multiple that would overflow" {
+  var entry = entry_on([], each(at(0, 0), at(-1e308, 0)))
+  entry.set_step(1e308)
+  entry.move_pointer(at(1.7e308, 5), 0s)
+  expect proposed(entry) == at(1.7e308, 5) and entry.propose().clues == [:pointer]
 }
 
 test "a long way out from the origin, or back to it, is within the far end's tolerance" {

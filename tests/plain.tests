@@ -1,7 +1,8 @@
 // Compares the package with a plain version of README.md's table, among lines and arcs, and with
-// or without a typed value. The plain version tries every key point, pair of guides and guide.
+// or without a typed value or a step. The plain version tries every key point, pair of guides and
+// guide.
 
-import pointentry { Arc, Clue, Entry, Guide, KeyPoint, Point, Shape }
+import pointentry { Arc, Clue, Entry, Guide, KeyPoint, Point, Shape, Step }
 import ../core/helpers { Coordinate, Spot, at }
 import ./drafting { pause_over }
 import ./geometry {
@@ -153,8 +154,26 @@ fn Rule.follow(self, pointer: Point) -> Point {
   @aim(pointer) else panic("no pointer here is on the base")
 }
 
-// A point that a clue would give, and how far the pointer is from that clue.
-data Offer { clue: Clue, point: Point, distance: F64 }
+// A point that a clue would give, and how far the pointer is from that clue. A single guide also
+// has its course.
+data Offer { clue: Clue, point: Point, distance: F64, course: Course? = none }
+
+// Returns where a step moves an offer's point, or none if it leaves it alone. It tries each
+// multiple.
+fn Rule.round(self, offer: Offer, step: F64) -> Point? {
+  is_rounded = match (@typed, offer.course) {
+    (:nothing, some(course)) => course is :line(..) and course.distance_to(@base) <= tolerance
+    (:nothing | :angle(_), none) => offer.clue is :pointer
+    else => false
+  }
+
+  if not is_rounded { return none }
+  List
+    .filled_by(100, i => @base + unit(heading(offer.point - @base)) * (F64(i) * step))
+    .filter(point => @typed is :nothing or size(point - @base) > margin)
+    .filter(point => offer.course.map(course => course.distance_to(point) <= tolerance) else true)
+    .min_by(point => (size(point - @base) - size(offer.point - @base) - 1e-6).abs())
+}
 
 // Returns the offers within reach that tie for nearest.
 fn nearest(offers: [Offer]) -> List<Offer> {
@@ -169,7 +188,7 @@ fn guide_offers(rule: Rule, pointer: Point, named: Named) -> List<Offer> {
   points = rule.meet(named.course, pointer)
   points
     .filter(point => points.all(other => size(point - pointer) <= size(other - pointer) + 1e-9))
-    .map(point => Offer { clue: :guide(named.guide), point, distance })
+    .map(point => Offer { clue: :guide(named.guide), point, distance, course: named.course })
 }
 
 // Returns every right answer. There's more than one only where they tie.
@@ -267,6 +286,19 @@ fn compare(shapes: [Shape], start: Point?, hovered: [Point], typed: Typed) {
           and precedence(named, start) <= precedence(other, start)
       )
     }
+
+    step = [0.3, 0.5, 1.0, 2.5, 7.0][cell % 5]
+    entry.set_step(Step.of(step))
+    stepped = entry.propose()
+    entry.set_step(none)
+    expect right.any(
+      offer => is_same_clue(offer.clue, clue) and match rule.round(offer, step) {
+        some(rounded) => stepped.outcome is :point(found)
+          and is_same(found, rounded)
+          and stepped.clues == proposal.clues[..proposal.clues.size - 1] + [Clue.step(step), clue]
+        none => stepped == proposal
+      }
+    )
   }
 }
 

@@ -1,6 +1,6 @@
 // Checks the rules all over generated drawings, with geometry that's worked out afresh here.
 
-import pointentry { Clue, Guide, Point, Shape }
+import pointentry { Clue, Guide, Point, Shape, Step }
 import ../core/helpers { Spot, arc_around, at, is_close }
 import ./drafting { entry_on, pause_over }
 import ./geometry { Drawn, Radius, Twelfths, size, unit }
@@ -134,8 +134,10 @@ test "no finite numbers or keys cause a panic, or a point that isn't finite" (
   start: Point,
   pointer: Point,
   keys: Text,
+  step: Step,
 ) {
   var entry = entry_on([])
+  entry.set_step(each<Step?>(none, step))
   for shape in shapes {
     _ = entry.add_shape(shape) catch _ { continue }
   }
