@@ -116,6 +116,8 @@ pub type Entry {
       and identical(@tolerance, (old self).tolerance)
   }
 
+  claim every pub method except [set_step] { identical(@step, (old self).step) }
+
   // Only a pause adds a reference, and only a move begins a pause.
   claim every pub method except [tick, move_pointer] {
     (identical(@references.adopted, (old self).references.adopted) or @has_no_references())
@@ -146,6 +148,7 @@ pub fn Entry.new(shapes: [Shape], reach: Reach, settings: Settings = Settings {}
       and result.references.capacity == settings.max_references
       and identical(result.references.tolerance, settings.tolerance)
       and identical(result.tolerance, settings.tolerance)
+      and result.step is none
   }
 
   Entry {
@@ -192,7 +195,11 @@ pub fn Entry.set_reach(edit self, reach: Reach) {
 
 // Rounds the lengths that the pointer supplies to multiples of a step, or with none, stops that.
 // Check a drafter's own number with `Step.of`.
-pub fn Entry.set_step(edit self, step: Step?) { @step = step }
+pub fn Entry.set_step(edit self, step: Step?) {
+  claim identical(self, Entry { ..old self, step })
+
+  @step = step
+}
 
 // Begins afresh from a point, or with none, from nowhere.
 pub fn Entry.start_from(edit self, start: Point?) fails NotFinite {
@@ -305,6 +312,21 @@ pub fn Entry.propose(self) -> Proposal {
 
   claim if result.outcome is :point(point) and @length_without_direction() is some(length) {
     @base() is some(base) and identical(point, base + Point { x: 1.0, y: 0.0 } * length)
+  }
+
+  // The step is named just before the last clue, and only for a point that's at a multiple of it.
+  claim every i in 0..result.clues.size {
+    if result.clues[i] is :step(step) {
+      i == result.clues.size - 2
+        and result.outcome is :point(point)
+        and @is_at_multiple_of(step, point)
+        and @may_round(result.clues[i + 1])
+    }
+  }
+
+  // Any other point is the one that was chosen, which the step has no part in.
+  claim if result.outcome is :point(point) and result.clues is not [.., :step(_), _] {
+    @is_unrounded(point)
   }
 
   // The references and the base are shown whether or not there's a point.
@@ -455,6 +477,29 @@ spec fn Entry.is_visibly_off_base(self, point: Point) -> Bool {
   @base() is some(base) and base.distance_to(point) > @reach / 100.0
 }
 
+// This is the step that's set, and the point meets a multiple of it as it would a typed length.
+spec fn Entry.is_at_multiple_of(self, step: F64, point: Point) -> Bool {
+  base = @base() else return false
+  distance = base.distance_to(point)
+  @step is some(set)
+    and identical(set, step)
+    and (distance - (distance / step).round() * step).abs()
+      <= max(base.tolerance(), point.tolerance())
+}
+
+// The last clue is no endpoint, center or crossing, and nothing that's typed sets the length.
+spec fn Entry.may_round(self, last: Clue) -> Bool {
+  if @typed_count() == 0 { return last is :pointer | :guide(_) }
+  last is :pointer
+    and @typing.text_of(:length) is none
+    and (@has_only_angle() or @has_offset_along_angle())
+}
+
+spec fn Entry.is_unrounded(self, point: Point) -> Bool {
+  chosen = choose(@constraint(), @surroundings()) catch _ { return false }
+  identical(point, chosen.point)
+}
+
 // The reason that's given for a refusal is so.
 spec fn Entry.has_problem(self, problem: Problem) -> Bool {
   match problem {
@@ -508,7 +553,7 @@ spec fn Entry.is_read_as(self, typed: Constraint) -> Bool {
       and length >= 0.0
       and @has_margin(base)
     :angle(base, ..) => @typing.text_of(:length) is none
-      and (@typed_count() == 1 or @has_offset_along_angle())
+      and (@has_only_angle() or @has_offset_along_angle())
       and @has_margin(base)
     :offset(..) => @typed_count() == 1 and not @has_length_or_angle()
     :length_and_offset(..) =>
@@ -549,10 +594,11 @@ spec fn Entry.is_nearest_in_reach(self, place: Point) -> Bool {
 fn Entry.try_to_propose(self) -> Proposal fails Problem {
   typed = @constraint()
   unrounded = choose(typed, @surroundings())
-  chosen = @rounded(typed, unrounded) else unrounded
+  rounded = @rounded(typed, unrounded)
+  chosen = rounded else unrounded
   Proposal {
     outcome: :point(chosen.point),
-    clues: clues_for(typed, chosen),
+    clues: clues_for(typed, chosen, rounded_to: if rounded is none { none } else { @step }),
     construction_lines: construction_lines(typed, chosen, @tolerance),
     fields: measured_fields(@typing, @base(), chosen.point, @decimal_places, @tolerance),
     references: @references.adopted,

@@ -55,8 +55,6 @@ pub data Choice {
   inferred: Clue?,
   // The curve, if that was a single guide. Its clue doesn't say which of two tangents it is.
   along: Curve? = none,
-  // The step that the point was rounded to, if it was.
-  step: F64? = none,
 }
 
 pub fn choose(constraint: Constraint, near: Surroundings?) -> Choice fails Problem {
@@ -305,13 +303,19 @@ fn improves(best: Candidate?, distance: F64, near: Surroundings) -> Bool {
 }
 
 // Returns the clues that decided a choice, strongest first.
-pub fn clues_for(constraint: Constraint, choice: Choice) -> List<Clue> {
+pub fn clues_for(constraint: Constraint, choice: Choice, rounded_to: F64?) -> List<Clue> {
   claim if choice.inferred is not none {
     identical(result.last(), choice.inferred)
   } else {
     constraint is :free
       or result.last() is some(:typed_length(_) | :typed_angle(_) | :typed_x(_) | :typed_y(_))
   }
+
+  claim every i in 0..result.size - 1 {
+    if result[i] is :step(step) { i == result.size - 2 and identical(rounded_to, some(step)) }
+  }
+
+  claim if choice.inferred is not none and rounded_to is not none { result is [.., :step(_), _] }
 
   var clues: List<Clue> = match constraint {
     :free => []
@@ -327,8 +331,9 @@ pub fn clues_for(constraint: Constraint, choice: Choice) -> List<Clue> {
     :x_and_y(_, x, y) => [offset_clue(x), offset_clue(y)]
   }
 
-  if choice.step is some(step) { clues.push(:step(step)) }
-  if choice.inferred is some(clue) { clues.push(clue) }
+  last = choice.inferred else return clues
+  if rounded_to is some(step) { clues.push(:step(step)) }
+  clues.push(last)
   clues
 }
 

@@ -16,6 +16,14 @@ pub fn round_to_step(
   step: Step,
   tolerance: Tolerance,
 ) -> Choice? {
+  claim if result is some(rounded) {
+    constraint.allows(rounded.point)
+      and is_at_multiple(base, step, rounded.point)
+      and identical(rounded.inferred, choice.inferred)
+      and (constraint, choice.inferred) is (:free, some(:pointer | :guide(_)))
+        | (:angle(..), some(:pointer))
+  }
+
   distance = base.distance_to(choice.point)
   outward = (choice.point - base) / distance
   nearest = ((distance + least_tolerance) / step).round()
@@ -37,7 +45,7 @@ pub fn round_to_step(
   // A point that's on the base has no direction.
   point = if count == 0.0 { base } else { base + direction * (count * step) }
   if not (constraint.allows(point) and is_at_multiple(base, step, point)) { return none }
-  Choice { ..choice, point, target: point, step }
+  Choice { ..choice, point, target: point }
 }
 
 fn is_at_multiple(base: Point, step: Step, point: Point) -> Bool {
