@@ -48,6 +48,7 @@ demo/main.stet draws a whole bracket. Build it with `stet build demo/main.stet -
 | `tick(now)` | On each frame, or at the time that `next_tick()` gives, so that a pause is noticed. |
 | `type_keys(keys)` | Characters are typed. Tab changes field, `<`, `x` and `y` go to the angle and the offsets, Backspace deletes, and Escape clears. |
 | `measure_from_reference()` | The drafter asks to measure from the newest reference, even if there's a start. It fails with `NoReference` if there's none. |
+| `set_step(step)` | The drafter wants pointed lengths rounded to a step, or with `none`, no longer does. |
 | `propose()` | You repaint. It returns `outcome` (a point or a problem), `clues`, `construction_lines`, `fields`, `references` and `base`. |
 | `place()` | On a click or Enter. It returns the point, which becomes the next start, or fails with the problem. |
 | `start_from(point)`, `forget_references()` | A command begins or is canceled. The point may be `none`. |
@@ -112,6 +113,27 @@ only an angle typed, these are passed over, and the next best clue decides:
 So a real detail that's this near the base can't steer a value either, until you zoom in. And a
 drawing that's off by more than the margin can still steer one by its rounding.
 
+### Rounding to a step
+After `entry.set_step(100.0)`, a wall that's pointed 2403.7 long is 2400. The step is off at first,
+`set_step(none)` turns it off again, and no other call changes it. Its type only holds finite
+numbers of at least 0.001, so check a user's own with `Step.of`.
+
+The point keeps its direction from the base, and its distance goes to the nearest multiple of the
+step, at any zoom. Zero is a multiple, and a distance within a millionth of halfway goes to the
+longer. That happens when there's a base, and:
+- nothing is typed, and the pointer alone decides the point
+- nothing is typed, and the point is on a single straight guide that passes within the tolerance of
+  the base, or
+- only an angle is typed, or one whose whole ray has the typed offset, and the pointer supplies the
+  length.
+
+No other point is rounded, and the pointer itself still picks what's snapped to and adopted. A typed
+angle's point stays at least one step out. A point on a drawn line stops at the last multiple that's
+on the line.
+
+A rounded point has the clue `step`, with the step's size, just before its last clue, even if its
+distance was a multiple already. The fields and the construction lines follow the rounded point.
+
 ### Rounded drawings
 Set the tolerance to 2 in the last decimal place that was saved. If the arcs' angles were rounded
 too, add 1 in that place for every 50 units of the largest radius.
@@ -143,6 +165,8 @@ works them out, so none of them shows that the geometry is right.
 | Every point names a clue. Of the clues that were found and that agree with a typed value, the one that's named is never of a lower kind than another. So a crossing beats a single guide. The exception is a typed length with the pointer on its base. | That the point is where its clue says, and which clues agree with a typed value, are only tested. |
 | The endpoint or center that's named is the nearest of those. So is a single guide, to within the tolerance. | That the nearest crossing wins is only tested, apart from the step that picks between one pair's two. |
 | The search for guides returns none that's out of reach. Of the shapes whose bounds are near the pointer and the guides that were extended, it drops none that's within reach. | That the bounds enclose a shape, which guides are extended, that every endpoint and center within reach is found, and that all of these are passed on to be chosen from are only tested. |
+| The step is off at first, and only `set_step` changes it. That call changes nothing else. | |
+| The step is only named while it's set, and just before the last clue. It's never named beside an endpoint, a center, a crossing or a typed length, or beside an offset unless an angle's whole ray has it. A point that doesn't name it is exactly the one that was chosen before any rounding. | That a point is rounded whenever it should be, on which guides, to which multiple and in which direction are only tested. So is that the rest of an unrounded proposal is the same as with no step. |
 | `place` returns exactly the point that `propose` shows. If that shows a problem, `place` fails with it and changes nothing. | |
 | Every reference is an endpoint or a center of the current drawing. A pause begins only when the pointer moves, over the nearest one that's found within reach. It's adopted when the pause is over and no sooner, and nothing else is. Typing, a tick or a tremble doesn't cut the pause short. There are never more than `max_references`. | That the drawing holds the shapes that you gave, that two references within the tolerance are one, which reference makes room, that a pause adopts only once, and that zooming or a new shape can end a pause are only tested. |
 | `place` and `start_from` clear the fields, the references and the pinned base. `set_shapes` and `forget_references` clear the references. Only keys, `place` and `start_from` change what's typed. Only those and `measure_from_reference` move the base that it's pinned to. | That the other calls clear no references is only tested. |
@@ -155,14 +179,18 @@ length or an angle also gets the allowance for large coordinates. With only an a
 point is more than a hundredth of the reach from the base. It's proved that nothing gets past this
 check. A point that fails it is reported as `out_of_range`.
 
+A point that names the step is at a multiple of it from the base, as exactly as a typed length is
+met. It's proved that nothing gets past this check either. If rounding would make a point fail one
+of these checks, it's left unrounded and doesn't name the step.
+
 ### Only tested
 Besides the right-hand column: all of the geometry, the one-degree rule, the fields, the
 construction lines, which shapes are refused, and that nothing panics.
 - Snapping is compared with two plain versions, on generated drawings. One has lines, in whole
-  numbers. The other has lines, arcs and a typed value, and checks the clue too. A third works out
-  a length or an angle with an offset.
-- Typed values are tried at scales from 1e-4 to 1e14, and snapping is repeated at a surveyor's
-  coordinates.
+  numbers. The other has lines, arcs, a typed value and a step, and checks the clue too. A third
+  works out a length or an angle with an offset.
+- Typed values and steps are tried at scales from 1e-4 to 1e14, and snapping is repeated at a
+  surveyor's coordinates.
 - Bases and shapes are moved by less than the tolerance, to see that this doesn't steer a typed
   value or make up a crossing. So are lines within the margin, at many zooms.
 - A drawing that's enlarged along with its tolerance has to snap the same. The advice on decimals is
