@@ -4,6 +4,10 @@
 - Should a step round along a drawn line that points at the base but stops short of it, such as a
   wall beyond a doorway? It doesn't now, since that line doesn't pass the base. That's so even if
   the base's horizontal lies along it, because the clue names the line.
+- May a proposal with no step change, to mend an older fault? `Arc.nearest_to` lets an arc run a
+  millionth past its ends, on top of the tolerance. So an arc that ends 1.15 millionths short of a
+  typed angle's ray can still meet it. It's left so, since the step's ticket says that every
+  proposal with no step stays as it was.
 
 ## Rules that must always hold
 1. If I type a length or an angle, the point has it, wherever the pointer is and whatever is near.
