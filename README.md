@@ -150,42 +150,90 @@ last place (1.5 units at three decimals) can still seem to cross another.
 
 ## How sure it is
 ### Proved
-The proofs are about calls that return. They take distances, directions and crossings as the code
-works them out, so none of them shows that the geometry is right.
+All of the rules below leave these four things to the tests:
+- **The geometry.** The proofs take distances, directions and crossings as the code works them out,
+  and don't show that a point is where its clue says.
+- **What's found near the pointer.** The rules for snapping and pausing compare what the search
+  found. They don't show that it finds everything, with the shapes and the reach that you gave.
+- **That good values give a point.** The proofs would let any typed value be refused as
+  `out_of_range`.
+- **That nothing panics.** The proofs are about calls that return.
 
-| What's proved | Where the proof stops |
+Rules about keys are proved for one key at a time. That `type_keys` presses just the keys that it's
+given, apart from Enter, is only tested.
+
+**Typing**
+
+| Proved | Only tested |
 |-|-|
-| With a length and an angle typed, or x and y, the point is worked out from them and the base alone. A length of zero gives the base. A length alone, with the pointer on the base, goes along the x axis. | That such values give a point, and not a problem, is only tested. |
-| With two values typed, the last clue is never an endpoint, a center, a crossing or a guide, unless an angle's whole ray has the offset. | Which of two mirrored points wins, when there's only one, and that such a ray snaps as the angle alone does are only tested. |
-| No point is proposed while a field holds text that isn't read as a number, a negative length, a length above zero but within a millionth, a zero length with an angle, a value with nothing to measure from, or while three or four are typed. The reason that's given is true. | That `out_of_range` is only given when it has to be, that a length and an offset only ask for a pointer when they leave two points, and which reason comes first are only tested. |
-| With nothing typed, a pointer at a finite place always gives a point. | |
-| A key that doesn't delete or change field goes into the field in focus. Changing field leaves the text alone, and selects it unless it's blank. The next character replaces what's selected, and doesn't move a pinned base. From the length and the angle, only `x` or `y` leads to an offset. | What Backspace and Escape do to the text, which field a key goes to, and that `type_keys` passes on each key but Enter are only tested. |
-| Text is never read as a number if it has anything but digits, white space and `. / + -`. The step that reads a decimal only gives zero if all of its digits are 0. | Which number is read in the end is only tested. |
-| An endpoint or a center within a hundredth of the reach from the base is never the clue beside a typed length or angle. | That the rest of what the margin covers is passed over is only tested. |
-| Every point names a clue. Of the clues that were found and that agree with a typed value, the one that's named is never of a lower kind than another. So a crossing beats a single guide. The exception is a typed length with the pointer on its base. | That the point is where its clue says, and which clues agree with a typed value, are only tested. |
-| The endpoint or center that's named is the nearest of those. So is a single guide, to within the tolerance. | That the nearest crossing wins is only tested, apart from the step that picks between one pair's two. |
-| The search for guides returns none that's out of reach. Of the shapes whose bounds are near the pointer and the guides that were extended, it drops none that's within reach. | That the bounds enclose a shape, which guides are extended, that every endpoint and center within reach is found, and that all of these are passed on to be chosen from are only tested. |
+| A key that doesn't delete or change field goes into the field in focus, and replaces any selected text. | What Backspace and Escape do to the text. |
+| Changing field keeps the text, and selects it unless it's blank. While the offsets are empty, only `x` or `y` leads into them. | Which field each key goes to. |
+| Text is never read as a number if it has anything but digits, white space and `. / + -`. | Where those characters may stand, and which number is read. |
+| The code that reads a decimal only gives zero if all of its digits are 0. | That a tiny number is never zero by the time that it's used. |
+
+**Typed values**
+
+| Proved | Only tested |
+|-|-|
+| A length and an angle, or x and y, fix the point from the base, whatever else is near. | |
+| A length of zero gives the base. A length alone, with the pointer on the base, goes along the x axis. | |
+| Two values never snap, unless an angle's whole ray has the offset. | That such a ray snaps as the angle alone does. Which point a length and an offset give, and when they need the pointer. |
+| There's no point for text that isn't a number, a negative length, a length above zero but within a millionth, a zero length with an angle, a value with no base, or three or four values. | |
+| The reason that's given for a problem is true. | That it's true for `out_of_range`, and which of several reasons is given. |
+
+**Snapping**
+
+| Proved | Only tested |
+|-|-|
+| With nothing typed, the pointer always gives a point. Every point names a clue. | |
+| An endpoint or a center beats a crossing, a crossing beats a single guide, and a guide beats the pointer. With a value typed, that's among the clues that agree with it. A typed length with the pointer on the base is the exception. | Which clues agree with a typed value. |
+| The nearest endpoint or center wins. So does the nearest single guide, to within the tolerance. | That the nearest crossing wins. |
+| The search for guides finds none that's out of reach, and misses no extended guide within reach. | Which guides are extended. |
+| An endpoint or a center within a hundredth of the reach from the base is never the clue beside a typed length or angle. | The rest of the margin's rules. |
+
+**The step**
+
+| Proved | Only tested |
+|-|-|
 | The step is off at first, and only `set_step` changes it. That call changes nothing else. | |
-| The step is only named while it's set, and just before the last clue. It's never named beside an endpoint, a center, a crossing or a typed length, or beside an offset unless an angle's whole ray has it. A point that doesn't name it is exactly the one that was chosen before any rounding. | That a point is rounded whenever it should be, on which guides, to which multiple and in which direction are only tested. So is that the rest of an unrounded proposal is the same as with no step. |
-| `place` returns exactly the point that `propose` shows. If that shows a problem, `place` fails with it and changes nothing. | |
-| Every reference is an endpoint or a center of the current drawing. A pause begins only when the pointer moves, over the nearest one that's found within reach. It's adopted when the pause is over and no sooner, and nothing else is. Typing, a tick or a tremble doesn't cut the pause short. There are never more than `max_references`. | That the drawing holds the shapes that you gave, that two references within the tolerance are one, which reference makes room, that a pause adopts only once, and that zooming or a new shape can end a pause are only tested. |
-| `place` and `start_from` clear the fields, the references and the pinned base. `set_shapes` and `forget_references` clear the references. Only keys, `place` and `start_from` change what's typed. Only those and `measure_from_reference` move the base that it's pinned to. | That the other calls clear no references is only tested. |
-| `measure_from_reference` makes the newest reference the base, or if there's none, fails and changes nothing. Only keys, `place`, `start_from` and another such call move that base. Escape lets go of it, and no other key does. | That's proved of each key, and that `type_keys` does no more than press them is only tested. |
+| The clue `step` only appears while a step is set, and comes just before the last clue. | That a point is rounded whenever it should be, along which guides, to which multiple and in which direction. |
+| It never appears beside an endpoint, a center, a crossing or a typed length. Nor does it beside an offset, unless an angle's whole ray has that. | |
+| A point without that clue is the one that was chosen before any rounding. | That it's the same point as with no step, and so is the rest of its proposal. |
+
+**References and the base**
+
+| Proved | Only tested |
+|-|-|
+| Every reference is an endpoint or a center of the current drawing. There are never more than `max_references`. | That two within the tolerance are one reference. |
+| A pause only begins when the pointer moves, and is over the nearest endpoint or center within reach. Typing, a tick or a tremble doesn't cut it short. | That zooming or a new shape can end a pause. |
+| Only a finished pause adopts a point, which happens at the next tick or move. | That it adopts only once. |
+| `place`, `start_from`, `set_shapes` and `forget_references` clear the references. | That a reference stays otherwise, even when another is adopted, until it's the oldest of too many. |
+| Once something is typed and there's a base, only keys, `place`, `start_from` and `measure_from_reference` move that base. Replacing selected text doesn't move it. | |
+| `measure_from_reference` makes the newest reference the base. If there's none, it fails and changes nothing. That base stays until Escape, `place`, `start_from` or the next such call. | |
+
+**Proposing and placing**
+
+| Proved | Only tested |
+|-|-|
 | Every proposal has the references and the base, even beside a problem. A problem has no clues or construction lines. | |
+| `place` returns exactly the point that `propose` shows. If that shows a problem, `place` fails with it and changes nothing. | |
+| `place` and `start_from` clear the fields, and set the new start. Only they and keys change what's typed. | |
 
 ### Checked on every call
-The point is finite, and has each typed value to within a millionth, whatever the tolerance. A
-length or an angle also gets the allowance for large coordinates. With only an angle typed, the
-point is more than a hundredth of the reach from the base. It's proved that nothing gets past this
-check. A point that fails it is reported as `out_of_range`.
+Each point is checked before it's proposed, and it's proved that none gets past these checks:
+- It's finite.
+- It has each typed length or offset, and lies along a typed angle, to within a millionth of a unit,
+  whatever the tolerance. A length or an angle also gets the allowance for large coordinates.
+- With only an angle typed, it's more than a hundredth of the reach from the base.
+- If it names the step, its distance from the base is a multiple of that, as exactly as a typed
+  length is met.
 
-A point that names the step is at a multiple of it from the base, as exactly as a typed length is
-met. It's proved that nothing gets past this check either. If rounding would make a point fail one
-of these checks, it's left unrounded and doesn't name the step.
+If rounding to a step would make a point fail a check, it's left unrounded and doesn't name the
+step. Any other point that fails is reported as `out_of_range`.
 
 ### Only tested
-Besides the right-hand column: all of the geometry, the one-degree rule, the fields, the
-construction lines, which shapes are refused, and that nothing panics.
+Besides what's named above, the one-degree rule in NOTES.md, the fields, the construction lines and
+which shapes are refused are only tested. The tests include these:
 - Snapping is compared with two plain versions, on generated drawings. One has lines, in whole
   numbers. The other has lines, arcs, a typed value and a step, and checks the clue too. A third
   works out a length or an angle with an offset.
