@@ -219,6 +219,11 @@ pub fn Entry.move_pointer(edit self, to: Point, now: Duration) fails NotFinite {
       and @references.has_moved_over(old @references, @key_point_under_pointer(), now)
   }
 
+  // A pause only begins over a point that the pointer wasn't over just before.
+  claim if @references.due() is not none and not identical(@references.stay, old @references.stay) {
+    @references.stay is some(stay) and not (old self).is_over(stay.over.at)
+  }
+
   if not to.is_finite() { fail NotFinite {} }
 
   // The pointer has been resting where it was until now.
@@ -395,6 +400,11 @@ spec fn Entry.has_no_references(self) -> Bool {
 spec fn Entry.refers_to_drawing(self) -> Bool {
   (every key in @references.adopted { @drawing.has_key_point(key) })
     and if @references.stay is some(stay) { @drawing.has_key_point(stay.over) } else { true }
+}
+
+// The nearest endpoint or center within reach is at this place.
+spec fn Entry.is_over(self, place: Point) -> Bool {
+  @key_point_under_pointer() is some(key) and place.is_at(key.at, @references.tolerance)
 }
 
 spec fn Entry.is_pinned_while_typing(self) -> Bool {

@@ -1,7 +1,7 @@
 // Only a move onto a point begins a pause over it.
 
-import pointentry { Entry, Shape }
-import ../core/helpers { at, line_from }
+import pointentry { Entry, Point, Shape }
+import ../core/helpers { arc_around, at, line_from }
 import ./drafting { adopted, proposed, typed_on }
 
 fn wall() -> Shape { line_from(at(0, 0), at(40, 30)) }
@@ -58,4 +58,90 @@ test "a pause goes on through a new shape and a zoom that leave its point under 
   entry.set_reach(3.0)
   entry.tick(1s)
   expect adopted(entry) == [at(40, 30)]
+}
+
+// These are along the x axis, so the pointer is often within reach of several centers.
+type Place = Int where 0 <= it <= 3
+
+type Call =
+  | move(Place)
+  | tremble
+  | wait
+  | add(Place)
+  | redraw([Place; 2])
+  | zoom(Place)
+  | forget
+  | start_afresh
+  | place
+
+fn circle_at(place: Int) -> Shape { arc_around(at(F64(place), 0), 50) }
+
+// A plain version of pausing. The pointer is always a little to the right of a place.
+data Hand {
+  centers: List<Int>,
+  reach: F64 = 0.5,
+  x: F64 = 9.2,
+  // When the pause under the pointer will be over.
+  due: Duration? = none,
+  references: List<Point> = [],
+}
+
+fn Hand.over(self) -> Int? {
+  @centers
+    .filter(center => (F64(center) - @x).abs() <= @reach)
+    .min_by(center => (F64(center) - @x).abs())
+}
+
+fn Hand.forget(edit self) {
+  @references.clear()
+  @due = none
+}
+
+test "a point is adopted just when the pointer has moved onto it and paused, whatever the calls" (
+  calls: [Call; 30],
+) {
+  var hand = Hand { centers: [0] }, now = 0s
+  var entry = Entry.new([circle_at(0)], hand.reach)
+  entry.move_pointer(at(hand.x, 0), now)
+  for call in calls {
+    before = hand.over()
+    match call {
+      :move(place) => hand.x = F64(place) + 0.2
+      :tremble => hand.x += 0.001
+      :wait => {
+        now += 200ms
+        entry.tick(now)
+      }
+      :add(place) => {
+        hand.centers.push(place)
+        _ = entry.add_shape(circle_at(place))
+      }
+      :redraw(places) => {
+        hand.centers = places.map(place => Int(place))
+        entry.set_shapes(places.map(place => circle_at(place)))
+      }
+      :zoom(level) => {
+        hand.reach = [0.1, 0.5, 1.0, 2.5][level]
+        entry.set_reach(hand.reach)
+      }
+      :forget => entry.forget_references()
+      :start_afresh => entry.start_from(none)
+      :place => _ = entry.place()
+    }
+
+    if call is :redraw(_) | :forget | :start_afresh | :place { hand.forget() }
+    if hand.over() != before { hand.due = none }
+    if call is :move(_) | :tremble {
+      entry.move_pointer(at(hand.x, 0), now)
+      if hand.over() is not none and hand.over() != before { hand.due = now + 400ms }
+    }
+
+    if hand.due == now and hand.over() is some(center) {
+      point = at(F64(center), 0)
+      hand.references = hand.references.filter(other => other != point) + [point]
+      hand.due = none
+    }
+
+    expect (adopted(entry), entry.next_tick()) == (hand.references, hand.due)
+  }
 }
