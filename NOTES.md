@@ -17,7 +17,7 @@
 3. If no point can satisfy what I typed, I'm told why, and no point is placed.
 4. The point that's placed is the one that I was shown.
 5. The clues are true: the point is where they say, and nothing out of reach pulls on it.
-6. Only an endpoint or a center that I paused over becomes a reference.
+6. Only an endpoint or a center that I moved onto and paused over becomes a reference.
 7. A slip in my typing is never read as some other number.
 8. If I type only an angle, I never get a point within a hundredth of the reach from the base.
 9. A number that I type on returning to a field is never joined to the old one, unless I press
@@ -41,7 +41,9 @@
   fault. A zero length with an angle marks just those two, and what the coordinates can't hold marks
   the typed length and offsets.
 - A pause goes on while the same endpoint or center is the nearest within reach, even if the pointer
-  trembles. Zooming or a new shape can end a pause, but only a move begins one.
+  trembles. Zooming or a new shape can end a pause, and `set_shapes` always does.
+- A pause only begins when a move takes the pointer onto an endpoint or a center that it wasn't over
+  just before. One that comes under it by a new shape, a new drawing or a zoom has to be left first.
 - Pausing over a reference again makes it the newest, and doesn't release it. When there are too
   many, the oldest is dropped.
 - Placing a point or calling `start_from` clears the fields and the references. `set_shapes` clears

@@ -71,9 +71,12 @@ says to highlight it. The next character replaces it all. Backspace instead dele
 character and ends the selection. Changing field leaves the text as it was.
 
 ## How the point is chosen
-Pausing over an endpoint or a center adopts it as a reference. Through the start and each reference
-run a horizontal, a vertical, and the parallels, perpendiculars and tangents of every shape that
-ends or is centered at any of them. The drawing's own shapes are guides too.
+Moving onto an endpoint or a center and pausing there adopts it as a reference. One that comes under
+the pointer by a new shape, a new drawing or a zoom has to be left first.
+
+Through the start and each reference run a horizontal, a vertical, and the parallels, perpendiculars
+and tangents of every shape that ends or is centered at any of them. The drawing's own shapes are
+guides too.
 
 With no more than one value typed, the first of these that's within reach of the pointer supplies
 the rest, and the nearest wins among its own kind:
@@ -205,7 +208,7 @@ given, apart from Enter, is only tested.
 | Proved | Only tested |
 |-|-|
 | Every reference is an endpoint or a center of the current drawing. There are never more than `max_references`. | That two within the tolerance are one reference. |
-| A pause only begins when the pointer moves, and is over the nearest endpoint or center within reach. Typing, a tick or a tremble doesn't cut it short. | That zooming or a new shape can end a pause. |
+| A pause only begins when a move takes the pointer onto an endpoint or a center that it wasn't over just before. It's over the nearest one within reach. Typing, a tick or a tremble doesn't cut it short. | That zooming or a new shape can end a pause. |
 | Only a finished pause adopts a point, which happens at the next tick or move. | That it adopts only once. |
 | `place`, `start_from`, `set_shapes` and `forget_references` clear the references. | That a reference stays otherwise, even when another is adopted, until it's the oldest of too many. |
 | Once something is typed and there's a base, only keys, `place`, `start_from` and `measure_from_reference` move that base. Replacing selected text doesn't move it. | |
@@ -237,6 +240,7 @@ which shapes are refused are only tested. The tests include these:
 - Snapping is compared with two plain versions, on generated drawings. One has lines, in whole
   numbers. The other has lines, arcs, a typed value and a step, and checks the clue too. A third
   works out a length or an angle with an offset.
+- Pausing is compared with a plain version, on generated runs of moves, new shapes and zooms.
 - Typed values and steps are tried at scales from 1e-4 to 1e14, and snapping is repeated at a
   surveyor's coordinates.
 - Bases and shapes are moved by less than the tolerance, to see that this doesn't steer a typed

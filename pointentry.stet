@@ -168,7 +168,7 @@ pub fn Entry.add_shape(edit self, shape: Shape) -> Size fails BadShape {
   if @references.stay is some(stay) and @pointer is some(pointer) {
     distance = pointer.distance_to(stay.over.at)
     if @drawing.key_points_of(position).any(key => pointer.distance_to(key.at) < distance) {
-      @references.leave_unless_over(@key_point_under_pointer())
+      @references.leave_unless_over(@key_point_under(@pointer))
     }
   }
 
@@ -190,7 +190,7 @@ pub fn Entry.set_shapes(edit self, shapes: [Shape]) fails BadShape {
 // Call this when the view is zoomed, so that the reach stays the same size on the screen.
 pub fn Entry.set_reach(edit self, reach: Reach) {
   @reach = reach
-  @references.leave_unless_over(@key_point_under_pointer())
+  @references.leave_unless_over(@key_point_under(@pointer))
 }
 
 // Rounds the lengths that the pointer supplies to multiples of a step, or with none, stops that.
@@ -216,7 +216,12 @@ pub fn Entry.move_pointer(edit self, to: Point, now: Duration) fails NotFinite {
   claim if succeeds { identical(@pointer, some(to)) } else { identical(self, old self) }
   claim if succeeds {
     @references.has_waited(old @references, now)
-      and @references.has_moved_over(old @references, @key_point_under_pointer(), now)
+      and @references.has_moved_over(
+        old @references,
+        @key_point_under(to),
+        @key_point_under(old @pointer),
+        now,
+      )
   }
 
   // A pause only begins over a point that the pointer wasn't over just before.
@@ -228,8 +233,15 @@ pub fn Entry.move_pointer(edit self, to: Point, now: Duration) fails NotFinite {
 
   // The pointer has been resting where it was until now.
   @tick(now)
+  from = @pointer
   @pointer = to
-  @references.hover(@key_point_under_pointer(), now)
+  over = @key_point_under(to)
+
+  // Trembling over one place doesn't restart the pause, or scan the drawing a second time.
+  @references.leave_unless_over(over)
+  if @references.stay is none and over is some(key) {
+    @references.begin_stay(key, was_over: @key_point_under(from), now)
+  }
 }
 
 // Lets time pass with the pointer at rest. Call it on each frame, or at `next_tick`.
@@ -404,7 +416,7 @@ spec fn Entry.refers_to_drawing(self) -> Bool {
 
 // The nearest endpoint or center within reach is at this place.
 spec fn Entry.is_over(self, place: Point) -> Bool {
-  @key_point_under_pointer() is some(key) and place.is_at(key.at, @references.tolerance)
+  @key_point_under(@pointer) is some(key) and place.is_at(key.at, @references.tolerance)
 }
 
 spec fn Entry.is_pinned_while_typing(self) -> Bool {
@@ -594,8 +606,7 @@ spec fn Entry.has_no_crossing_in_reach(self) -> Bool {
 }
 
 // The place is within reach of the pointer, and no endpoint or center that was found is nearer.
-spec fn Entry.is_nearest_in_reach(self, place: Point) -> Bool {
-  pointer = @pointer else return false
+spec fn Entry.is_nearest_in_reach(self, pointer: Point, place: Point) -> Bool {
   pointer.distance_to(place) <= @reach and every key in @drawing.key_points_near(pointer, @reach) {
     not is_nearer(pointer, key.at, place)
   }
@@ -662,14 +673,16 @@ fn Entry.origins(self) -> List<Point> {
   origins
 }
 
-fn Entry.key_point_under_pointer(self) -> KeyPoint? {
+fn Entry.key_point_under(self, position: Point?) -> KeyPoint? {
   claim if result is some(key) {
-    @drawing.has_key_point(key) and @is_nearest_in_reach(key.at)
+    @drawing.has_key_point(key)
+      and position is some(pointer)
+      and @is_nearest_in_reach(pointer, key.at)
   } else {
-    if @pointer is some(pointer) { @drawing.key_points_near(pointer, @reach).is_empty() }
+    if position is some(pointer) { @drawing.key_points_near(pointer, @reach).is_empty() }
   }
 
-  pointer = try @pointer
+  pointer = try position
   @drawing.key_points_near(pointer, @reach).min_by(key => pointer.distance_to(key.at))
 }
 

@@ -22,13 +22,13 @@ pub fn References.new(pause: Duration, capacity: Capacity, tolerance: Tolerance)
   References { pause, capacity, tolerance }
 }
 
-// Notes what the pointer has moved over. Trembling over one place doesn't restart the pause.
-pub fn References.hover(edit self, over: KeyPoint?, now: Duration) {
+// Notes that a move has ended over a point. If the pointer was over that already, a new shape or a
+// zoom put it there, and it has to be left before it can be adopted.
+pub fn References.begin_stay(edit self, over: KeyPoint, was_over: KeyPoint?, now: Duration) {
   claim identical(@adopted, old @adopted)
-  claim @has_moved_over(old self, over, now)
 
-  @leave_unless_over(over)
-  if @stay is none and over is some(key) { @stay = Stay { over: key, since: now } }
+  is_spent = was_over is some(key) and over.at.is_at(key.at, @tolerance)
+  @stay = Stay { over, since: now, is_spent }
 }
 
 pub fn References.leave_unless_over(edit self, over: KeyPoint?) {
@@ -72,11 +72,13 @@ pub spec fn References.has_waited(self, before: References, now: Duration) -> Bo
   }
 }
 
-// A stay over the same place has gone on, and one over any other place began just now.
+// A stay over the same place has gone on, and one over any other place began just now. That's a
+// pause unless the pointer was over the place already.
 pub spec fn References.has_moved_over(
   self,
   before: References,
   over: KeyPoint?,
+  was_over: KeyPoint?,
   now: Duration,
 ) -> Bool {
   key = over else return @stay is none
@@ -86,6 +88,8 @@ pub spec fn References.has_moved_over(
       and stay.since == held.since
       and if now < held.since + before.pause { stay.is_spent == held.is_spent }
   } else {
-    identical(stay.over, key) and stay.since == now and not stay.is_spent
+    identical(stay.over, key)
+      and stay.since == now
+      and stay.is_spent == (was_over is some(last) and key.at.is_at(last.at, @tolerance))
   }
 }
