@@ -341,6 +341,11 @@ pub fn Entry.propose(self) -> Proposal {
     }
   }
 
+  // The step never takes a point off the guide that's named.
+  claim if result.clues is [:step(_), :guide(guide)] {
+    result.outcome is :point(point) and @is_on_guide(guide, point)
+  }
+
   // Any other point is the one that was chosen, which the step has no part in.
   claim if result.outcome is :point(point) and result.clues is not [.., :step(_), _] {
     @is_unrounded(point)
@@ -515,6 +520,14 @@ spec fn Entry.may_round(self, last: Clue) -> Bool {
   last is :pointer
     and @typing.text_of(:length) is none
     and (@has_only_angle() or @has_offset_along_angle())
+}
+
+// The guide is within reach of the pointer, and passes within the tolerance of the point.
+spec fn Entry.is_on_guide(self, guide: Guide, point: Point) -> Bool {
+  base = @base() else return false
+  @surroundings() is some(near) and any track in near.tracks {
+    identical(track.guide, guide) and track.curve.passes(point, base.tolerance(@tolerance))
+  }
 }
 
 spec fn Entry.is_unrounded(self, point: Point) -> Bool {

@@ -3,7 +3,7 @@
 // guide.
 
 import pointentry { Arc, Clue, Entry, Guide, KeyPoint, Point, Shape, Step }
-import ../core/helpers { Coordinate, Spot, at }
+import ../core/helpers { Coordinate, Spot, at, line_from }
 import ./drafting { pause_over }
 import ./geometry {
   Course, Drawn, Radius, Twelfths, along, ends_of, heading, meetings, size, tolerance, unit,
@@ -158,21 +158,47 @@ fn Rule.follow(self, pointer: Point) -> Point {
 // has its course.
 data Offer { clue: Clue, point: Point, distance: F64, course: Course? = none }
 
-// Returns where a step moves an offer's point, or none if it leaves it alone. It tries each
-// multiple.
-fn Rule.round(self, offer: Offer, step: F64) -> Point? {
-  is_rounded = match (@typed, offer.course) {
-    (:nothing, some(course)) => course is :line(..) and course.distance_to(@base) <= tolerance
-    (:nothing | :angle(_), none) => offer.clue is :pointer
-    else => false
+// Returns where a step moves an offer's point, with each clue that may name it there. It's empty if
+// the step leaves it alone. It tries each multiple.
+fn Rule.round(self, offer: Offer, step: F64, in_reach: [Named], start: Point?) -> List<Offer> {
+  multiples = List
+    .filled_by(100, i => @base + unit(heading(offer.point - @base)) * (F64(i) * step))
+    .sorted_by(point => (size(point - @base) - size(offer.point - @base) - 1e-6).abs())
+
+  if offer.clue is :pointer and @typed is :nothing | :angle(_) {
+    point = multiples.first_where(point => @typed is :nothing or size(point - @base) > margin)
+    return [Offer { ..offer, point: point else panic("a multiple is beyond the margin") }]
   }
 
-  if not is_rounded { return none }
-  List
-    .filled_by(100, i => @base + unit(heading(offer.point - @base)) * (F64(i) * step))
-    .filter(point => @typed is :nothing or size(point - @base) > margin)
-    .filter(point => offer.course.map(course => course.distance_to(point) <= tolerance) else true)
-    .min_by(point => (size(point - @base) - size(offer.point - @base) - 1e-6).abs())
+  (:nothing, some(course)) = (@typed, offer.course) else return []
+  :line(_, degrees, _) = course else return []
+  if not lies_along(course, @base, degrees) { return [] }
+  holders = in_reach.filter(
+    named => lies_along(named.course, @base, degrees)
+      and named.course.distance_to(multiples[0]) <= tolerance
+  )
+
+  if holders.is_empty() {
+    point = multiples.first_where(
+      point => point != @base and course.distance_to(point) <= tolerance
+    ) else return []
+    return [Offer { ..offer, point }]
+  }
+
+  holders
+    .filter(
+      named => holders.all(
+        other => precedence(named.guide, start) <= precedence(other.guide, start)
+      )
+    )
+    .map(named => Offer { ..offer, clue: :guide(named.guide), point: multiples[0] })
+}
+
+// Says whether a guide is part of the whole line that runs through a point at an angle.
+fn lies_along(course: Course, point: Point, degrees: F64) -> Bool {
+  course is :line(from, own, _)
+    and (own - degrees).to_radians().sin().abs() < 1e-9
+    and along(point - from, own + 90.0).abs() <= tolerance
 }
 
 // Returns the offers within reach that tie for nearest.
@@ -291,14 +317,17 @@ fn compare(shapes: [Shape], start: Point?, hovered: [Point], typed: Typed) {
     entry.set_step(Step.of(step))
     stepped = entry.propose()
     entry.set_step(none)
-    expect right.any(
-      offer => is_same_clue(offer.clue, clue) and match rule.round(offer, step) {
-        some(rounded) => stepped.outcome is :point(found)
-          and is_same(found, rounded)
-          and stepped.clues == proposal.clues[..proposal.clues.size - 1] + [Clue.step(step), clue]
-        none => stepped == proposal
-      }
-    )
+    in_reach = all.filter(named => named.course.distance_to(pointer) <= reach)
+    typed_clues = proposal.clues[..proposal.clues.size - 1]
+    expect right.filter(offer => is_same_clue(offer.clue, clue)).any(offer => {
+      moved = rule.round(offer, step, in_reach, start)
+      if moved.is_empty() { return stepped == proposal }
+      stepped.outcome is :point(found)
+        and moved.any(
+          rounded => is_same(found, rounded.point)
+            and stepped.clues == typed_clues + [Clue.step(step), rounded.clue]
+        )
+    })
   }
 }
 
@@ -330,6 +359,19 @@ test "they're the plain version's among arcs alone" (
   shapes =
     arcs.map(((center, radius, from, sweep)) => Drawn.arc(center, radius, from, sweep).shape())
   compare(shapes, start.point(), [arcs[0].0.point()], typed)
+}
+
+test "they're the plain version's along a wall whose pieces meet, overlap or leave gaps" (
+  pieces: [(Coordinate, Coordinate); 3],
+  turn: Twelfths,
+  start: Coordinate,
+  has_reference: Bool,
+) {
+  set_time_limit(120s)
+  way = unit(F64(turn * 15)) * 1.3
+  shapes = pieces.map(((from, to)) => line_from(way * F64(from), way * F64(to)))
+  hovered: List<Point> = if has_reference { [way * F64(pieces[0].0)] } else { [] }
+  compare(shapes, way * F64(start), hovered, :nothing)
 }
 
 test "they're the plain version's from a start that's just inside or outside the margin of a shape" (
