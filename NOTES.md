@@ -1,9 +1,9 @@
 # Notes
 
 ## Open questions about the spec
-- Should a step round along a drawn line that points at the base but stops short of it, such as a
-  wall beyond a doorway? It doesn't now, since that line doesn't pass the base. That's so even if
-  the base's horizontal lies along it, because the clue names the line.
+- Should a step allow for a far piece's rounding? Carrying a short piece on multiplies its error, so
+  in a rounded drawing it can miss the base by more than the tolerance. A point on it then isn't
+  rounded, even if the base's own guide lies along it.
 - May a proposal with no step change, to mend an older fault? `Arc.nearest_to` lets an arc run a
   millionth past its ends, on top of the tolerance. So an arc that ends 1.15 millionths short of a
   typed angle's ray can still meet it. It's left so, since the step's ticket says that every
@@ -16,7 +16,8 @@
    I typed passes that crossing over.
 3. If no point can satisfy what I typed, I'm told why, and no point is placed.
 4. The point that's placed is the one that I was shown.
-5. The clues are true: the point is where they say, and nothing out of reach pulls on it.
+5. The clues are true: the point is where they say, with or without a step, and nothing out of reach
+   pulls on it.
 6. Only an endpoint or a center that I moved onto and paused over becomes a reference.
 7. A slip in my typing is never read as some other number.
 8. If I type only an angle, I never get a point within a hundredth of the reach from the base.
@@ -61,8 +62,10 @@
   reach out, and at least twice the tolerance. A step then rounds that distance, and may shorten it.
 - A step never rounds a typed angle's length to zero, which would break rules 1 and 8. The point is
   one step out instead.
-- A step never rounds a point past the end of the drawn line that its clue names, which would break
-  rule 5. The point is at the last multiple on the line instead.
+- For a step, a guide lies along the one that's pointed at if they're too nearly parallel to cross,
+  and it passes within the tolerance of the unrounded point.
+- If the base is slightly off a guide, and keeping the point's direction would take it off that
+  guide by more than the tolerance, the step takes the guide's own point at that distance.
 - If the coordinates can't hold a step's multiple, the point isn't rounded and doesn't name the step.
 - An endpoint, center or crossing is passed over if it isn't ahead along a typed angle.
 - An arc that passes within the margin of the base can meet a typed angle, or another such guide,

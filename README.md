@@ -126,13 +126,17 @@ step, at any zoom. Zero is a multiple, and a distance within a millionth of half
 longer. That happens when there's a base, and:
 - nothing is typed, and the pointer alone decides the point
 - nothing is typed, and the point is on a single straight guide that passes within the tolerance of
-  the base, or
+  the base, or would if it were carried on, or
 - only an angle is typed, or one whose whole ray has the typed offset, and the pointer supplies the
   length.
 
 No other point is rounded, and the pointer itself still picks what's snapped to and adopted. A typed
-angle's point stays at least one step out. A point on a drawn line stops at the last multiple that's
-on the line.
+angle's point stays at least one step out.
+
+Along a guide, the nearest multiple is taken if it's on any guide within reach of the pointer that
+lies along the same line. The clue names the first of those: a shape, then a guide that a shape
+implies, then an axis. Otherwise the point goes to the nearest multiple in that direction that's on
+the drawn line, other than the base. If there's none, it isn't rounded and doesn't name the step.
 
 A rounded point has the clue `step`, with the step's size, just before its last clue, even if its
 distance was a multiple already. The fields and the construction lines follow the rounded point.
@@ -190,7 +194,7 @@ given, apart from Enter, is only tested.
 |-|-|
 | With nothing typed, the pointer always gives a point. Every point names a clue. | |
 | An endpoint or a center beats a crossing, a crossing beats a single guide, and a guide beats the pointer. With a value typed, that's among the clues that agree with it. A typed length with the pointer on the base is the exception. | Which clues agree with a typed value. |
-| The nearest endpoint or center wins. So does the nearest single guide, to within the tolerance. | That the nearest crossing wins. |
+| The nearest endpoint or center wins. So does the nearest single guide, to within the tolerance, though a step may then name another that passes through its point. | That the nearest crossing wins. |
 | The search for guides finds none that's out of reach, and misses no extended guide within reach. | Which guides are extended. |
 | An endpoint or a center within a hundredth of the reach from the base is never the clue beside a typed length or angle. | The rest of the margin's rules. |
 
@@ -201,6 +205,7 @@ given, apart from Enter, is only tested.
 | The step is off at first, and only `set_step` changes it. That call changes nothing else. | |
 | The clue `step` only appears while a step is set, and comes just before the last clue. | That a point is rounded whenever it should be, along which guides, to which multiple and in which direction. |
 | It never appears beside an endpoint, a center, a crossing or a typed length. Nor does it beside an offset, unless an angle's whole ray has that. | |
+| A guide that's named beside the step is within reach, and passes within the tolerance of the point. | That it's the first such guide along the line. |
 | A point without that clue is the one that was chosen before any rounding. | That it's the same point as with no step, and so is the rest of its proposal. |
 
 **References and the base**

@@ -14,7 +14,7 @@ import ./core/fields { measured_fields, refused_fields }
 import ./core/guides { tracks_near }
 import ./core/plane { cross, direction_at, dot, least_tolerance }
 import ./core/references { References }
-import ./core/stepping { round_to_step }
+import ./core/stepping { is_on_guide, round_to_step }
 import ./core/typing { Typing, deletes, escape, read_number }
 
 pub type Point = plane.Point
@@ -317,9 +317,11 @@ pub fn Entry.propose(self) -> Proposal {
     @typed_count() <= 1 or @has_offset_along_angle()
   }
 
-  // What wasn't typed comes from the best clue within reach.
+  // What wasn't typed comes from the best clue within reach. A step may carry the point from there
+  // onto another guide.
   claim if result.outcome is :point(_) {
-    result.clues.last() is some(clue) and @is_typed_or_best(clue)
+    (result.clues.last() is some(clue) and @is_typed_or_best(clue))
+      or (result.clues is [:step(_), :guide(guide)] and @shares_best_point(guide))
   }
 
   claim if result.clues.last() is some(:guide(_)) { @has_no_crossing_in_reach() }
@@ -522,12 +524,17 @@ spec fn Entry.may_round(self, last: Clue) -> Bool {
     and (@has_only_angle() or @has_offset_along_angle())
 }
 
-// The guide is within reach of the pointer, and passes within the tolerance of the point.
 spec fn Entry.is_on_guide(self, guide: Guide, point: Point) -> Bool {
-  base = @base() else return false
-  @surroundings() is some(near) and any track in near.tracks {
-    identical(track.guide, guide) and track.curve.passes(point, base.tolerance(@tolerance))
-  }
+  @base() is some(base) and @surroundings() is some(near) and is_on_guide(point, guide, base, near)
+}
+
+// The best clue is a single guide, and the point that it gave before rounding is on this guide too.
+spec fn Entry.shares_best_point(self, guide: Guide) -> Bool {
+  chosen = choose(@constraint(), @surroundings()) catch _ { return false }
+  chosen.inferred is some(best)
+    and best is :guide(_)
+    and @is_typed_or_best(best)
+    and @is_on_guide(guide, chosen.point)
 }
 
 spec fn Entry.is_unrounded(self, point: Point) -> Bool {
@@ -627,8 +634,9 @@ spec fn Entry.is_nearest_in_reach(self, pointer: Point, place: Point) -> Bool {
 
 fn Entry.try_to_propose(self) -> Proposal fails Problem {
   typed = @constraint()
-  unrounded = choose(typed, @surroundings())
-  rounded = @rounded(typed, unrounded)
+  near = @surroundings()
+  unrounded = choose(typed, near)
+  rounded = @rounded(typed, unrounded, near)
   chosen = rounded else unrounded
   Proposal {
     outcome: :point(chosen.point),
@@ -640,8 +648,8 @@ fn Entry.try_to_propose(self) -> Proposal fails Problem {
   }
 }
 
-fn Entry.rounded(self, typed: Constraint, choice: Choice) -> Choice? {
-  round_to_step(typed, choice, try @base(), try @step, @tolerance)
+fn Entry.rounded(self, typed: Constraint, choice: Choice, near: Surroundings?) -> Choice? {
+  round_to_step(typed, choice, try @base(), try @step, try near)
 }
 
 fn Entry.constraint(self) -> Constraint fails Problem {

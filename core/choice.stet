@@ -1,7 +1,7 @@
 // Chooses the point. The pointer picks what to snap to, and the typed values have the last word.
 
 import ./constraint { Constraint, Problem }
-import ./curves { Curve, crossings }
+import ./curves { crossings }
 import ./drawing { KeyPoint }
 import ./guides { Guide, Track }
 import ./offsets { Offset }
@@ -53,8 +53,8 @@ pub data Choice {
   target: Point,
   // What supplied the values that weren't typed. It's none if the typed ones were enough.
   inferred: Clue?,
-  // The curve, if that was a single guide. Its clue doesn't say which of two tangents it is.
-  along: Curve? = none,
+  // The track, if that was a single guide. Its clue doesn't say which of two tangents it is.
+  along: Track? = none,
 }
 
 pub fn choose(constraint: Constraint, near: Surroundings?) -> Choice fails Problem {
@@ -64,6 +64,7 @@ pub fn choose(constraint: Constraint, near: Surroundings?) -> Choice fails Probl
     near is some(around) and is_best_clue(constraint, around, clue)
   }
 
+  claim if succeeds and near is some(around) { is_along_a_track(result, around) }
   claim if constraint is :free and near is some(around) and around.pointer.is_finite() { succeeds }
 
   choice = if constraint.only_point() is some(point) {
@@ -74,6 +75,13 @@ pub fn choose(constraint: Constraint, near: Surroundings?) -> Choice fails Probl
 
   if not constraint.allows(choice.point) { fail :out_of_range }
   choice
+}
+
+// If the choice has a track, that's one of those within reach, and is the one that its clue names.
+pub spec fn is_along_a_track(choice: Choice, near: Surroundings) -> Bool {
+  track = choice.along else return true
+  identical(choice.inferred, some(Clue.guide(track.guide)))
+    and any found in near.tracks { identical(found, track) }
 }
 
 // Nothing that outranks this clue was passed over for it.
@@ -160,6 +168,7 @@ pub spec fn is_nearer(pointer: Point, one: Point, other: Point) -> Bool {
 fn infer(constraint: Constraint, near: Surroundings) -> Choice {
   claim if result.inferred is not some(:pointer) { constraint.allows(result.point) }
   claim result.inferred is some(clue) and is_best_clue(constraint, near, clue)
+  claim is_along_a_track(result, near)
 
   if constraint.can_snap(near.pointer, near.tolerance) {
     if nearest_key_point(constraint, near) is some(choice) { return choice }
@@ -186,7 +195,9 @@ fn nearest_key_point(constraint: Constraint, near: Surroundings) -> Choice? {
 
 fn nearest_crossing(constraint: Constraint, near: Surroundings) -> Choice? {
   claim if result is some(choice) {
-    choice.inferred is some(:crossing(..)) and constraint.allows(choice.point)
+    choice.inferred is some(:crossing(..))
+      and choice.along is none
+      and constraint.allows(choice.point)
   } else {
     has_no_crossing(constraint, near)
   }
@@ -260,7 +271,7 @@ fn nearest_guide(constraint: Constraint, near: Surroundings) -> Choice? {
   }
 
   claim if result is some(choice) and choice.inferred is some(:guide(guide)) {
-    is_nearest_guide(constraint, near, guide)
+    is_nearest_guide(constraint, near, guide) and is_along_a_track(choice, near)
   }
 
   var best: Candidate? = none
@@ -272,6 +283,7 @@ fn nearest_guide(constraint: Constraint, near: Surroundings) -> Choice? {
       }
     }
 
+    invariant if best is some(found) { is_along_a_track(found.choice, near) }
     invariant every done in 0..i {
       constraint.meet(near.tracks[done].curve, near.pointer, near.reach, near.tolerance) is none
         or (best is some(found) and not is_clearly_nearer(near.tracks[done], found.distance, near))
@@ -281,7 +293,7 @@ fn nearest_guide(constraint: Constraint, near: Surroundings) -> Choice? {
     if not improves(best, distance, near) { continue }
     point = constraint.meet(track.curve, near.pointer, near.reach, near.tolerance) else continue
     best = Candidate {
-      choice: Choice { point, target: point, inferred: :guide(track.guide), along: track.curve },
+      choice: Choice { point, target: point, inferred: :guide(track.guide), along: track },
       distance,
     }
   }

@@ -122,6 +122,11 @@ fn Arc.nearest_to(self, point: Point) -> Point {
   if point.distance_to(@from()) <= point.distance_to(@to()) { @from() } else { @to() }
 }
 
+// Says whether two curves are lines that are too nearly parallel to cross.
+pub fn are_parallel(first: Curve, second: Curve) -> Bool {
+  (first, second) is (:straight(a), :straight(b)) and lines_meet(a, b).is_empty()
+}
+
 // Lines that differ by less than their play are parallel. Otherwise rounding would make up a
 // crossing for two guides that lie along one line.
 fn lines_meet(a: Straight, b: Straight) -> List<Point> {

@@ -1,53 +1,123 @@
 // Rounds a length that the pointer supplied to a multiple of the step.
 
-import ./choice { Choice }
+import ./choice { Choice, Surroundings, is_along_a_track }
 import ./constraint { Constraint, is_at_length }
-import ./plane { Point, Tolerance, direction_at, least_tolerance }
+import ./curves { Arc, Curve, are_parallel, crossings }
+import ./guides { Guide, Track }
+import ./plane { Point, Tolerance, direction_at, dot, least_tolerance }
 
 // What a pointed length is rounded to a multiple of, in the drawing's units.
 pub type Step = F64 where it >= 0.001 and it.is_finite()
 
 // Returns the choice with its distance from the base rounded. It's none if the step doesn't apply
-// to such a choice, or the coordinates can't hold the multiple.
+// to such a choice, its guide has no multiple, or the coordinates can't hold the multiple.
 pub fn round_to_step(
   constraint: Constraint,
   choice: Choice,
   base: Point,
   step: Step,
-  tolerance: Tolerance,
+  near: Surroundings,
 ) -> Choice? {
   claim if result is some(rounded) {
     constraint.allows(rounded.point)
       and is_at_multiple(base, step, rounded.point)
-      and identical(rounded.inferred, choice.inferred)
-      and (constraint, choice.inferred) is (:free, some(:pointer | :guide(_)))
-        | (:angle(..), some(:pointer))
+      and match (choice.inferred, rounded.inferred) {
+        (some(:pointer), some(:pointer)) => constraint is :free | :angle(..)
+        (some(:guide(_)), some(:guide(_))) => constraint is :free
+        else => false
+      }
+  }
+
+  claim if is_along_a_track(choice, near)
+      and result is some(rounded)
+      and rounded.inferred is some(:guide(guide)) {
+    is_on_guide(rounded.point, guide, base, near)
+      and (identical(rounded.inferred, choice.inferred)
+        or is_on_guide(choice.point, guide, base, near))
   }
 
   distance = base.distance_to(choice.point)
-  outward = (choice.point - base) / distance
+  outward = Ray { base, direction: (choice.point - base) / distance }
   nearest = ((distance + least_tolerance) / step).round()
-  (direction, count) = match (constraint, choice.inferred) {
-    (:free, some(:pointer)) => (outward, nearest)
-    (:free, some(:guide(_))) => {
-      curve = try choice.along
-      if curve is :round(_) or not curve.passes(base, base.tolerance(tolerance)) { return none }
-
-      // Past the end of a drawn line, the point wouldn't be where its clue says.
-      fits = curve.spans(base + outward * (nearest * step), tolerance)
-      (outward, if fits { nearest } else { (distance / step).floor() })
-    }
+  rounded = match (constraint, choice.inferred) {
+    (:free, some(:pointer)) => moved(choice, outward.point_at(nearest * step))
+    (:free, some(:guide(_))) => try round_along_guide(choice, outward, nearest, step, near)
     // On the base, the point wouldn't have the angle.
-    (:angle(_, degrees, _), some(:pointer)) => (direction_at(degrees), max(nearest, 1.0))
+    (:angle(_, degrees, _), some(:pointer)) =>
+      moved(choice, base + direction_at(degrees) * (max(nearest, 1.0) * step))
     else => return none
   }
 
-  // A point that's on the base has no direction.
-  point = if count == 0.0 { base } else { base + direction * (count * step) }
-  if not (constraint.allows(point) and is_at_multiple(base, step, point)) { return none }
-  Choice { ..choice, point, target: point }
+  if constraint.allows(rounded.point) and is_at_multiple(base, step, rounded.point) {
+    rounded
+  } else {
+    none
+  }
+}
+
+// `nearest` is how many steps make the nearest multiple.
+fn round_along_guide(
+  choice: Choice,
+  outward: Ray,
+  nearest: F64,
+  step: Step,
+  near: Surroundings,
+) -> Choice? {
+  pointed = try choice.along
+  slack = outward.base.tolerance(near.tolerance)
+  if pointed.curve is :round(_) or not pointed.curve.whole().passes(outward.base, slack) {
+    return none
+  }
+
+  for track in near.tracks {
+    if are_parallel(track.curve, pointed.curve)
+        and track.curve.passes(choice.point, slack)
+        and outward.point_on(track.curve, nearest * step, near.tolerance) is some(point) {
+      return moved_onto(track, point)
+    }
+  }
+
+  // That's past one end of the drawn line, so only the next one the other way can be nearest on it.
+  count = if nearest * step > outward.base.distance_to(choice.point) {
+    nearest - 1.0
+  } else {
+    nearest + 1.0
+  }
+
+  if count == 0.0 { return none }
+  moved_onto(pointed, try outward.point_on(pointed.curve, count * step, near.tolerance))
+}
+
+fn moved(choice: Choice, point: Point) -> Choice { Choice { ..choice, point, target: point } }
+
+fn moved_onto(track: Track, point: Point) -> Choice {
+  Choice { point, target: point, inferred: :guide(track.guide), along: track }
+}
+
+// The way from the base to the point. It has no direction if that's on the base.
+data Ray { base: Point, direction: Point }
+
+fn Ray.point_at(self, length: F64) -> Point {
+  if length == 0.0 { @base } else { @base + @direction * length }
+}
+
+// Returns the point that's a length out, if it's on a straight guide. From a base that's slightly
+// off the guide, the ray drifts away from it, and then the guide's own point is taken.
+fn Ray.point_on(self, curve: Curve, length: F64, tolerance: Tolerance) -> Point? {
+  slack = @base.tolerance(tolerance)
+  if curve.passes(@point_at(length), slack) { return @point_at(length) }
+  if length == 0.0 { return none }
+  crossings(curve, :round(Arc { center: @base, radius: length }), tolerance)
+    .first_where(point => dot(point - @base, @direction) > 0.0 and curve.passes(point, slack))
 }
 
 fn is_at_multiple(base: Point, step: Step, point: Point) -> Bool {
   is_at_length(base, (base.distance_to(point) / step).round() * step, point)
+}
+
+// The guide is within reach of the pointer, and passes within the tolerance of the point.
+pub spec fn is_on_guide(point: Point, guide: Guide, base: Point, near: Surroundings) -> Bool {
+  any track in near.tracks {
+    identical(track.guide, guide) and track.curve.passes(point, base.tolerance(near.tolerance))
+  }
 }

@@ -167,10 +167,12 @@ test "a guide has to pass within the tolerance of the base, which doesn't move h
   expect proposes(entry, x, y) and entry.propose().clues.last() == :guide(:on_shape(0))
 }
 
-test "a drawn line that stops short of the base doesn't pass it" {
-  var entry = stepping([line_from(at(900, 0), at(5000, 0))])
+test "a drawn line that stops short of the base counts if it would pass it" {
+  (y, x) = each((0.0, 2000.0), (0.99e-6, 2000.0), (1.01e-6, 2030.0))
+  var entry = stepping([line_from(at(900, y), at(5000, y))])
   entry.move_pointer(at(2030, 10), 0s)
-  expect proposed(entry) == at(2030, 0) and entry.propose().clues == [:guide(:on_shape(0))]
+  expect proposes(entry, x, 0) and names_step(entry) == (x == 2000.0)
+  expect entry.propose().clues.last() == :guide(:on_shape(0))
 }
 
 test "of two tangents from one point, only the one through the base is rounded along" {
