@@ -181,6 +181,22 @@ test "two pasted lines, or two angles, aren't run together into one number" {
   expect entry.propose().outcome == :problem(:not_a_number(field))
 }
 
+test "a pasted line that ends in a space isn't added to a fraction on the next" {
+  var entry = entry_on([], at(0, 0))
+  entry.move_pointer(at(50, 0), 0s)
+  (keys, field) = each(
+    ("12 \n3/8", FieldName.length),
+    ("12 \r\n3/8", FieldName.length),
+    ("10<22 \n1/2", FieldName.angle),
+    ("x12 \n\n1/2y0", FieldName.x),
+  )
+
+  entry.type_keys(keys)
+  expect entry.propose().outcome == :problem(:not_a_number(field))
+  entry.type_keys("\u{1b}12  3/8\r\n")
+  expect entry.place() == at(12.375, 0)
+}
+
 test "Enter, or a line's end around what's pasted, leaves nothing in the field" {
   var entry = entry_on([], at(0, 0))
   for keys in ["\r", "\n25<", "90\r\n", "\n"] { entry.type_keys(keys) }
