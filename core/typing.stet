@@ -147,15 +147,16 @@ pub fn Typing.is_blank(self) -> Bool {
 
 // Reads a decimal, a fraction or a mixed number, such as "12.5", "3/8" or "-1 3/8".
 pub fn read_number(text: Str) -> F64? {
-  claim if result is some(number) { number.is_finite() and has_no_stray_character(text) }
+  claim if result is some(number) { number.is_finite() and has_no_stray_character(text.trim()) }
 
   signed = text.trim()
   if signed.strip_prefix("-") is some(rest) { return -(try read_unsigned(rest)) }
   read_unsigned(signed.trim_prefix("+"))
 }
 
+// Inside a number, any white space but a space is stray.
 spec fn has_no_stray_character(text: [u8]) -> Bool {
-  every c in text { c.is_digit() or c.is_space() or c is '.' | '/' | '+' | '-' }
+  every c in text { c.is_digit() or c is ' ' | '.' | '/' | '+' | '-' }
 }
 
 fn read_unsigned(text: Str) -> F64? {

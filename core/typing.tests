@@ -156,7 +156,7 @@ fn plain_unsigned(word: Str) -> F64? {
 
 // Reads a number a word at a time, without std's parser for floats.
 fn plain_number(text: Str) -> F64? {
-  words = text.words().list()
+  words = text.trim().split(' ').filter(word => not word.is_empty())
   first = try words.first()
   sign = if first.starts_with("-") { -1.0 } else { 1.0 }
   unsigned = if first[0] is '-' | '+' { first[1..] } else { first }
@@ -168,7 +168,7 @@ fn plain_number(text: Str) -> F64? {
 }
 
 test "every text of up to six characters is read as the plain version reads it" {
-  keys = "03./ -+e,"
+  keys = "03./ -+e,\n"
   for size in 0..=6 {
     for code in 0..keys.size.pow(size) {
       var text = ""
