@@ -8,6 +8,9 @@
   millionth past its ends, on top of the tolerance. So an arc that ends 1.15 millionths short of a
   typed angle's ray can still meet it. It's left so, since the step's ticket says that every
   proposal with no step stays as it was.
+- Is a line's end inside a number if the number is split across calls? CR and LF at either end of
+  what `type_keys` is given are still taken for Enter and ignored. So a caller that passes pasted
+  text a line or a key at a time joins the lines, and README.md says to pass it in one call.
 
 ## Rules that must always hold
 1. If I type a length or an angle, the point has it, wherever the pointer is and whatever is near.
@@ -19,7 +22,8 @@
 5. The clues are true: the point is where they say, with or without a step, and nothing out of reach
    pulls on it.
 6. Only an endpoint or a center that I moved onto and paused over becomes a reference.
-7. A slip in my typing is never read as some other number.
+7. A slip in my typing is never read as some other number, and a line's end inside a number is
+   always reported.
 8. If I type only an angle, I never get a point within a hundredth of the reach from the base.
 9. A number that I type on returning to a field is never joined to the old one, unless I press
    Backspace first.
@@ -93,5 +97,6 @@
   a `y` in such a length or in its own such field, or a line's end inside a number. CR and LF at
   either end of what `type_keys` is given are ignored, and so is ASCII white space around a number.
   A field with only white space is blank.
+- Only spaces may stand between a whole number and its fraction.
 - A line no longer than the tolerance, or an arc of no more radius, can be snapped to and adopted,
   but gives no direction. A number that isn't finite, or a negative radius, is refused.

@@ -46,7 +46,7 @@ demo/main.stet draws a whole bracket. Build it with `stet build demo/main.stet -
 | `Entry.new(shapes, reach, settings)` | Once. `reach` is the snapping distance in the drawing's units. The optional `Settings` has `pause` (400 ms), `max_references` (4), `decimal_places` (2) and `tolerance` (a millionth). |
 | `move_pointer(to, now)` | The pointer moves. `now` is a Duration on any clock that doesn't go back. |
 | `tick(now)` | On each frame, or at the time that `next_tick()` gives, so that a pause is noticed. |
-| `type_keys(keys)` | Characters are typed. Tab changes field, `<`, `x` and `y` go to the angle and the offsets, Backspace deletes, and Escape clears. |
+| `type_keys(keys)` | Characters are typed. Tab changes field, `<`, `x` and `y` go to the angle and the offsets, Backspace deletes, and Escape clears. Pass pasted text in one call, since a line's end that's first or last is ignored. |
 | `measure_from_reference()` | The drafter asks to measure from the newest reference, even if there's a start. It fails with `NoReference` if there's none. |
 | `set_step(step)` | The drafter wants pointed lengths rounded to a step, or with `none`, no longer does. |
 | `propose()` | You repaint. It returns `outcome` (a point or a problem), `clues`, `construction_lines`, `fields`, `references` and `base`. |
@@ -175,7 +175,7 @@ given, apart from Enter, is only tested.
 |-|-|
 | A key that doesn't delete or change field goes into the field in focus, and replaces any selected text. | What Backspace and Escape do to the text. |
 | Changing field keeps the text, and selects it unless it's blank. While the offsets are empty, only `x` or `y` leads into them. | Which field each key goes to. |
-| Text is never read as a number if it has anything but digits, white space and `. / + -`. | Where those characters may stand, and which number is read. |
+| Text is never read as a number if it has anything but digits, spaces and `. / + -`, apart from white space around it. So a line's end inside a field's number is reported. | Where those characters may stand, and which number is read. |
 | The code that reads a decimal only gives zero if all of its digits are 0. | That a tiny number is never zero by the time that it's used. |
 
 **Typed values**
@@ -253,7 +253,7 @@ which shapes are refused are only tested. The tests include these:
 - A drawing that's enlarged along with its tolerance has to snap the same. The advice on decimals is
   tried on the corners of rounded arcs.
 - Reading a number is compared with a plain reader, on every text of up to six characters from a set
-  of nine.
+  of ten.
 
 ## Speed
 A move and a proposal together took about 1.3 ms with 100,000 shapes, and 15 ms with a million. The

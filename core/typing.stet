@@ -163,7 +163,8 @@ fn read_unsigned(text: Str) -> F64? {
   claim if result is not none { has_no_stray_character(text) }
 
   number = match text.cut(' ') {
-    (whole, some(fraction)) => (try read_digits(whole)) + (try read_fraction(fraction.trim()))
+    (whole, some(fraction)) =>
+      (try read_digits(whole)) + (try read_fraction(fraction.trim_chars(" ")))
     (_, none) => try if text.has('/') { read_fraction(text) } else { read_decimal(text) }
   }
 
