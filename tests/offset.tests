@@ -50,6 +50,36 @@ test "an offset meets a circle at the place that's nearer to the pointer" {
   expect proposes(entry, x, 15)
 }
 
+test "a wall through the base doesn't pull a zero offset back to it from afar" {
+  (end, pointer, keys, point, clue) = each(
+    (at(6000, 200), at(1000, 10), "y0", at(1000, 0), "pointer"),
+    (at(6000, 200), at(1000, 10), "y-0.0", at(1000, 0), "pointer"),
+    (at(6000, 200), at(1000, 10), "y30", at(900, 30), "on shape"),
+    (at(6000, 200), at(1000, 10), "y0.001", at(0.03, 0.001), "on shape"),
+    (at(6000, 200), at(30, 10), "y0", at(0, 0), "endpoint"),
+    (at(200, 6000), at(10, 1000), "x0", at(0, 1000), "pointer"),
+  )
+
+  var entry = typed_on([line_from(at(0, 0), end)], at(0, 0), keys)
+  entry.set_reach(60.0)
+  entry.move_pointer(pointer, 0s)
+  expect proposes(entry, point.x, point.y)
+  expect entry.propose().clues is [_, last] and "{last}" == clue
+}
+
+test "a zero offset passes over a meeting within the margin of the base, but not one beyond it" {
+  (x, counts) = each((0.0199, false), (0.0201, true))
+  var entry = typed_on([line_from(at(x - 50.0, -50), at(x + 50.0, 50))], at(0, 0), "y0")
+  entry.move_pointer(at(30, 31), 0s)
+  expect proposes(entry, if counts { x } else { 30.0 }, 0)
+}
+
+test "a zero offset takes a circle's other meeting, if the nearer one is the base" {
+  var entry = typed_on([arc_around(at(40, 30), 50)], at(0, 0), "y0")
+  entry.move_pointer(at(-10.5, 30), 0s)
+  expect proposes(entry, 80, 0) and entry.propose().clues.last() == :guide(:on_shape(0))
+}
+
 test "the margin plays no part beside an offset" {
   var entry = typed_on([line_from(at(0, 0.001), at(0, 0.001))], at(0, 0), "x0")
   entry.move_pointer(each(at(0, 0), at(0.5, 0.5)), 0s)
