@@ -3,7 +3,7 @@
 // guide.
 
 import pointentry { Arc, Clue, Entry, Guide, KeyPoint, Point, Shape, Step }
-import ../core/helpers { Coordinate, Spot, at, line_from }
+import ../core/helpers { Coordinate, Spot, arc_around, at, line_from }
 import ./drafting { pause_over }
 import ./geometry {
   Course, Drawn, Radius, Twelfths, along, ends_of, heading, meetings, size, tolerance, unit,
@@ -126,7 +126,7 @@ fn Rule.is_carried(self, course: Course, point: Point) -> Bool {
 
 // Returns the points of a guide that have the typed value, and that NOTES.md lets count.
 fn Rule.meet(self, course: Course, pointer: Point) -> List<Point> {
-  match @typed {
+  points: List<Point> = match @typed {
     :nothing => [course.nearest_to(pointer)]
     :length(n) => meetings(course, :arc(Arc { center: @base, radius: F64(n + 1) }))
       .filter(point => along(point - @base, heading(pointer - @base)) >= 0.0)
@@ -136,6 +136,9 @@ fn Rule.meet(self, course: Course, pointer: Point) -> List<Point> {
     :x(n) => line_meetings(course, @base + at(F64(n), 0), 90.0, pointer)
     :y(n) => line_meetings(course, @base + at(0, F64(n)), 0.0, pointer)
   }
+
+  if @typed is not :x(0) | :y(0) { return points }
+  points.filter(point => size(point - @base) > margin or size(point - pointer) <= reach)
 }
 
 // Returns where a guide meets a typed line, if the one-degree rule lets that count.
@@ -372,6 +375,20 @@ test "they're the plain version's along a wall whose pieces meet, overlap or lea
   shapes = pieces.map(((from, to)) => line_from(way * F64(from), way * F64(to)))
   hovered: List<Point> = if has_reference { [way * F64(pieces[0].0)] } else { [] }
   compare(shapes, way * F64(start), hovered, :nothing)
+}
+
+test "they're the plain version's for a zero offset, from a start on or beside some shapes" (
+  drawn: [Drawn; 2],
+  ends: [Spot; 2],
+  nudge: (Pick, Twelfths),
+  is_x: Bool,
+) {
+  set_time_limit(120s)
+  (end, center) = (ends[0].point(), ends[1].point())
+  shapes =
+    drawn.map(item => item.shape())[..] + [line_from(-end, end), arc_around(center, size(center))]
+  start = unit(F64(nudge.1 * 31 + 7)) * (margin * [0.0, 0.47, 1.43][nudge.0])
+  compare(shapes, start, [], if is_x { :x(0) } else { :y(0) })
 }
 
 test "they're the plain version's from a start that's just inside or outside the margin of a shape" (
