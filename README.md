@@ -116,6 +116,10 @@ only an angle typed, these are passed over, and the next best clue decides:
 So a real detail that's this near the base can't steer a value either, until you zoom in. And a
 drawing that's off by more than the margin can still steer one by its rounding.
 
+With only an offset typed, and that zero, a single guide's meeting within the margin of the base
+counts only if it's within reach of the pointer. Otherwise the next best meeting or clue decides.
+The margin plays no other part beside an offset alone.
+
 ### Rounding to a step
 After `entry.set_step(100.0)`, a wall that's pointed 2403.7 long is 2400. The step is off at first,
 `set_step(none)` turns it off again, and no other call changes it. Its type only holds finite

@@ -39,14 +39,14 @@ pub type Constraint =
   | length(Base, F64)
   // An offset here is one that the angle's whole ray has, so it decides nothing.
   | angle(Base, F64, Offset?)
-  | offset(Point, Offset)
+  | offset(Base, Offset)
   | length_and_angle(Point, F64, F64)
   | length_and_offset(Point, F64, Offset)
   | angle_and_offset(Point, F64, Offset)
   | x_and_y(Point, Offset, Offset)
 
-// The base of a length or an angle alone. What's within the margin of it is too near to see apart
-// from it, and may only be off it by rounding, so it mustn't supply the other value.
+// The base of one value alone. What's within the margin of it is too near to see apart from it, and
+// may only be off it by rounding, so it mustn't supply the rest of a length or an angle.
 pub data Base { at: Point, margin: F64 }
 
 fn Base.new(at: Point, reach: F64, tolerance: Tolerance) -> Base {
@@ -75,7 +75,8 @@ pub fn read_constraint(
   match (length, angle, x, y) {
     (some(distance), none, none, none) => :length(Base.new(base, reach, tolerance), distance)
     (none, some(degrees), none, none) => :angle(Base.new(base, reach, tolerance), degrees, none)
-    (none, none, some(offset), none) | (none, none, none, some(offset)) => :offset(base, offset)
+    (none, none, some(offset), none) | (none, none, none, some(offset)) =>
+      :offset(Base.new(base, reach, tolerance), offset)
     (some(distance), some(degrees), none, none) => :length_and_angle(base, distance, degrees)
     (some(distance), none, some(offset), none) | (some(distance), none, none, some(offset)) => {
       if offset.exceeds(distance) { fail :offset_exceeds_length }
@@ -104,9 +105,8 @@ fn read_field(typing: Typing, field: FieldName) -> F64? fails Problem {
 pub fn Constraint.base(self) -> Point? {
   match self {
     :free => none
-    :length(base, _) | :angle(base, ..) => base.at
-    :offset(base, _)
-      | :length_and_angle(base, ..)
+    :length(base, _) | :angle(base, ..) | :offset(base, _) => base.at
+    :length_and_angle(base, ..)
       | :length_and_offset(base, ..)
       | :angle_and_offset(base, ..)
       | :x_and_y(base, ..) => base
@@ -152,7 +152,7 @@ fn Constraint.nearest_to(self, target: Point) -> Point? {
     :length(base, length) => base.at + (try base.at.direction_to(target)) * length
     :angle(base, degrees, _) =>
       base.at + direction_at(degrees) * dot(target - base.at, direction_at(degrees))
-    :offset(base, offset) => offset.nearest_to(base, target)
+    :offset(base, offset) => offset.nearest_to(base.at, target)
     :length_and_offset(..) => return none  // Only the pointer picks the side.
     :length_and_angle(..) | :angle_and_offset(..) | :x_and_y(..) => try @only_point()
   }
@@ -203,10 +203,13 @@ pub fn Constraint.meet(
         .filter(point => not runs_along(curve, direction) or pointer.distance_to(point) <= reach)
     }
     :offset(base, offset) => {
-      typed = offset.line(base)
-      @meetings(curve, :straight(typed), tolerance).filter(
-        point => not runs_along(curve, typed.direction) or pointer.distance_to(point) <= reach
-      )
+      typed = offset.line(base.at)
+      @meetings(curve, :straight(typed), tolerance).filter(point => {
+        // Every guide through the base meets a zero offset there, wherever the drafter is pointing.
+        is_back_at_base = offset.amount == 0.0 and not base.is_clear_of(point)
+        pointer.distance_to(point) <= reach
+          or not (is_back_at_base or runs_along(curve, typed.direction))
+      })
     }
     :length_and_angle(..) | :length_and_offset(..) | :angle_and_offset(..) | :x_and_y(..) => []
   }
@@ -242,7 +245,7 @@ pub fn Constraint.follow(self, pointer: Point, reach: F64, tolerance: Tolerance)
       shortest = max(reach, 2.0 * base.margin)
       base.at + direction * max(dot(pointer - base.at, direction), shortest)
     }
-    :offset(base, offset) => offset.nearest_to(base, pointer)
+    :offset(base, offset) => offset.nearest_to(base.at, pointer)
     :length_and_offset(base, length, offset) =>
       @only_point() else offset.at_length(base, length, pointer, tolerance)
     :length_and_angle(base, length, degrees) => base + direction_at(degrees) * length
@@ -260,7 +263,7 @@ pub fn Constraint.allows(self, point: Point) -> Bool {
     :angle(base, degrees, implied) => is_at_angle(base.at, degrees, point)
       and base.is_clear_of(point)
       and (implied.map(offset => offset.is_met(base.at, point)) else true)
-    :offset(base, offset) => offset.is_met(base, point)
+    :offset(base, offset) => offset.is_met(base.at, point)
     :length_and_angle(base, length, degrees) =>
       is_at_length(base, length, point) and is_at_angle(base, degrees, point)
     :length_and_offset(base, length, offset) =>

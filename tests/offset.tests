@@ -80,7 +80,7 @@ test "a zero offset takes a circle's other meeting, if the nearer one is the bas
   expect proposes(entry, 80, 0) and entry.propose().clues.last() == :guide(:on_shape(0))
 }
 
-test "the margin plays no part beside an offset" {
+test "an endpoint within the margin counts beside an offset" {
   var entry = typed_on([line_from(at(0, 0.001), at(0, 0.001))], at(0, 0), "x0")
   entry.move_pointer(each(at(0, 0), at(0.5, 0.5)), 0s)
   expect proposed(entry) == at(0, 0.001)
