@@ -258,3 +258,13 @@ test "a shape that comes within the tolerance of a typed value meets it, and no 
     expect proposed(entry) is some(point) and size(point - place) <= 1e-6
   }
 }
+
+test "an arc that ends just over the tolerance short of a typed angle doesn't meet it" {
+  (x, y, clue) = each((3.00000115, -4.0, "pointer"), (3.0000009, -5.196, "on shape"))
+  var entry = entry_with(1e-6, [arc_around(at(x, 0), 6, -60, 30)], at(6, 0))
+  entry.set_reach(1.0)
+  entry.move_pointer(at(7.6, -4), 0s)
+  entry.type_keys("<-90")
+  expect proposes(entry, 6, y)
+  expect entry.propose().clues is [_, last] and "{last}" == clue
+}
