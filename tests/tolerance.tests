@@ -268,3 +268,37 @@ test "an arc that ends just over the tolerance short of a typed angle doesn't me
   expect proposes(entry, 6, y)
   expect entry.propose().clues is [_, last] and "{last}" == clue
 }
+
+type Slant = Int where 25 <= it <= 155
+
+test "an arc's end meets any typed value if it's within the tolerance, and never otherwise" (
+  degrees: Degrees,
+  slant: Slant,
+  radius: Radius,
+) {
+  (tolerance, excess) = (each(1e-6, 0.001), each(-0.05e-6, 0.05e-6, 0.5e-6))
+  turn = F64(degrees) + 0.5
+
+  // The arc ends just off a place that has the value, in the direction `away`.
+  (keys, place, away) = each(
+    ("50", unit(turn) * 50.0, turn),
+    ("50", unit(turn) * 50.0, turn + 180.0),
+    ("<{turn}", unit(turn) * 50.0, turn + 90.0),
+    ("x30", at(30, 40), 0.0),
+    ("y0", at(30, 0), -90.0),
+  )
+
+  sweep = each(10.0, -10.0)
+  (end, start) = (place + unit(away) * (tolerance + excess), away - 90.0 + F64(slant) - sweep * 9.0)
+  extent = F64(radius + 1) * 7.0
+  arc = Arc { center: end - unit(start) * extent, radius: extent, start, sweep }
+  reversed = Arc { ..arc, start: start + sweep, sweep: -sweep }
+  var entry = entry_with(tolerance, [:arc(each(arc, reversed))], at(0, 0))
+  entry.set_reach(0.002)  // This keeps the start's axes out of reach.
+  entry.move_pointer(arc.center + unit(start + sweep / 2.0) * extent, 0s)
+  entry.type_keys(keys)
+  expect (entry.propose().clues.last() == :guide(:on_shape(0))) == (excess < 0.0)
+  if excess < 0.0 {
+    expect proposed(entry) is some(point) and Course.arc(arc).distance_to(point) <= tolerance
+  }
+}
