@@ -4,10 +4,6 @@
 - Should a step allow for a far piece's rounding? Carrying a short piece on multiplies its error, so
   in a rounded drawing it can miss the base by more than the tolerance. A point on it then isn't
   rounded, even if the base's own guide lies along it.
-- May a proposal with no step change, to mend an older fault? `Arc.nearest_to` lets an arc run a
-  millionth past its ends, on top of the tolerance. So an arc that ends 1.15 millionths short of a
-  typed angle's ray can still meet it. It's left so, since the step's ticket says that every
-  proposal with no step stays as it was.
 - Is a line's end inside a number if the number is split across calls? CR and LF at either end of
   what `type_keys` is given are still taken for Enter and ignored. So a caller that passes pasted
   text a line or a key at a time joins the lines, and README.md says to pass it in one call.
@@ -85,6 +81,7 @@
 - An untyped offset is never shown as `-0.00`.
 - A guide that lies exactly along a typed value, such as an arc of the typed length around the base,
   picks no place and is dropped.
+- An arc never counts beyond the tolerance from its drawn part, beside any typed value.
 - A tangent or a perpendicular to an arc has to meet the part that's drawn. A whole circle has no
   endpoints.
 - Straight guides don't cross if moving their shapes' points by the tolerance could make them

@@ -1,6 +1,6 @@
 // Straight and round curves: the nearest point on one, and the points where two of them meet.
 
-import ./plane { Point, Tolerance, cross, direction_at, dot, least_tolerance, quarter_turn }
+import ./plane { Point, Tolerance, cross, direction_at, dot, quarter_turn }
 
 pub type Curve = straight(Straight) | round(Arc)
 
@@ -110,15 +110,21 @@ pub fn Arc.from(self) -> Point { @point_at(@start) }
 pub fn Arc.to(self) -> Point { @point_at(@start + @sweep) }
 
 fn Arc.spans(self, point: Point, tolerance: Tolerance) -> Bool {
-  if @is_circle() { return true }
-  turned = ((@center.angle_to(point) - @start) * (1.0).copysign(@sweep)).floor_mod(360.0)
-  turned <= @sweep.abs() or point.is_at(@from(), tolerance) or point.is_at(@to(), tolerance)
+  @sweeps_over(point) or point.is_at(@from(), tolerance) or point.is_at(@to(), tolerance)
 }
 
+// Says whether the drawn part lies in a point's direction from the center.
+fn Arc.sweeps_over(self, point: Point) -> Bool {
+  if @is_circle() { return true }
+  turned = ((@center.angle_to(point) - @start) * (1.0).copysign(@sweep)).floor_mod(360.0)
+  turned <= @sweep.abs()
+}
+
+// This allows nothing past the ends, since its callers add the tolerance.
 fn Arc.nearest_to(self, point: Point) -> Point {
   direction = @center.direction_to(point) else return @from()
   on_circle = @center + direction * @radius
-  if @spans(on_circle, least_tolerance) { return on_circle }
+  if @sweeps_over(on_circle) { return on_circle }
   if point.distance_to(@from()) <= point.distance_to(@to()) { @from() } else { @to() }
 }
 
