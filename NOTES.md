@@ -12,7 +12,8 @@
 1. If I type a length or an angle, the point has it, wherever the pointer is and whatever is near.
    That's to within a millionth, whatever the tolerance.
 2. If two guides cross within reach of the pointer, I never get just one guide, unless a value that
-   I typed passes that crossing over.
+   I typed passes that crossing over. A line or a circle that cuts a circle by no more than the
+   tolerance is taken to touch it, and that one place counts as their crossing.
 3. If no point can satisfy what I typed, I'm told why, and no point is placed.
 4. The point that's placed is the one that I was shown.
 5. The clues are true: the point is where they say, with or without a step, and nothing out of reach
