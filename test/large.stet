@@ -72,9 +72,18 @@ fn crowded(name: Str, count: Int, is_grid: Bool) {
   time_moves("{name}, and an offset", edit entry, move => at(7, move * (count / moves)))
 }
 
+// The nearest multiple is past the end of every copy of a wall, so each of them is tried.
+fn copied_wall(count: Int) {
+  var entry = Entry.new(List.filled(count, line(at(-300, -400), at(570, 760))), 1.0)
+  entry.start_from(at(0, 0))
+  entry.set_step(500.0)
+  time_moves("{count} copies of a wall, and a step", edit entry, _ => at(300, 400), at(228, 304))
+}
+
 fn main() {
   scattered(100)
   scattered(1000)
   crowded("2000 crossing lines within reach", 1000, true)
   crowded("2000 parallel lines within reach", 2000, false)
+  copied_wall(2000)
 }
