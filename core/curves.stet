@@ -130,13 +130,17 @@ fn Arc.nearest_to(self, point: Point) -> Point {
 
 // Says whether two curves are lines that are too nearly parallel to cross.
 pub fn are_parallel(first: Curve, second: Curve) -> Bool {
-  (first, second) is (:straight(a), :straight(b)) and lines_meet(a, b).is_empty()
+  (first, second) is (:straight(a), :straight(b)) and a.is_parallel_to(b)
 }
 
 // Lines that differ by less than their play are parallel. Otherwise rounding would make up a
 // crossing for two guides that lie along one line.
+fn Straight.is_parallel_to(self, other: Straight) -> Bool {
+  cross(@direction, other.direction).abs() < @play + other.play
+}
+
 fn lines_meet(a: Straight, b: Straight) -> List<Point> {
-  if cross(a.direction, b.direction).abs() < a.play + b.play { [] } else { [meeting_point(a, b)] }
+  if a.is_parallel_to(b) { [] } else { [meeting_point(a, b)] }
 }
 
 // Returns the point that two lines share, if they aren't parallel. Each coordinate is taken from
