@@ -216,9 +216,8 @@ given, apart from Enter, is only tested.
 | Proved | Only tested |
 |-|-|
 | The step is off at first, and only `set_step` changes it. That call changes nothing else. | |
-| The clue `step` only appears while a step is set, and comes just before the last clue. | That a point is rounded whenever it should be, along which guides, to which multiple and in which direction. |
+| The clue `step` only appears while a step is set, and comes just before the last clue. | That a point is rounded whenever it should be, along which guides, to which multiple and in which direction. Which of the guides along a line is named. |
 | It never appears beside an endpoint, a center, a crossing or a typed length. Nor does it beside an offset, unless an angle's whole ray has that. | |
-| A guide that's named beside the step is within reach, and passes within the tolerance of the point. | That it's the first such guide along the line. |
 | A point without that clue is the one that was chosen before any rounding. | That it's the same point as with no step, and so is the rest of its proposal. |
 
 **References and the base**
@@ -248,8 +247,10 @@ Each point is checked before it's proposed, and it's proved that none gets past 
 - With only an angle typed, it's more than a hundredth of the reach from the base.
 - If it names the step, its distance from the base is a multiple of that, as exactly as a typed
   length is met.
+- If it names the step and a guide, that guide is within reach of the pointer, and passes within the
+  tolerance of the point.
 
-If rounding to a step would make a point fail a check, it's left unrounded and doesn't name the
+If no multiple that the step may take passes these, the point is left unrounded and doesn't name the
 step. Any other point that fails is reported as `out_of_range`.
 
 ### Only tested
@@ -259,6 +260,7 @@ which shapes are refused are only tested. The tests include these:
   numbers. The other has lines, arcs, a typed value and a step, and checks the clue too. A third
   works out a length or an angle with an offset.
 - Pausing is compared with a plain version, on generated runs of moves, new shapes and zooms.
+- Arcs that end just either side of the tolerance are tried beside each kind of typed value.
 - Typed values and steps are tried at scales from 1e-4 to 1e14, and snapping is repeated at a
   surveyor's coordinates.
 - Bases and shapes are moved by less than the tolerance, to see that this doesn't steer a typed
