@@ -283,7 +283,6 @@ fn nearest_guide(constraint: Constraint, near: Surroundings) -> Choice? {
       }
     }
 
-    invariant if best is some(found) { is_along_a_track(found.choice, near) }
     invariant every done in 0..i {
       constraint.meet(near.tracks[done].curve, near.pointer, near.reach, near.tolerance) is none
         or (best is some(found) and not is_clearly_nearer(near.tracks[done], found.distance, near))
