@@ -162,8 +162,8 @@ last place (1.5 units at three decimals) can still seem to cross another.
 ### Limits
 - A line or a circle that cuts a circle by no more than the tolerance is taken to touch it, in one
   place. Their two real crossings don't snap.
-- A straight guide within a degree of a typed angle, or of a typed offset's line, counts only if they
-  meet within reach. At exactly one degree, rounding decides whether it's within a degree.
+- A straight guide within a degree of a typed angle, or of a typed offset's line, counts only if
+  they meet within reach. At exactly one degree, rounding decides whether it's within a degree.
 - An arc with a radius above 1e9 can lose its tangent.
 - A typed angle can take from seconds to minutes, with 20,000 to 100,000 lines within reach behind
   it.
