@@ -164,6 +164,11 @@ last place (1.5 units at three decimals) can still seem to cross another.
   place. Their two real crossings don't snap.
 - A straight guide within a degree of a typed angle, or of a typed offset's line, counts only if
   they meet within reach. At exactly one degree, rounding decides whether it's within a degree.
+- In a rounded drawing, a short, far piece of a wall may miss the base by more than the tolerance
+  when it's carried on. A point on it then isn't rounded, and doesn't name the step, even if the
+  base's own guide lies along it.
+- A line's end (CR or LF) that's first or last in a call of `type_keys` is ignored. So a number
+  that's split across calls there is joined: `"12\n"` and then `"5"` give 125.
 - An arc with a radius above 1e9 can lose its tangent.
 - A typed angle can take from seconds to minutes, with 20,000 to 100,000 lines within reach behind
   it.
@@ -254,7 +259,7 @@ If no multiple that the step may take passes these, the point is left unrounded 
 step. Any other point that fails is reported as `out_of_range`.
 
 ### Only tested
-Besides what's named above, the one-degree rule in NOTES.md, the fields, the construction lines and
+Besides what's named above, the one-degree rule, the fields, the construction lines and
 which shapes are refused are only tested. The tests include these:
 - Snapping is compared with two plain versions, on generated drawings. One has lines, in whole
   numbers. The other has lines, arcs, a typed value and a step, and checks the clue too. A third

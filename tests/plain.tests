@@ -124,7 +124,7 @@ fn Rule.is_carried(self, course: Course, point: Point) -> Bool {
     and course.distance_to((@base + point) / 2.0) <= margin
 }
 
-// Returns the points of a guide that have the typed value, and that NOTES.md lets count.
+// Returns the points of a guide that have the typed value, and that the rules let count.
 fn Rule.meet(self, course: Course, pointer: Point) -> List<Point> {
   points: List<Point> = match @typed {
     :nothing => [course.nearest_to(pointer)]
