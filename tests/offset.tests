@@ -36,6 +36,14 @@ test "a guide within a degree of an offset's line only counts if they meet withi
   expect proposes(entry, 20.5, 0) and entry.propose().clues.last() == :guide(:on_shape(0))
 }
 
+test "such a guide stops counting as soon as their meeting is out of reach" {
+  var entry = typed_on([line_from(at(20, -100), at(21, 100))], at(0, -200), "x20.5")
+  (pointed, y, clue) = each((1.9, 0.0, "on shape"), (2.1, 2.1, "pointer"), (3.0, 3.0, "pointer"))
+  entry.move_pointer(at(20.6, pointed), 0s)
+  expect proposes(entry, 20.5, y)
+  expect entry.propose().clues is [_, last] and "{last}" == clue
+}
+
 test "a guide along an offset's line is dropped" {
   var entry = typed_on([line_from(at(20, -100), at(20, 100))], at(0, -200), "x20")
   entry.move_pointer(at(20.6, 50), 0s)
@@ -65,6 +73,28 @@ test "a wall through the base doesn't pull a zero offset back to it from afar" {
   entry.move_pointer(pointer, 0s)
   expect proposes(entry, point.x, point.y)
   expect entry.propose().clues is [_, last] and "{last}" == clue
+}
+
+test "a zero offset meets a line at the base if that's within reach" {
+  var entry = Entry.new([line_from(at(0, 0), at(0, -500))], 60.0)
+  pause_over(edit entry, [at(0, 0)])
+  entry.measure_from_reference()
+  entry.set_shapes([line_from(at(-1000, -1000), at(1000, 1000))])
+  entry.type_keys("y0")
+  entry.move_pointer(at(20, 22), 1s)
+  expect proposes(entry, 0, 0) and entry.propose().clues.last() == :guide(:on_shape(0))
+  entry.move_pointer(at(50, 52), 1s)
+  expect proposes(entry, 50, 0) and entry.propose().clues.last() == :pointer
+}
+
+test "the start's own axes only pull a zero offset back to it from within reach" {
+  var entry = typed_on([], at(0, 0), "y0")
+  entry.set_reach(60.0)
+  entry.move_pointer(at(10, 1000), 0s)
+  expect proposes(entry, 10, 0) and entry.propose().clues.last() == :pointer
+  entry.move_pointer(at(10, 30), 0s)
+  expect proposes(entry, 0, 0)
+  expect entry.propose().clues.last() == :crossing(:horizontal(at(0, 0)), :vertical(at(0, 0)))
 }
 
 test "a zero offset passes over a meeting within the margin of the base, but not one beyond it" {

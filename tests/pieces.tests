@@ -70,3 +70,12 @@ test "a point that's rounded a long way stays on a line that only just passes th
   expect proposes(entry, 3000.0 + aside.x, 4000.0 + aside.y)
   expect entry.propose().clues == [:step(5000.0), :guide(:on_shape(0))]
 }
+
+test "a short, far piece isn't rounded along if it misses the base when it's carried on" {
+  (from, pointer, settings) = (at(3000, 0.001), at(3233, 10), Settings { tolerance: 0.002 })
+  tilted = pointing([line_from(from, at(3400, -0.001))], 100.0, pointer, settings)
+  expect proposes(tilted, 3233, 0) and tilted.propose().clues == [:guide(:on_shape(0))]
+  level = pointing([line_from(from, at(3400, 0.001))], 100.0, pointer, settings)
+  expect proposes(level, 3200, 0.001)
+  expect level.propose().clues == [:step(100.0), :guide(:on_shape(0))]
+}

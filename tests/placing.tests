@@ -1,6 +1,6 @@
 import pointentry { Entry, FieldName, KeyPoint, NotFinite, Problem }
 import ../core/helpers { arc_around, at, line_from }
-import ./drafting { entry_on, proposed, texts }
+import ./drafting { entry_on, proposed, texts, typed_on }
 
 test "with nothing near, the point is the pointer's" {
   var entry = entry_on([line_from(at(0, 0), at(10, 0))])
@@ -202,6 +202,16 @@ test "Enter, or a line's end around what's pasted, leaves nothing in the field" 
   for keys in ["\r", "\n25<", "90\r\n", "\n"] { entry.type_keys(keys) }
   expect texts(entry) == ["25", "90", "0.00", "25.00"]
   expect entry.place() == at(0, 25)
+}
+
+test "a number that's split across calls at a line's end is joined, but not within one call" {
+  var entry = typed_on([], at(0, 0), "12\n")
+  entry.move_pointer(at(50, 0), 0s)
+  entry.type_keys("5")
+  expect proposed(entry) == at(125, 0)
+  entry.type_keys("\u{1b}")
+  entry.type_keys("12\n5")
+  expect entry.propose().outcome == :problem(:not_a_number(:length))
 }
 
 test "no character between two digits is passed over" (drawn: Char) {

@@ -86,6 +86,26 @@ test "the margin is the tolerance, if that's more than a hundredth of the reach"
   expect (entry.propose().clues is [_, :key_point(_)]) == counts
 }
 
+test "the pointer gives a typed angle at least twice the tolerance, if the reach is less" {
+  var entry = entry_with(0.1, [], at(0, 0))
+  entry.set_reach(0.01)
+  entry.type_keys("<90")
+  (pointed, y) = each((-5.0, 0.2), (0.15, 0.2), (0.25, 0.25))
+  entry.move_pointer(at(5, pointed), 0s)
+  expect proposes(entry, 0, y) and entry.propose().clues.last() == :pointer
+}
+
+test "a line that cuts a circle by less than the tolerance touches it in one place" {
+  line = line_from(at(-100, 399.991), at(100, 399.991))
+  var entry = entry_with(0.01, [arc_around(at(0, 0), 400), line])
+  entry.set_reach(0.5)
+  entry.move_pointer(at(0.1, 400.1), 0s)
+  expect proposes(entry, 0, 399.991)
+  expect entry.propose().clues == [:crossing(:on_shape(0), :on_shape(1))]
+  entry.move_pointer(at(2.7, 400.1), 0s)
+  expect proposes(entry, 2.699, 399.991) and entry.propose().clues == [:guide(:on_shape(0))]
+}
+
 type Decimals = Int where 2 <= it <= 6
 
 fn rounded(point: Point, places: Decimals) -> Point {
