@@ -600,7 +600,7 @@ spec fn Entry.is_read_as(self, typed: Constraint) -> Bool {
     :offset(..) => @typed_count() == 1 and not @has_length_or_angle()
     :length_and_offset(..) =>
       @typed_count() == 2 and @typed_number(:length) is not none and @typing.text_of(:angle) is none
-    :length_and_angle(..) | :angle_and_offset(..) | :x_and_y(..) => @typed_count() == 2
+    :fixed(..) => @typed_count() == 2
       and typed.only_point() is some(point)
       and @is_exactly_as_typed(point)
       and @is_exactly_at_offsets(point)

@@ -332,14 +332,14 @@ pub fn clues_for(constraint: Constraint, choice: Choice, rounded_to: F64?) -> Li
     :free => []
     :length(_, length) => [:typed_length(length)]
     :angle(_, degrees, none) => [:typed_angle(degrees)]
-    :angle(_, degrees, some(offset)) | :angle_and_offset(_, degrees, offset) => [
+    :angle(_, degrees, some(offset)) | :fixed(_, :angle_and_offset(degrees, offset)) => [
       :typed_angle(degrees),
       offset_clue(offset),
     ]
     :offset(_, offset) => [offset_clue(offset)]
-    :length_and_angle(_, length, degrees) => [:typed_length(length), :typed_angle(degrees)]
     :length_and_offset(_, length, offset) => [:typed_length(length), offset_clue(offset)]
-    :x_and_y(_, x, y) => [offset_clue(x), offset_clue(y)]
+    :fixed(_, :length_and_angle(length, degrees)) => [:typed_length(length), :typed_angle(degrees)]
+    :fixed(_, :x_and_y(x, y)) => [offset_clue(x), offset_clue(y)]
   }
 
   last = choice.inferred else return clues

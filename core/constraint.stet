@@ -40,13 +40,23 @@ pub type Constraint =
   // An offset here is one that the angle's whole ray has, so it decides nothing.
   | angle(Base, F64, Offset?)
   | offset(Base, Offset)
-  | length_and_angle(Point, F64, F64)
-  | length_and_offset(Point, F64, Offset)
-  | angle_and_offset(Point, F64, Offset)
-  | x_and_y(Point, Offset, Offset)
+  // These leave two mirrored points, unless the offset is as large as the length.
+  | length_and_offset(Base, F64, Offset)
+  | fixed(Base, Pair)
 
-// The base of one value alone. What's within the margin of it is too near to see apart from it, and
-// may only be off it by rounding, so it mustn't supply the rest of a length or an angle.
+// Two values that always leave just one point.
+pub type Pair = length_and_angle(F64, F64) | angle_and_offset(F64, Offset) | x_and_y(Offset, Offset)
+
+fn Pair.point_from(self, base: Point) -> Point {
+  match self {
+    :length_and_angle(length, degrees) => base + direction_at(degrees) * length
+    :angle_and_offset(degrees, offset) => offset.toward(base, direction_at(degrees))
+    :x_and_y(x, y) => base + Point { x: x.amount, y: y.amount }
+  }
+}
+
+// What's within the margin of the base is too near to see apart from it, and may only be off it by
+// rounding, so it mustn't supply the rest of a length or an angle.
 pub data Base { at: Point, margin: F64 }
 
 fn Base.new(at: Point, reach: F64, tolerance: Tolerance) -> Base {
@@ -71,20 +81,21 @@ pub fn read_constraint(
   }
 
   if typing.is_blank() { return :free }
-  base = measured_from else fail :nothing_to_measure_from
+  origin = measured_from else fail :nothing_to_measure_from
+  base = Base.new(origin, reach, tolerance)
   match (length, angle, x, y) {
-    (some(distance), none, none, none) => :length(Base.new(base, reach, tolerance), distance)
-    (none, some(degrees), none, none) => :angle(Base.new(base, reach, tolerance), degrees, none)
-    (none, none, some(offset), none) | (none, none, none, some(offset)) =>
-      :offset(Base.new(base, reach, tolerance), offset)
-    (some(distance), some(degrees), none, none) => :length_and_angle(base, distance, degrees)
+    (some(distance), none, none, none) => :length(base, distance)
+    (none, some(degrees), none, none) => :angle(base, degrees, none)
+    (none, none, some(offset), none) | (none, none, none, some(offset)) => :offset(base, offset)
+    (some(distance), some(degrees), none, none) =>
+      :fixed(base, :length_and_angle(distance, degrees))
     (some(distance), none, some(offset), none) | (some(distance), none, none, some(offset)) => {
       if offset.exceeds(distance) { fail :offset_exceeds_length }
       :length_and_offset(base, distance, offset)
     }
     (none, some(degrees), some(offset), none) | (none, some(degrees), none, some(offset)) =>
-      angle_with_offset(Base.new(base, reach, tolerance), degrees, offset)
-    (none, none, some(across), some(up)) => :x_and_y(base, across, up)
+      angle_with_offset(base, degrees, offset)
+    (none, none, some(across), some(up)) => :fixed(base, :x_and_y(across, up))
     else => fail :too_many_values
   }
 }
@@ -94,7 +105,7 @@ fn angle_with_offset(base: Base, degrees: F64, offset: Offset) -> Constraint fai
   if rate == 0.0 and offset.amount == 0.0 { return :angle(base, degrees, offset) }
   is_ahead = (rate > 0.0 and offset.amount > 0.0) or (rate < 0.0 and offset.amount < 0.0)
   if not is_ahead { fail :angle_misses_offset }
-  :angle_and_offset(base.at, degrees, offset)
+  :fixed(base, :angle_and_offset(degrees, offset))
 }
 
 fn read_field(typing: Typing, field: FieldName) -> F64? fails Problem {
@@ -105,24 +116,21 @@ fn read_field(typing: Typing, field: FieldName) -> F64? fails Problem {
 pub fn Constraint.base(self) -> Point? {
   match self {
     :free => none
-    :length(base, _) | :angle(base, ..) | :offset(base, _) => base.at
-    :length_and_angle(base, ..)
+    :length(base, _)
+      | :angle(base, ..)
+      | :offset(base, _)
       | :length_and_offset(base, ..)
-      | :angle_and_offset(base, ..)
-      | :x_and_y(base, ..) => base
+      | :fixed(base, _) => base.at
   }
 }
 
 // Returns the point, if the typed values leave just one.
 pub fn Constraint.only_point(self) -> Point? {
   match self {
-    :length_and_angle(base, length, degrees) => base + direction_at(degrees) * length
-    :angle_and_offset(base, degrees, offset) => offset.toward(base, direction_at(degrees))
-    :x_and_y(base, x, y) => base + Point { x: x.amount, y: y.amount }
-    :length(base, length) if length == 0.0 => base.at
-    :length_and_offset(base, length, _) if length == 0.0 => base
+    :fixed(base, pair) => pair.point_from(base.at)
+    :length(base, length) | :length_and_offset(base, length, _) if length == 0.0 => base.at
     :length_and_offset(base, length, offset) if offset.uses_up(length) =>
-      offset.nearest_to(base, base)
+      offset.nearest_to(base.at, base.at)
     else => none
   }
 }
@@ -153,8 +161,7 @@ fn Constraint.nearest_to(self, target: Point) -> Point? {
     :angle(base, degrees, _) =>
       base.at + direction_at(degrees) * dot(target - base.at, direction_at(degrees))
     :offset(base, offset) => offset.nearest_to(base.at, target)
-    :length_and_offset(..) => return none  // Only the pointer picks the side.
-    :length_and_angle(..) | :angle_and_offset(..) | :x_and_y(..) => try @only_point()
+    :length_and_offset(..) | :fixed(..) => return none  // Two values don't snap.
   }
 
   if @allows(point) { point } else { none }
@@ -166,12 +173,7 @@ pub fn Constraint.can_aim_at_crossing(self, first: Curve, second: Curve, crossin
   @aim_at(crossing) is not none and match self {
     :length(base, _) | :angle(base, ..) =>
       not stay_together(first, second, base.at, crossing, base.margin)
-    :free
-      | :offset(..)
-      | :length_and_angle(..)
-      | :length_and_offset(..)
-      | :angle_and_offset(..)
-      | :x_and_y(..) => true
+    :free | :offset(..) | :length_and_offset(..) | :fixed(..) => true
   }
 }
 
@@ -211,7 +213,7 @@ pub fn Constraint.meet(
           or not (is_back_at_base or runs_along(curve, typed.direction))
       })
     }
-    :length_and_angle(..) | :length_and_offset(..) | :angle_and_offset(..) | :x_and_y(..) => []
+    :length_and_offset(..) | :fixed(..) => []
   }
 
   points.filter(point => @allows(point)).min_by(point => pointer.distance_to(point))
@@ -247,10 +249,8 @@ pub fn Constraint.follow(self, pointer: Point, reach: F64, tolerance: Tolerance)
     }
     :offset(base, offset) => offset.nearest_to(base.at, pointer)
     :length_and_offset(base, length, offset) =>
-      @only_point() else offset.at_length(base, length, pointer, tolerance)
-    :length_and_angle(base, length, degrees) => base + direction_at(degrees) * length
-    :angle_and_offset(base, degrees, offset) => offset.toward(base, direction_at(degrees))
-    :x_and_y(base, x, y) => base + Point { x: x.amount, y: y.amount }
+      @only_point() else offset.at_length(base.at, length, pointer, tolerance)
+    :fixed(base, pair) => pair.point_from(base.at)
   }
 }
 
@@ -264,13 +264,13 @@ pub fn Constraint.allows(self, point: Point) -> Bool {
       and base.is_clear_of(point)
       and (implied.map(offset => offset.is_met(base.at, point)) else true)
     :offset(base, offset) => offset.is_met(base.at, point)
-    :length_and_angle(base, length, degrees) =>
-      is_at_length(base, length, point) and is_at_angle(base, degrees, point)
     :length_and_offset(base, length, offset) =>
-      is_at_length(base, length, point) and offset.is_met(base, point)
-    :angle_and_offset(base, degrees, offset) =>
-      is_at_angle(base, degrees, point) and offset.is_met(base, point)
-    :x_and_y(base, x, y) => x.is_met(base, point) and y.is_met(base, point)
+      is_at_length(base.at, length, point) and offset.is_met(base.at, point)
+    :fixed(base, :length_and_angle(length, degrees)) =>
+      is_at_length(base.at, length, point) and is_at_angle(base.at, degrees, point)
+    :fixed(base, :angle_and_offset(degrees, offset)) =>
+      is_at_angle(base.at, degrees, point) and offset.is_met(base.at, point)
+    :fixed(base, :x_and_y(x, y)) => x.is_met(base.at, point) and y.is_met(base.at, point)
   }
 }
 
