@@ -198,21 +198,19 @@ pub fn Constraint.meet(
       tolerance,
     ).filter(point => dot(point - base.at, pointer - base.at) >= 0.0)
     :angle(base, degrees, _) => {
-      direction = direction_at(degrees)
-      typed: Curve = :straight(Straight { origin: base.at, direction })
-      @meetings(curve, typed, tolerance)
-        .filter(point => not stay_together(curve, typed, base.at, point, base.margin))
-        .filter(point => not runs_along(curve, direction) or pointer.distance_to(point) <= reach)
+      typed = Straight { origin: base.at, direction: direction_at(degrees) }
+      @line_meetings(curve, typed, pointer, reach, tolerance)
+        .filter(point => not stay_together(curve, :straight(typed), base.at, point, base.margin))
     }
-    :offset(base, offset) => {
-      typed = offset.line(base.at)
-      @meetings(curve, :straight(typed), tolerance).filter(point => {
-        // Every guide through the base meets a zero offset there, wherever the drafter is pointing.
-        is_back_at_base = offset.amount == 0.0 and not base.is_clear_of(point)
-        pointer.distance_to(point) <= reach
-          or not (is_back_at_base or runs_along(curve, typed.direction))
-      })
-    }
+    // Every guide through the base meets a zero offset there, wherever the drafter is pointing.
+    :offset(base, offset) if offset.amount == 0.0 => @line_meetings(
+      curve,
+      offset.line(base.at),
+      pointer,
+      reach,
+      tolerance,
+    ).filter(point => base.is_clear_of(point) or pointer.distance_to(point) <= reach)
+    :offset(base, offset) => @line_meetings(curve, offset.line(base.at), pointer, reach, tolerance)
     :length_and_offset(..) | :fixed(..) => []
   }
 
@@ -229,9 +227,26 @@ fn Constraint.meetings(self, curve: Curve, typed: Curve, tolerance: Tolerance) -
   })
 }
 
-// Says whether a curve is a line within a degree of a direction. It was probably meant to be
-// parallel, and then the two meet miles away, at a place that only rounding chose.
-fn runs_along(curve: Curve, direction: Point) -> Bool {
+// Returns the meetings with a typed angle's or offset's line. A straight guide within a degree of
+// that only counts within reach. It was probably meant to be parallel, and then the two meet miles
+// away, at a place that only rounding chose.
+fn Constraint.line_meetings(
+  self,
+  curve: Curve,
+  typed: Straight,
+  pointer: Point,
+  reach: F64,
+  tolerance: Tolerance,
+) -> List<Point> {
+  var points = @meetings(curve, :straight(typed), tolerance)
+  if is_within_a_degree(curve, typed.direction) {
+    points.retain(point => pointer.distance_to(point) <= reach)
+  }
+
+  points
+}
+
+fn is_within_a_degree(curve: Curve, direction: Point) -> Bool {
   curve is :straight(line) and cross(line.direction, direction).abs() < direction_at(1.0).y
 }
 
