@@ -12,7 +12,7 @@ import ./core/curves
 import ./core/drawing { Drawing }
 import ./core/fields { measured_fields, refused_fields }
 import ./core/guides { tracks_near }
-import ./core/plane { cross, direction_at, dot, least_tolerance }
+import ./core/plane { cross, direction_at, dot, least_tolerance, precision_at }
 import ./core/references { References }
 import ./core/stepping { is_on_guide, round_to_step }
 import ./core/typing { Typing, deletes, escape, read_number }
@@ -439,8 +439,8 @@ spec fn Entry.has_typed_length(self, point: Point) -> Bool {
     return identical(point, base) and @typing.text_of(:angle) is none
   }
 
-  length > base.tolerance()
-    and (base.distance_to(point) - length).abs() <= max(base.tolerance(), point.tolerance())
+  length > precision_at(base)
+    and (base.distance_to(point) - length).abs() <= max(precision_at(base), precision_at(point))
 }
 
 // The point is ahead of the base along the typed angle, and not off to either side.
@@ -448,8 +448,9 @@ spec fn Entry.has_typed_angle(self, point: Point) -> Bool {
   text = @typing.text_of(:angle) else return true
   degrees = read_number(text) else return false
   base = @base() else return false
-  dot(direction_at(degrees), point - base) > base.tolerance()
-    and cross(direction_at(degrees), point - base).abs() <= max(base.tolerance(), point.tolerance())
+  dot(direction_at(degrees), point - base) > precision_at(base)
+    and cross(direction_at(degrees), point - base).abs()
+      <= max(precision_at(base), precision_at(point))
 }
 
 // Unlike the other values, an offset gets no allowance for large coordinates.
@@ -513,7 +514,7 @@ spec fn Entry.is_at_multiple_of(self, step: F64, point: Point) -> Bool {
   @step is some(set)
     and identical(set, step)
     and (distance - (distance / step).round() * step).abs()
-      <= max(base.tolerance(), point.tolerance())
+      <= max(precision_at(base), precision_at(point))
 }
 
 // The last clue is no endpoint, center or crossing, and nothing that's typed sets the length.

@@ -2,7 +2,7 @@
 
 import ./curves { Arc, Curve, Straight, crossings, stay_together }
 import ./offsets { Offset }
-import ./plane { Point, Tolerance, cross, direction_at, dot }
+import ./plane { Point, Tolerance, cross, direction_at, dot, precision, precision_at }
 import ./typing { FieldName, Typing, read_number }
 
 // Why there's no point to place.
@@ -157,7 +157,8 @@ pub fn Constraint.aim_at(self, target: Point) -> Point? {
 fn Constraint.nearest_to(self, target: Point) -> Point? {
   point = match self {
     :free => target
-    :length(base, length) => base.at + (try base.at.direction_to(target)) * length
+    // A length can be shorter than the tolerance, and so a target that near still has a direction.
+    :length(base, length) => base.at + (try base.at.direction_to(target, precision)) * length
     :angle(base, degrees, _) =>
       base.at + direction_at(degrees) * dot(target - base.at, direction_at(degrees))
     :offset(base, offset) => offset.nearest_to(base.at, target)
@@ -269,8 +270,8 @@ pub fn Constraint.follow(self, pointer: Point, reach: F64, tolerance: Tolerance)
   }
 }
 
-// Says whether a point has the typed values to a millionth, whatever the drawing's tolerance, and
-// for an angle alone, is beyond the margin. Every point has to pass this before it's proposed.
+// Says whether a point has the typed values to the precision, whatever the tolerance, and for
+// an angle alone, is beyond the margin. Every point has to pass this before it's proposed.
 pub fn Constraint.allows(self, point: Point) -> Bool {
   point.is_finite() and match self {
     :free => true
@@ -294,14 +295,14 @@ pub spec fn Constraint.can_give(self, point: Point) -> Bool {
   @allows(point) and identical(point, @only_point() else point)
 }
 
-// A length within a millionth can't be told from zero, so no point has it, not even the base.
+// A length within the precision can't be told from zero, so no point has it, not even the base.
 pub fn is_at_length(base: Point, length: F64, point: Point) -> Bool {
-  base.distance_to(point).is_near(length, max(base.tolerance(), point.tolerance()))
-    and (length == 0.0 or (length > base.tolerance() and not base.is_at(point)))
+  base.distance_to(point).is_near(length, max(precision_at(base), precision_at(point)))
+    and (length == 0.0 or (length > precision_at(base) and not base.is_at(point, precision)))
 }
 
 fn is_at_angle(base: Point, degrees: F64, point: Point) -> Bool {
   direction = direction_at(degrees)
-  dot(direction, point - base) > base.tolerance()
-    and cross(direction, point - base).abs() <= max(base.tolerance(), point.tolerance())
+  dot(direction, point - base) > precision_at(base)
+    and cross(direction, point - base).abs() <= max(precision_at(base), precision_at(point))
 }

@@ -3,7 +3,7 @@
 import ./choice { Choice }
 import ./constraint { Constraint }
 import ./guides { Guide }
-import ./plane { Point, Tolerance, least_tolerance }
+import ./plane { Point, Tolerance, precision }
 
 pub type LineRole =
   // From the base to the point, along what was typed.
@@ -41,9 +41,6 @@ pub fn construction_lines(
 
   // A typed length can be shorter than the tolerance.
   lines.filter(
-    line => not line.from.is_at(
-      line.to,
-      if line.role is :typed { least_tolerance } else { tolerance },
-    )
+    line => not line.from.is_at(line.to, if line.role is :typed { precision } else { tolerance })
   )
 }

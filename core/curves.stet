@@ -1,6 +1,6 @@
 // Straight and round curves: the nearest point on one, and the points where two of them meet.
 
-import ./plane { Point, Tolerance, cross, direction_at, dot, quarter_turn }
+import ./plane { Point, Tolerance, cross, direction_at, dot, precision, precision_at, quarter_turn }
 
 pub type Curve = straight(Straight) | round(Arc)
 
@@ -71,9 +71,10 @@ pub fn stay_together(first: Curve, second: Curve, from: Point, to: Point, margin
   )
 }
 
-// Far from the origin, floats can be coarser than the margin.
+// Far from the origin, floats can be coarser than the margin, and then the precision takes over.
+// Any tolerance is in the margin already.
 pub fn Curve.passes(self, point: Point, margin: F64) -> Bool {
-  point.distance_to(@nearest_to(point)) <= max(margin, point.tolerance())
+  point.distance_to(@nearest_to(point)) <= max(margin, precision_at(point))
 }
 
 // Says whether a point of the curve's whole line or circle is between the curve's ends.
@@ -120,9 +121,10 @@ fn Arc.sweeps_over(self, point: Point) -> Bool {
   turned <= @sweep.abs()
 }
 
-// This allows nothing past the ends, since its callers add the tolerance.
+// This allows nothing past the ends, since its callers add the tolerance. Nor does it use that at
+// the center, since a point that's only a little off it still has a nearest side.
 fn Arc.nearest_to(self, point: Point) -> Point {
-  direction = @center.direction_to(point) else return @from()
+  direction = @center.direction_to(point, precision) else return @from()
   on_circle = @center + direction * @radius
   if @sweeps_over(on_circle) { return on_circle }
   if point.distance_to(@from()) <= point.distance_to(@to()) { @from() } else { @to() }

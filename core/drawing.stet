@@ -1,7 +1,7 @@
 // The caller's lines and arcs, and what lies near a point among them.
 
 import ./curves { Arc, Curve, Straight, play_over }
-import ./plane { Point, Tolerance }
+import ./plane { Point, Tolerance, precision_at }
 
 pub data Line { from: Point, to: Point }
 
@@ -46,10 +46,11 @@ pub fn Drawing.add(edit self, shape: Shape) -> Size fails BadShape {
 pub fn Drawing.shapes_around(self, point: Point, reach: F64) -> List<Size> {
   claim every position in result { position < @shapes.size }
   claim every position, shape in @shapes {
-    result.has(position) == shape.bounds().is_within(reach + point.tolerance(), point)
+    result.has(position) == shape.bounds().is_within(reach + precision_at(point), point)
   }
 
-  margin = reach + point.tolerance()
+  // The precision allows for rounding in the bounds. The tolerance never adds to the reach.
+  margin = reach + precision_at(point)
   (left, right, bottom, top) =
     (point.x - margin, point.x + margin, point.y - margin, point.y + margin)
   var found = List<Size>()

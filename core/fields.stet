@@ -1,7 +1,7 @@
 // The length, angle, x and y fields that are shown beside the cursor.
 
 import ./constraint { Problem }
-import ./plane { Point, Tolerance, least_tolerance }
+import ./plane { Point, Tolerance, precision }
 import ./typing { FieldName, Typing }
 
 pub type DecimalPlaces = Int where 0 <= it <= 15
@@ -27,7 +27,7 @@ pub fn measured_fields(
   tolerance: Tolerance,
 ) -> List<Field> {
   // A typed length has an angle, even if it's shorter than the tolerance.
-  shortest = if typing.is_blank() { tolerance } else { least_tolerance }
+  shortest = if typing.is_blank() { tolerance } else { precision }
   FieldName.all.map(name => {
     var field = typed_field(typing, name)
     if not field.is_typed and base is some(from) {

@@ -1,7 +1,7 @@
 // Offsets from the base along the x and y axes.
 
 import ./curves { Straight }
-import ./plane { Point, Tolerance, least_tolerance }
+import ./plane { Point, Tolerance, precision }
 
 pub type Axis = x | y
 
@@ -37,9 +37,9 @@ pub fn Offset.toward(self, base: Point, direction: Point) -> Point {
   base + @axis.point(@amount, @amount / @axis.along(direction) * @axis.across(direction))
 }
 
-// Says whether this is larger than a length by more than a millionth.
+// Says whether this is larger than a length by more than the precision.
 pub fn Offset.exceeds(self, length: F64) -> Bool {
-  @amount.abs() - length > least_tolerance + rounding_of(length)
+  @amount.abs() - length > precision + rounding_of(length)
 }
 
 // Says whether this is as large as a length, and so leaves none of it for the other axis.
@@ -64,5 +64,5 @@ pub fn Offset.at_length(
 
 // There's no allowance for large coordinates here, so an offset that they'd round is reported.
 pub fn Offset.is_met(self, base: Point, point: Point) -> Bool {
-  @axis.along(point - base).is_near(@amount, least_tolerance)
+  @axis.along(point - base).is_near(@amount, precision)
 }

@@ -5,20 +5,30 @@ pub data Point { x: F64, y: F64 }
 
 pub Point is vector
 
-// How far apart two places can be, and still count as the same place.
+// Typed values are met to within this. It's fixed, and no setting loosens it.
+pub const precision = 1e-6
+
+// The drawing's setting: how far apart two places can be, and still count as the same place.
 pub type Tolerance = F64 where it >= least_tolerance and it.is_finite()
 
-// Typed values are met to within this, whatever the drawing's tolerance is.
-pub const least_tolerance = 1e-6
+// This is also the default.
+pub const least_tolerance = precision
 
 pub fn Point.is_finite(self) -> Bool { @x.is_finite() and @y.is_finite() }
 
 pub fn Point.distance_to(self, other: Point) -> F64 { (other.x - @x).hypot(other.y - @y) }
 
-// Returns the tolerance near this place. The second term takes over far from the origin, where
-// floats are coarser than the first.
+// Far from the origin, floats are coarser than either the precision or the tolerance.
+fn allowance_at(point: Point) -> F64 { 1e-14 * max(point.x.abs(), point.y.abs()) }
+
+pub fn precision_at(point: Point) -> F64 { precision + allowance_at(point) }
+
+// The package's users can call the next three methods too, and may leave out the tolerance to get
+// the default one. Code in the package always passes the drawing's tolerance or `precision`.
+
+// Returns the tolerance near this place.
 pub fn Point.tolerance(self, setting: Tolerance = least_tolerance) -> F64 {
-  setting + 1e-14 * max(@x.abs(), @y.abs())
+  setting + allowance_at(self)
 }
 
 pub fn Point.is_at(self, other: Point, tolerance: Tolerance = least_tolerance) -> Bool {

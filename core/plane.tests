@@ -25,9 +25,14 @@ test "places that differ only by rounding are the same, with no direction betwee
   expect at(1, 2).direction_to(at(50, 2)) == at(1, 0)
 }
 
-test "the tolerance is a millionth, plus 1e-14 of the larger coordinate" {
+test "the default tolerance is a millionth, plus 1e-14 of the larger coordinate" {
   expect at(0, 0).tolerance() == 1e-6
   expect at(0, 0).is_at(at(1e-6, 0)) and not at(0, 0).is_at(at(1.01e-6, 0))
   far = each(at(1e10, 5e9), at(-1e10, 5e9), at(5e9, 1e10), at(5e9, -1e10))
   expect far.tolerance().is_near(1.01e-4, 1e-12)
+}
+
+test "the precision is a millionth with the same allowance" {
+  expect precision_at(at(0, 0)) == 1e-6
+  expect precision_at(each(at(1e10, 5e9), at(5e9, -1e10))).is_near(1.01e-4, 1e-12)
 }

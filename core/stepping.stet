@@ -4,7 +4,7 @@ import ./choice { Choice, Surroundings, is_along_a_track }
 import ./constraint { Constraint, is_at_length }
 import ./curves { Arc, Curve, are_parallel, crossings }
 import ./guides { Guide, Track }
-import ./plane { Point, Tolerance, direction_at, dot, least_tolerance }
+import ./plane { Point, Tolerance, direction_at, dot, precision }
 
 // What a pointed length is rounded to a multiple of, in the drawing's units.
 pub type Step = F64 where it >= 0.001 and it.is_finite()
@@ -38,7 +38,7 @@ pub fn round_to_step(
 
   distance = base.distance_to(choice.point)
   outward = Ray { base, direction: (choice.point - base) / distance }
-  nearest = ((distance + least_tolerance) / step).round()
+  nearest = ((distance + precision) / step).round()
   rounded = match (constraint, choice.inferred) {
     (:free, some(:pointer)) => moved(choice, outward.point_at(nearest * step))
     (:free, some(:guide(_))) => try round_along_guide(choice, outward, nearest, step, near)
