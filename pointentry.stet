@@ -532,9 +532,8 @@ spec fn Entry.is_on_guide(self, guide: Guide, point: Point) -> Bool {
 // The best clue is a single guide, and the point that it gave before rounding is on this guide too.
 spec fn Entry.shares_best_point(self, guide: Guide) -> Bool {
   chosen = choose(@constraint(), @surroundings()) catch _ { return false }
-  chosen.inferred is some(best)
-    and best is :guide(_)
-    and @is_typed_or_best(best)
+  chosen.source is some(:guide(best))
+    and @is_typed_or_best(:guide(best.guide))
     and @is_on_guide(guide, chosen.point)
 }
 
@@ -637,11 +636,10 @@ fn Entry.try_to_propose(self) -> Proposal fails Problem {
   typed = @constraint()
   near = @surroundings()
   unrounded = choose(typed, near)
-  rounded = @rounded(typed, unrounded, near)
-  chosen = rounded else unrounded
+  chosen = @rounded(typed, unrounded, near) else unrounded
   Proposal {
     outcome: :point(chosen.point),
-    clues: clues_for(typed, chosen, rounded_to: if rounded is none { none } else { @step }),
+    clues: clues_for(typed, chosen),
     construction_lines: construction_lines(typed, chosen, @tolerance),
     fields: measured_fields(@typing, @base(), chosen.point, @decimal_places, @tolerance),
     references: @references.adopted,

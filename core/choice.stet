@@ -47,28 +47,56 @@ pub data Surroundings {
   tracks: List<Track>,
 }
 
+// What supplied the values that weren't typed.
+pub type Source =
+  | key_point(KeyPoint)
+  // Two guides, and the place where they cross.
+  | crossing(Guide, Guide, Point)
+  // This has the guide's curve too, since its clue doesn't say which of two tangents it is.
+  | guide(Track)
+  | pointer
+
+pub fn Source.clue(self) -> Clue {
+  match self {
+    :key_point(key) => :key_point(key)
+    :crossing(first, second, _) => :crossing(first, second)
+    :guide(track) => :guide(track.guide)
+    :pointer => :pointer
+  }
+}
+
 pub data Choice {
   point: Point,
-  // The key point or crossing that the point is aimed at, or else the point itself.
-  target: Point,
-  // What supplied the values that weren't typed. It's none if the typed ones were enough.
-  inferred: Clue?,
-  // The track, if that was a single guide. Its clue doesn't say which of two tangents it is.
-  along: Track? = none,
+  // It's none if the typed values were enough.
+  source: Source?,
+  // The step, if the point's distance from the base was rounded to one.
+  rounded_to: F64? = none,
+}
+
+// Returns the key point or crossing that the point is aimed at, or else the point itself.
+pub fn Choice.target(self) -> Point {
+  match @source {
+    some(:key_point(key)) => key.at
+    some(:crossing(_, _, place)) => place
+    some(:guide(_) | :pointer) | none => @point
+  }
 }
 
 pub fn choose(constraint: Constraint, near: Surroundings?) -> Choice fails Problem {
-  claim if succeeds { constraint.allows(result.point) }
-  claim if succeeds and constraint.only_point() is some(only) { identical(result.point, only) }
-  claim if succeeds and result.inferred is some(clue) {
-    near is some(around) and is_best_clue(constraint, around, clue)
+  claim if succeeds {
+    constraint.allows(result.point) and result.rounded_to is none
   }
 
-  claim if succeeds and near is some(around) { is_along_a_track(result, around) }
+  claim if succeeds and constraint.only_point() is some(only) { identical(result.point, only) }
+  claim if succeeds and result.source is some(source) {
+    near is some(around) and is_best_clue(constraint, around, source.clue())
+  }
+
+  claim if succeeds and near is some(around) { has_guide_in_reach(result, around) }
   claim if constraint is :free and near is some(around) and around.pointer.is_finite() { succeeds }
 
   choice = if constraint.only_point() is some(point) {
-    Choice { point, target: point, inferred: none }
+    Choice { point, source: none }
   } else {
     infer(constraint, near else fail :no_pointer)
   }
@@ -77,11 +105,10 @@ pub fn choose(constraint: Constraint, near: Surroundings?) -> Choice fails Probl
   choice
 }
 
-// If the choice has a track, that's one of those within reach, and is the one that its clue names.
-pub spec fn is_along_a_track(choice: Choice, near: Surroundings) -> Bool {
-  track = choice.along else return true
-  identical(choice.inferred, some(Clue.guide(track.guide)))
-    and any found in near.tracks { identical(found, track) }
+// If the source is a single guide, that's one of those within reach.
+pub spec fn has_guide_in_reach(choice: Choice, near: Surroundings) -> Bool {
+  some(:guide(track)) = choice.source else return true
+  any found in near.tracks { identical(found, track) }
 }
 
 // Nothing that outranks this clue was passed over for it.
@@ -166,9 +193,9 @@ pub spec fn is_nearer(pointer: Point, one: Point, other: Point) -> Bool {
 
 // Each kind of clue is tried only if no better kind agrees with the typed values.
 fn infer(constraint: Constraint, near: Surroundings) -> Choice {
-  claim if result.inferred is not some(:pointer) { constraint.allows(result.point) }
-  claim result.inferred is some(clue) and is_best_clue(constraint, near, clue)
-  claim is_along_a_track(result, near)
+  claim if result.source is not some(:pointer) { constraint.allows(result.point) }
+  claim result.source is some(source) and is_best_clue(constraint, near, source.clue())
+  claim has_guide_in_reach(result, near)
 
   if constraint.can_snap(near.pointer, near.tolerance) {
     if nearest_key_point(constraint, near) is some(choice) { return choice }
@@ -176,13 +203,12 @@ fn infer(constraint: Constraint, near: Surroundings) -> Choice {
     if nearest_guide(constraint, near) is some(choice) { return choice }
   }
 
-  point = constraint.follow(near.pointer, near.reach, near.tolerance)
-  Choice { point, target: point, inferred: :pointer }
+  Choice { point: constraint.follow(near.pointer, near.reach, near.tolerance), source: :pointer }
 }
 
 fn nearest_key_point(constraint: Constraint, near: Surroundings) -> Choice? {
   claim match result {
-    some(choice) => choice.inferred is some(:key_point(key))
+    some(choice) => choice.source is some(:key_point(key))
       and is_nearest_key_point(constraint, near, key)
       and identical(constraint.aim_at(key.at), some(choice.point))
     none => has_no_key_point(constraint, near)
@@ -190,14 +216,12 @@ fn nearest_key_point(constraint: Constraint, near: Surroundings) -> Choice? {
 
   usable = near.key_points.filter(key => constraint.aim_at(key.at) is not none)
   key = try usable.min_by(key => near.pointer.distance_to(key.at))
-  Choice { point: try constraint.aim_at(key.at), target: key.at, inferred: :key_point(key) }
+  Choice { point: try constraint.aim_at(key.at), source: :key_point(key) }
 }
 
 fn nearest_crossing(constraint: Constraint, near: Surroundings) -> Choice? {
   claim if result is some(choice) {
-    choice.inferred is some(:crossing(..))
-      and choice.along is none
-      and constraint.allows(choice.point)
+    choice.source is some(:crossing(..)) and constraint.allows(choice.point)
   } else {
     has_no_crossing(constraint, near)
   }
@@ -209,7 +233,7 @@ fn nearest_crossing(constraint: Constraint, near: Surroundings) -> Choice? {
     if not improves(best, distances[i], near) { continue }
     for j in i + 1..near.tracks.size {
       invariant if best is some(found) {
-        found.choice.inferred is some(:crossing(..)) and constraint.allows(found.choice.point)
+        found.choice.source is some(:crossing(..)) and constraint.allows(found.choice.point)
       }
 
       invariant if best is none {
@@ -225,7 +249,7 @@ fn nearest_crossing(constraint: Constraint, near: Surroundings) -> Choice? {
       if not improves(best, distance, near) { continue }
       point = constraint.aim_at(crossing) else continue
       best = Candidate {
-        choice: Choice { point, target: crossing, inferred: :crossing(first.guide, second.guide) },
+        choice: Choice { point, source: :crossing(first.guide, second.guide, crossing) },
         distance,
       }
     }
@@ -265,21 +289,20 @@ fn usable_crossing(
 
 fn nearest_guide(constraint: Constraint, near: Surroundings) -> Choice? {
   claim if result is some(choice) {
-    choice.inferred is some(:guide(_)) and constraint.allows(choice.point)
+    choice.source is some(:guide(_)) and constraint.allows(choice.point)
   } else {
     has_no_guide(constraint, near)
   }
 
-  claim if result is some(choice) and choice.inferred is some(:guide(guide)) {
-    is_nearest_guide(constraint, near, guide) and is_along_a_track(choice, near)
+  claim if result is some(choice) and choice.source is some(:guide(track)) {
+    is_nearest_guide(constraint, near, track.guide) and has_guide_in_reach(choice, near)
   }
 
   var best: Candidate? = none
   for i, track in near.tracks {
     invariant if best is some(found) {
-      found.choice.inferred is some(:guide(guide)) and any chosen in near.tracks {
-        identical(chosen.guide, guide)
-          and identical(chosen.distance_to(near.pointer), found.distance)
+      found.choice.source is some(:guide(followed)) and any chosen in near.tracks {
+        identical(chosen, followed) and identical(chosen.distance_to(near.pointer), found.distance)
       }
     }
 
@@ -291,10 +314,7 @@ fn nearest_guide(constraint: Constraint, near: Surroundings) -> Choice? {
     distance = track.distance_to(near.pointer)
     if not improves(best, distance, near) { continue }
     point = constraint.meet(track.curve, near.pointer, near.reach, near.tolerance) else continue
-    best = Candidate {
-      choice: Choice { point, target: point, inferred: :guide(track.guide), along: track },
-      distance,
-    }
+    best = Candidate { choice: Choice { point, source: :guide(track) }, distance }
   }
 
   best?.choice
@@ -314,19 +334,23 @@ fn improves(best: Candidate?, distance: F64, near: Surroundings) -> Bool {
 }
 
 // Returns the clues that decided a choice, strongest first.
-pub fn clues_for(constraint: Constraint, choice: Choice, rounded_to: F64?) -> List<Clue> {
-  claim if choice.inferred is not none {
-    identical(result.last(), choice.inferred)
+pub fn clues_for(constraint: Constraint, choice: Choice) -> List<Clue> {
+  claim if choice.source is some(source) {
+    identical(result.last(), some(source.clue()))
   } else {
     constraint is :free
       or result.last() is some(:typed_length(_) | :typed_angle(_) | :typed_x(_) | :typed_y(_))
   }
 
   claim every i in 0..result.size - 1 {
-    if result[i] is :step(step) { i == result.size - 2 and identical(rounded_to, some(step)) }
+    if result[i] is :step(step) {
+      i == result.size - 2 and identical(choice.rounded_to, some(step))
+    }
   }
 
-  claim if choice.inferred is not none and rounded_to is not none { result is [.., :step(_), _] }
+  claim if choice.source is not none and choice.rounded_to is not none {
+    result is [.., :step(_), _]
+  }
 
   var clues: List<Clue> = match constraint {
     :free => []
@@ -342,9 +366,9 @@ pub fn clues_for(constraint: Constraint, choice: Choice, rounded_to: F64?) -> Li
     :fixed(_, :x_and_y(x, y)) => [offset_clue(x), offset_clue(y)]
   }
 
-  last = choice.inferred else return clues
-  if rounded_to is some(step) { clues.push(:step(step)) }
-  clues.push(last)
+  source = choice.source else return clues
+  if choice.rounded_to is some(step) { clues.push(:step(step)) }
+  clues.push(source.clue())
   clues
 }
 

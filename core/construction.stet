@@ -25,19 +25,19 @@ pub fn construction_lines(
     lines.push(ConstructionLine { role: :typed, from: base, to: choice.point })
   }
 
-  guides: List<Guide> = match choice.inferred {
-    some(:crossing(first, second)) => [first, second]
-    some(:guide(guide)) => [guide]
+  guides: List<Guide> = match choice.source {
+    some(:crossing(first, second, _)) => [first, second]
+    some(:guide(track)) => [track.guide]
     else => []
   }
 
   for guide in guides {
     // A shape of the drawing has no origin, and is on the screen already.
     origin = guide.origin() else continue
-    lines.push(ConstructionLine { role: :guide(guide), from: origin, to: choice.target })
+    lines.push(ConstructionLine { role: :guide(guide), from: origin, to: choice.target() })
   }
 
-  lines.push(ConstructionLine { role: :aim, from: choice.point, to: choice.target })
+  lines.push(ConstructionLine { role: :aim, from: choice.point, to: choice.target() })
 
   // A typed length can be shorter than the tolerance.
   lines.filter(

@@ -1,6 +1,6 @@
 // Rounds a length that the pointer supplied to a multiple of the step.
 
-import ./choice { Choice, Surroundings, is_along_a_track }
+import ./choice { Choice, Source, Surroundings, has_guide_in_reach }
 import ./constraint { Constraint, is_at_length }
 import ./curves { Arc, Curve, are_parallel, crossings }
 import ./guides { Guide, Track }
@@ -20,50 +20,52 @@ pub fn round_to_step(
 ) -> Choice? {
   claim if result is some(rounded) {
     constraint.allows(rounded.point)
+      and identical(rounded.rounded_to, some(step))
       and is_at_multiple(base, step, rounded.point)
-      and match (choice.inferred, rounded.inferred) {
+      and match (choice.source, rounded.source) {
         (some(:pointer), some(:pointer)) => constraint is :free | :angle(..)
         (some(:guide(_)), some(:guide(_))) => constraint is :free
         else => false
       }
   }
 
-  claim if is_along_a_track(choice, near)
+  claim if has_guide_in_reach(choice, near)
       and result is some(rounded)
-      and rounded.inferred is some(:guide(guide)) {
-    is_on_guide(rounded.point, guide, base, near)
-      and (identical(rounded.inferred, choice.inferred)
-        or is_on_guide(choice.point, guide, base, near))
+      and rounded.source is some(:guide(track)) {
+    is_on_guide(rounded.point, track.guide, base, near)
+      and (identical(rounded.source, choice.source)
+        or is_on_guide(choice.point, track.guide, base, near))
   }
 
   distance = base.distance_to(choice.point)
   outward = Ray { base, direction: (choice.point - base) / distance }
-  nearest = ((distance + precision) / step).round()
-  rounded = match (constraint, choice.inferred) {
-    (:free, some(:pointer)) => moved(choice, outward.point_at(nearest * step))
-    (:free, some(:guide(_))) => try round_along_guide(choice, outward, nearest, step, near)
+  step_count = ((distance + precision) / step).round()
+  (point, source) = match (constraint, try choice.source) {
+    (:free, :pointer) => (outward.point_at(step_count * step), Source.pointer)
+    (:free, :guide(pointed)) => {
+      (on_guide, track) = try round_along(pointed, choice.point, outward, step_count, step, near)
+      (on_guide, Source.guide(track))
+    }
     // On the base, the point wouldn't have the angle.
-    (:angle(_, degrees, _), some(:pointer)) =>
-      moved(choice, base + direction_at(degrees) * (max(nearest, 1.0) * step))
+    (:angle(_, degrees, _), :pointer) =>
+      (base + direction_at(degrees) * (max(step_count, 1.0) * step), Source.pointer)
     else => return none
   }
 
-  if constraint.allows(rounded.point) and is_at_multiple(base, step, rounded.point) {
-    rounded
-  } else {
-    none
-  }
+  if not constraint.allows(point) or not is_at_multiple(base, step, point) { return none }
+  Choice { point, source, rounded_to: step }
 }
 
-// `nearest` is how many steps make the nearest multiple.
-fn round_along_guide(
-  choice: Choice,
+// Returns the rounded point, and the guide that it's on. That may be another one along the same
+// line as the guide that's pointed at. `step_count` steps make the nearest multiple.
+fn round_along(
+  pointed: Track,
+  unrounded: Point,
   outward: Ray,
-  nearest: F64,
+  step_count: F64,
   step: Step,
   near: Surroundings,
-) -> Choice? {
-  pointed = try choice.along
+) -> (Point, Track)? {
   slack = outward.base.tolerance(near.tolerance)
   if pointed.curve is :round(_) or not pointed.curve.whole().passes(outward.base, slack) {
     return none
@@ -71,27 +73,21 @@ fn round_along_guide(
 
   for track in near.tracks {
     if are_parallel(track.curve, pointed.curve)
-        and track.curve.passes(choice.point, slack)
-        and outward.point_on(track.curve, nearest * step, near.tolerance) is some(point) {
-      return moved_onto(track, point)
+        and track.curve.passes(unrounded, slack)
+        and outward.point_on(track.curve, step_count * step, near.tolerance) is some(point) {
+      return (point, track)
     }
   }
 
   // That's past one end of the drawn line, so only the next one the other way can be nearest on it.
-  count = if nearest * step > outward.base.distance_to(choice.point) {
-    nearest - 1.0
+  other_count = if step_count * step > outward.base.distance_to(unrounded) {
+    step_count - 1.0
   } else {
-    nearest + 1.0
+    step_count + 1.0
   }
 
-  if count == 0.0 { return none }
-  moved_onto(pointed, try outward.point_on(pointed.curve, count * step, near.tolerance))
-}
-
-fn moved(choice: Choice, point: Point) -> Choice { Choice { ..choice, point, target: point } }
-
-fn moved_onto(track: Track, point: Point) -> Choice {
-  Choice { point, target: point, inferred: :guide(track.guide), along: track }
+  if other_count == 0.0 { return none }
+  (try outward.point_on(pointed.curve, other_count * step, near.tolerance), pointed)
 }
 
 // The way from the base to the point. It has no direction if that's on the base.
