@@ -37,11 +37,10 @@ pub fn round_to_step(
         or is_on_guide(choice.point, track.guide, base, near))
   }
 
-  distance = base.distance_to(choice.point)
-  outward = Ray { base, direction: (choice.point - base) / distance }
-  step_count = ((distance + precision) / step).round()
+  outward = Ray.new(base, through: choice.point)
+  step_count = ((base.distance_to(choice.point) + precision) / step).round()
   (point, source) = match (constraint, try choice.source) {
-    (:free, :pointer) => (outward.point_at(step_count * step), Source.pointer)
+    (:free, :pointer) => (try outward.point_at(step_count * step), Source.pointer)
     (:free, :guide(pointed)) => {
       (on_guide, track) = try round_along(pointed, choice.point, outward, step_count, step, near)
       (on_guide, Source.guide(track))
@@ -90,21 +89,30 @@ fn round_along(
   (try outward.point_on(pointed.curve, other_count * step, near.tolerance), pointed)
 }
 
-// The way from the base to the point. It has no direction if that's on the base.
-data Ray { base: Point, direction: Point }
+// The way from the base to the point. It has no direction if that's on the base, and then only a
+// length of zero gives a point.
+data Ray { base: Point, direction: Point? }
 
-fn Ray.point_at(self, length: F64) -> Point {
-  if length == 0.0 { @base } else { @base + @direction * length }
+// Unlike `direction_to`, this gives a direction however near to the base the point is.
+fn Ray.new(base: Point, through: Point) -> Ray {
+  distance = base.distance_to(through)
+  Ray { base, direction: if distance == 0.0 { none } else { (through - base) / distance } }
+}
+
+fn Ray.point_at(self, length: F64) -> Point? {
+  if length == 0.0 { @base } else { @base + (try @direction) * length }
 }
 
 // Returns the point that's a length out, if it's on a straight guide. From a base that's slightly
 // off the guide, the ray drifts away from it, and then the guide's own point is taken.
 fn Ray.point_on(self, curve: Curve, length: F64, tolerance: Tolerance) -> Point? {
   slack = @base.tolerance(tolerance)
-  if curve.passes(@point_at(length), slack) { return @point_at(length) }
+  on_ray = try @point_at(length)
+  if curve.passes(on_ray, slack) { return on_ray }
   if length == 0.0 { return none }
+  direction = try @direction
   crossings(curve, :round(Arc { center: @base, radius: length }), tolerance)
-    .first_where(point => dot(point - @base, @direction) > 0.0 and curve.passes(point, slack))
+    .first_where(point => dot(point - @base, direction) > 0.0 and curve.passes(point, slack))
 }
 
 fn is_at_multiple(base: Point, step: Step, point: Point) -> Bool {
