@@ -14,6 +14,7 @@ import ./core/fields { measured_fields, refused_fields }
 import ./core/guides { tracks_near }
 import ./core/plane { cross, direction_at, dot, least_tolerance, precision_at }
 import ./core/references { References }
+import ./core/scene { Scene }
 import ./core/stepping { is_on_guide, round_to_step }
 import ./core/typing { Typing, deletes, escape, read_number }
 
@@ -35,9 +36,7 @@ pub type Problem = constraint.Problem
 pub type Capacity = references.Capacity
 pub type DecimalPlaces = fields.DecimalPlaces
 pub type Step = stepping.Step
-
-// How near the pointer has to come to something to snap to it, in the drawing's units.
-pub type Reach = F64 where it > 0.0 and it.is_finite()
+pub type Reach = scene.Reach
 
 pub data Settings {
   // How long the pointer has to stay over an endpoint or a center to adopt it.
@@ -85,9 +84,7 @@ const line_ends = ascii_set("\r\n")
 
 // The state of one drafter's point entry.
 pub type Entry {
-  drawing: Drawing,
-  reach: Reach,
-  tolerance: Tolerance,
+  scene: Scene,
   decimal_places: DecimalPlaces,
   step: Step? = none,
   // The point that the next one follows, such as the first end of the line that's being drawn.
@@ -112,8 +109,7 @@ pub type Entry {
   claim every pub method {
     @references.pause == (old self).references.pause
       and @references.capacity == (old self).references.capacity
-      and identical(@references.tolerance, (old self).references.tolerance)
-      and identical(@tolerance, (old self).tolerance)
+      and identical(@scene.tolerance, (old self).scene.tolerance)
   }
 
   claim every pub method except [set_step] { identical(@step, (old self).step) }
@@ -146,32 +142,21 @@ pub fn Entry.new(shapes: [Shape], reach: Reach, settings: Settings = Settings {}
   claim if succeeds {
     result.references.pause == settings.pause
       and result.references.capacity == settings.max_references
-      and identical(result.references.tolerance, settings.tolerance)
-      and identical(result.tolerance, settings.tolerance)
+      and identical(result.scene.tolerance, settings.tolerance)
       and result.step is none
   }
 
   Entry {
-    drawing: Drawing.new(shapes),
-    reach,
-    tolerance: settings.tolerance,
+    scene: Scene { drawing: Drawing.new(shapes), reach, tolerance: settings.tolerance },
     decimal_places: settings.decimal_places,
-    references: References.new(settings.pause, settings.max_references, settings.tolerance),
+    references: References.new(settings.pause, settings.max_references),
   }
 }
 
 // Adds a shape to the drawing, and returns the position by which clues refer to it.
 pub fn Entry.add_shape(edit self, shape: Shape) -> Size fails BadShape {
-  position = @drawing.add(shape)
-
-  // Only the new shape is looked at first, so that adding many doesn't scan the drawing for each.
-  if @references.stay is some(stay) and @pointer is some(pointer) {
-    distance = pointer.distance_to(stay.over.at)
-    if @drawing.key_points_of(position).any(key => pointer.distance_to(key.at) < distance) {
-      @references.leave_unless_over(@key_point_under(@pointer))
-    }
-  }
-
+  position = @scene.drawing.add(shape)
+  @references.note_new_shape(@scene, position, @pointer)
   position
 }
 
@@ -180,17 +165,18 @@ pub fn Entry.set_shapes(edit self, shapes: [Shape]) fails BadShape {
   claim if fails { identical(self, old self) }
   claim if succeeds {
     @has_no_references()
-      and identical(self, Entry { ..old self, drawing: @drawing, references: @references })
+      and identical(self, Entry { ..old self, scene: @scene, references: @references })
+      and identical(@scene, Scene { ..old @scene, drawing: @scene.drawing })
   }
 
-  @drawing = Drawing.new(shapes)
-  @references = References.new(@references.pause, @references.capacity, @references.tolerance)
+  @scene.drawing = Drawing.new(shapes)
+  @references.note_new_drawing()
 }
 
 // Call this when the view is zoomed, so that the reach stays the same size on the screen.
 pub fn Entry.set_reach(edit self, reach: Reach) {
-  @reach = reach
-  @references.leave_unless_over(@key_point_under(@pointer))
+  @scene.reach = reach
+  @references.note_zoom(@scene, @pointer)
 }
 
 // Rounds the lengths that the pointer supplies to multiples of a step, or with none, stops that.
@@ -218,9 +204,10 @@ pub fn Entry.move_pointer(edit self, to: Point, now: Duration) fails NotFinite {
     @references.has_waited(old @references, now)
       and @references.has_moved_over(
         old @references,
-        @key_point_under(to),
-        @key_point_under(old @pointer),
+        @scene.key_point_under(to),
+        @scene.key_point_under(old @pointer),
         now,
+        @scene.tolerance,
       )
   }
 
@@ -231,17 +218,9 @@ pub fn Entry.move_pointer(edit self, to: Point, now: Duration) fails NotFinite {
 
   if not to.is_finite() { fail NotFinite {} }
 
-  // The pointer has been resting where it was until now.
-  @tick(now)
-  from = @pointer
+  @references.note_move(@scene, from: @pointer, to, now)
   @pointer = to
-  over = @key_point_under(to)
-
-  // Trembling over one place doesn't restart the pause, or scan the drawing a second time.
-  @references.leave_unless_over(over)
-  if @references.stay is none and over is some(key) {
-    @references.begin_stay(key, was_over: @key_point_under(from), now)
-  }
+  @pin_base()
 }
 
 // Lets time pass with the pointer at rest. Call it on each frame, or at `next_tick`.
@@ -250,7 +229,7 @@ pub fn Entry.tick(edit self, now: Duration) {
   claim @references.due() is none or identical(@references.stay, old @references.stay)
   claim if (old self).next_tick() is some(due) and now < due { @next_tick() == due }
 
-  @references.wait_until(now)
+  @references.wait_until(now, @scene.tolerance)
   @pin_base()
 }
 
@@ -417,13 +396,13 @@ spec fn Entry.has_no_references(self) -> Bool {
 
 // Each reference, and the point that may become one, is an endpoint or a center of the drawing.
 spec fn Entry.refers_to_drawing(self) -> Bool {
-  (every key in @references.adopted { @drawing.has_key_point(key) })
-    and if @references.stay is some(stay) { @drawing.has_key_point(stay.over) } else { true }
+  (every key in @references.adopted { @scene.drawing.has_key_point(key) })
+    and if @references.stay is some(stay) { @scene.drawing.has_key_point(stay.over) } else { true }
 }
 
 // The nearest endpoint or center within reach is at this place.
 spec fn Entry.is_over(self, place: Point) -> Bool {
-  @key_point_under(@pointer) is some(key) and place.is_at(key.at, @references.tolerance)
+  @scene.key_point_under(@pointer) is some(key) and place.is_at(key.at, @scene.tolerance)
 }
 
 spec fn Entry.is_pinned_while_typing(self) -> Bool {
@@ -504,7 +483,7 @@ spec fn Entry.has_length_or_angle(self) -> Bool {
 }
 
 spec fn Entry.is_visibly_off_base(self, point: Point) -> Bool {
-  @base() is some(base) and base.distance_to(point) > @reach / 100.0
+  @base() is some(base) and base.distance_to(point) > @scene.reach / 100.0
 }
 
 // This is the step that's set, and the point meets a multiple of it as it would a typed length.
@@ -582,7 +561,7 @@ spec fn Entry.typed_number(self, field: FieldName) -> F64? {
 // The length, if it's above zero and is all that's typed, and the pointer is on the base.
 spec fn Entry.length_without_direction(self) -> F64? {
   length = try @typed_number(:length)
-  is_on_base = (try @base()).is_at(try @pointer, @tolerance)
+  is_on_base = (try @base()).is_at(try @pointer, @scene.tolerance)
   if length > 0.0 and @typed_count() == 1 and is_on_base { length } else { none }
 }
 
@@ -608,7 +587,7 @@ spec fn Entry.is_read_as(self, typed: Constraint) -> Bool {
 }
 
 spec fn Entry.has_margin(self, base: Base) -> Bool {
-  identical(@base(), some(base.at)) and not base.margin < @reach / 100.0
+  identical(@base(), some(base.at)) and not base.margin < @scene.reach / 100.0
 }
 
 spec fn Entry.is_typed_or_best(self, clue: Clue) -> Bool {
@@ -625,13 +604,6 @@ spec fn Entry.has_no_crossing_in_reach(self) -> Bool {
   @surroundings() is some(near) and has_no_crossing(typed, near)
 }
 
-// The place is within reach of the pointer, and no endpoint or center that was found is nearer.
-spec fn Entry.is_nearest_in_reach(self, pointer: Point, place: Point) -> Bool {
-  pointer.distance_to(place) <= @reach and every key in @drawing.key_points_near(pointer, @reach) {
-    not is_nearer(pointer, key.at, place)
-  }
-}
-
 fn Entry.try_to_propose(self) -> Proposal fails Problem {
   typed = @constraint()
   near = @surroundings()
@@ -640,8 +612,8 @@ fn Entry.try_to_propose(self) -> Proposal fails Problem {
   Proposal {
     outcome: :point(chosen.point),
     clues: clues_for(typed, chosen),
-    construction_lines: construction_lines(typed, chosen, @tolerance),
-    fields: measured_fields(@typing, @base(), chosen.point, @decimal_places, @tolerance),
+    construction_lines: construction_lines(typed, chosen, @scene.tolerance),
+    fields: measured_fields(@typing, @base(), chosen.point, @decimal_places, @scene.tolerance),
     references: @references.adopted,
     base: @base(),
   }
@@ -672,17 +644,17 @@ fn Entry.constraint(self) -> Constraint fails Problem {
     }
   }
 
-  read_constraint(@typing, @base(), @reach, @tolerance)
+  read_constraint(@typing, @base(), @scene.reach, @scene.tolerance)
 }
 
 fn Entry.surroundings(self) -> Surroundings? {
   pointer = try @pointer
   Surroundings {
     pointer,
-    reach: @reach,
-    tolerance: @tolerance,
-    key_points: @drawing.key_points_near(pointer, @reach),
-    tracks: tracks_near(@drawing, @origins(), pointer, @reach, @tolerance),
+    reach: @scene.reach,
+    tolerance: @scene.tolerance,
+    key_points: @scene.drawing.key_points_near(pointer, @scene.reach),
+    tracks: tracks_near(@scene.drawing, @origins(), pointer, @scene.reach, @scene.tolerance),
   }
 }
 
@@ -691,19 +663,6 @@ fn Entry.origins(self) -> List<Point> {
   var origins = @references.adopted.reversed().map(key => key.at)
   if @start is some(start) { origins.insert(0, start) }
   origins
-}
-
-fn Entry.key_point_under(self, position: Point?) -> KeyPoint? {
-  claim if result is some(key) {
-    @drawing.has_key_point(key)
-      and position is some(pointer)
-      and @is_nearest_in_reach(pointer, key.at)
-  } else {
-    if position is some(pointer) { @drawing.key_points_near(pointer, @reach).is_empty() }
-  }
-
-  pointer = try position
-  @drawing.key_points_near(pointer, @reach).min_by(key => pointer.distance_to(key.at))
 }
 
 fn Entry.base(self) -> Point? {

@@ -1,7 +1,9 @@
-// Adopts the endpoints and centers that the pointer pauses over.
+// Adopts the endpoints and centers that the pointer pauses over. All of the rules for pausing are
+// here, and `Entry` only reports what happens.
 
 import ./drawing { KeyPoint }
-import ./plane { Tolerance }
+import ./plane { Point, Tolerance }
+import ./scene { Scene }
 
 pub type Capacity = Int where it >= 1
 
@@ -11,29 +13,59 @@ pub data Stay { over: KeyPoint, since: Duration, is_spent: Bool = false }
 pub type References {
   pub readonly pause: Duration,
   pub readonly capacity: Capacity,
-  pub readonly tolerance: Tolerance,
   // The oldest is first.
   pub readonly adopted: List<KeyPoint> = [],
   pub readonly stay: Stay? = none,
 }
   claim @adopted.size <= @capacity
 
-pub fn References.new(pause: Duration, capacity: Capacity, tolerance: Tolerance) -> References {
-  References { pause, capacity, tolerance }
+pub fn References.new(pause: Duration, capacity: Capacity) -> References {
+  References { pause, capacity }
 }
 
-// Notes that a move has ended over a point. If the pointer was over that already, a new shape or a
-// zoom put it there, and it has to be left before it can be adopted.
-pub fn References.begin_stay(edit self, over: KeyPoint, was_over: KeyPoint?, now: Duration) {
-  claim identical(@adopted, old @adopted)
+// The pointer has been resting at `from` until now.
+pub fn References.note_move(edit self, scene: Scene, from: Point?, to: Point, now: Duration) {
+  claim @has_waited(old self, now)
 
-  is_spent = was_over is some(key) and over.at.is_at(key.at, @tolerance)
-  @stay = Stay { over, since: now, is_spent }
+  @wait_until(now, scene.tolerance)
+  over = scene.key_point_under(to)
+  @leave_unless_over(over, scene.tolerance)
+
+  // Trembling over one place doesn't restart the pause, or scan the drawing a second time.
+  if @stay is none and over is some(key) {
+    // If the pointer was over the point already, a new shape or a zoom put it there, and it has to
+    // be left before it can be adopted.
+    is_spent = scene.key_point_under(from) is some(last) and key.at.is_at(last.at, scene.tolerance)
+    @stay = Stay { over: key, since: now, is_spent }
+  }
 }
 
-pub fn References.leave_unless_over(edit self, over: KeyPoint?) {
+// A zoom ends a pause if its point is no longer under the pointer, and never begins one.
+pub fn References.note_zoom(edit self, scene: Scene, pointer: Point?) {
+  @leave_unless_over(scene.key_point_under(pointer), scene.tolerance)
+}
+
+// So does a new shape. Only that shape is looked at first, so that adding many doesn't scan the
+// drawing for each.
+pub fn References.note_new_shape(edit self, scene: Scene, shape: Size, position: Point?) {
   stay = @stay else return
-  if not (over is some(key) and key.at.is_at(stay.over.at, @tolerance)) { @stay = none }
+  pointer = position else return
+  distance = pointer.distance_to(stay.over.at)
+  if scene.drawing.key_points_of(shape).any(key => pointer.distance_to(key.at) < distance) {
+    @leave_unless_over(scene.key_point_under(pointer), scene.tolerance)
+  }
+}
+
+// `forget` wouldn't do here, since it keeps the stay. That's over a point of the old drawing, and
+// would hide a move onto a new point in the same place.
+pub fn References.note_new_drawing(edit self) {
+  @adopted.clear()
+  @stay = none
+}
+
+fn References.leave_unless_over(edit self, over: KeyPoint?, tolerance: Tolerance) {
+  stay = @stay else return
+  if not (over is some(key) and key.at.is_at(stay.over.at, tolerance)) { @stay = none }
 }
 
 // Returns when the point under the pointer will be adopted, if the pointer stays there.
@@ -44,13 +76,13 @@ pub fn References.due(self) -> Duration? {
 
 // Adopts the point under the pointer if its pause is over. It becomes the newest reference, even if
 // it was one already, and the oldest makes room for it.
-pub fn References.wait_until(edit self, now: Duration) {
+pub fn References.wait_until(edit self, now: Duration, tolerance: Tolerance) {
   claim @has_waited(old self, now)
 
   stay = @stay else return
   if stay.is_spent or now < stay.since + @pause { return }
   @stay = Stay { ..stay, is_spent: true }
-  @adopted.retain(key => not key.at.is_at(stay.over.at, @tolerance))
+  @adopted.retain(key => not key.at.is_at(stay.over.at, tolerance))
   if @adopted.size >= @capacity { _ = @adopted.remove(0) }
   @adopted.push(stay.over)
 }
@@ -80,16 +112,17 @@ pub spec fn References.has_moved_over(
   over: KeyPoint?,
   was_over: KeyPoint?,
   now: Duration,
+  tolerance: Tolerance,
 ) -> Bool {
   key = over else return @stay is none
   stay = @stay else return false
-  if before.stay is some(held) and key.at.is_at(held.over.at, @tolerance) {
+  if before.stay is some(held) and key.at.is_at(held.over.at, tolerance) {
     identical(stay.over, held.over)
       and stay.since == held.since
       and if now < held.since + before.pause { stay.is_spent == held.is_spent }
   } else {
     identical(stay.over, key)
       and stay.since == now
-      and stay.is_spent == (was_over is some(last) and key.at.is_at(last.at, @tolerance))
+      and stay.is_spent == (was_over is some(last) and key.at.is_at(last.at, tolerance))
   }
 }

@@ -41,6 +41,15 @@ test "a tremble doesn't begin a pause again after the drawing is replaced" {
   expect adopted(entry).is_empty()
 }
 
+test "a move onto a point begins a pause, even if the old drawing had one in the same place" {
+  var entry = Entry.new([wall()], 2.0)
+  entry.move_pointer(at(41, 30), 0s)
+  entry.set_shapes([wall(), line_from(at(41, 30), at(90, 30))])
+  entry.move_pointer(at(40, 30), 0s)
+  entry.tick(1s)
+  expect adopted(entry) == [at(40, 30)]
+}
+
 test "a point that a zoom brings within reach isn't adopted by a tremble" {
   var entry = Entry.new([wall()], 2.0)
   entry.move_pointer(at(43, 30), 0s)
