@@ -273,11 +273,11 @@ pub fn Entry.type_keys(edit self, keys: Str) {
 pub fn Entry.propose(self) -> Proposal {
   // Typed values outrank everything else, or else are reported.
   claim if result.outcome is :point(point) { point.is_finite() }
-  claim if result.outcome is :point(point) { @has_typed_length(point) }
-  claim if result.outcome is :point(point) { @has_typed_angle(point) }
-  claim if result.outcome is :point(point) { @has_typed_offsets(point) }
-  claim if result.outcome is :point(point) { @is_exactly_as_typed(point) }
-  claim if result.outcome is :point(point) { @is_exactly_at_offsets(point) }
+  claim if result.outcome is :point(point) { @meets_typed_length(point) }
+  claim if result.outcome is :point(point) { @meets_typed_angle(point) }
+  claim if result.outcome is :point(point) { @meets_typed_offsets(point) }
+  claim if result.outcome is :point(point) { @is_fixed_by_length_and_angle(point) }
+  claim if result.outcome is :point(point) { @is_fixed_by_x_and_y(point) }
   claim if result.outcome is :point(_) { @typed_count() <= 2 }
   claim if result.outcome is :problem(problem) { @has_problem(problem) }
   claim if @typing.is_blank() and @pointer is some(pointer) and pointer.is_finite() {
@@ -410,7 +410,8 @@ spec fn Entry.is_pinned_while_typing(self) -> Bool {
     and identical(@pinned_base, if @typing.is_begun { @base() } else { none })
 }
 
-spec fn Entry.has_typed_length(self, point: Point) -> Bool {
+// If a length is typed, the point is that far from the base, to within the precision.
+spec fn Entry.meets_typed_length(self, point: Point) -> Bool {
   text = @typing.text_of(:length) else return true
   length = read_number(text) else return false
   base = @base() else return false
@@ -422,8 +423,8 @@ spec fn Entry.has_typed_length(self, point: Point) -> Bool {
     and (base.distance_to(point) - length).abs() <= max(precision_at(base), precision_at(point))
 }
 
-// The point is ahead of the base along the typed angle, and not off to either side.
-spec fn Entry.has_typed_angle(self, point: Point) -> Bool {
+// If an angle is typed, the point is ahead of the base along it, and not off to either side.
+spec fn Entry.meets_typed_angle(self, point: Point) -> Bool {
   text = @typing.text_of(:angle) else return true
   degrees = read_number(text) else return false
   base = @base() else return false
@@ -432,19 +433,20 @@ spec fn Entry.has_typed_angle(self, point: Point) -> Bool {
       <= max(precision_at(base), precision_at(point))
 }
 
-// Unlike the other values, an offset gets no allowance for large coordinates.
-spec fn Entry.has_typed_offsets(self, point: Point) -> Bool {
+// The point has each offset that's typed. Unlike the other values, an offset gets no allowance for
+// large coordinates.
+spec fn Entry.meets_typed_offsets(self, point: Point) -> Bool {
   base = @base() else return @typing.is_blank()
-  @has_typed_offset(:x, point.x - base.x) and @has_typed_offset(:y, point.y - base.y)
+  @meets_offset_in(:x, point.x - base.x) and @meets_offset_in(:y, point.y - base.y)
 }
 
-spec fn Entry.has_typed_offset(self, field: FieldName, actual: F64) -> Bool {
+spec fn Entry.meets_offset_in(self, field: FieldName, actual: F64) -> Bool {
   text = @typing.text_of(field) else return true
   read_number(text) is some(offset) and (actual - offset).abs() <= 1e-6
 }
 
-// With x and y typed, nothing else has any part in the point.
-spec fn Entry.is_exactly_at_offsets(self, point: Point) -> Bool {
+// If x and y are both typed, nothing else has any part in the point.
+spec fn Entry.is_fixed_by_x_and_y(self, point: Point) -> Bool {
   x = @typed_number(:x) else return true
   y = @typed_number(:y) else return true
   @base() is some(base) and identical(point, base + Point { x, y })
@@ -465,8 +467,8 @@ spec fn Entry.count_of(self, field: FieldName) -> Int {
   if @typing.text_of(field) is none { 0 } else { 1 }
 }
 
-// With a length and an angle typed, nothing else has any part in the point.
-spec fn Entry.is_exactly_as_typed(self, point: Point) -> Bool {
+// If a length and an angle are both typed, nothing else has any part in the point.
+spec fn Entry.is_fixed_by_length_and_angle(self, point: Point) -> Bool {
   length_text = @typing.text_of(:length) else return true
   angle_text = @typing.text_of(:angle) else return true
   length = read_number(length_text) else return false
@@ -581,8 +583,8 @@ spec fn Entry.is_read_as(self, typed: Constraint) -> Bool {
       @typed_count() == 2 and @typed_number(:length) is not none and @typing.text_of(:angle) is none
     :fixed(..) => @typed_count() == 2
       and typed.only_point() is some(point)
-      and @is_exactly_as_typed(point)
-      and @is_exactly_at_offsets(point)
+      and @is_fixed_by_length_and_angle(point)
+      and @is_fixed_by_x_and_y(point)
   }
 }
 
@@ -628,19 +630,19 @@ fn Entry.constraint(self) -> Constraint fails Problem {
   claim if succeeds { @is_read_as(result) }
   claim if succeeds {
     every point: Point {
-      if result.can_give(point) { @has_typed_length(point) }
+      if result.can_give(point) { @meets_typed_length(point) }
     }
   }
 
   claim if succeeds {
     every point: Point {
-      if result.can_give(point) { @has_typed_angle(point) }
+      if result.can_give(point) { @meets_typed_angle(point) }
     }
   }
 
   claim if succeeds {
     every point: Point {
-      if result.can_give(point) { @has_typed_offsets(point) }
+      if result.can_give(point) { @meets_typed_offsets(point) }
     }
   }
 
