@@ -1,11 +1,14 @@
 // Combines the pointer, hovered references and typed lengths, angles or offsets into the next exact
 // point of a technical drawing.
+//
+// This file has the public types and calls, with their claims. entry/proposing.stet makes a
+// proposal, and the other parts define the terms that the claims use.
 
 pub module
 
-import ./core/choice {
-  Choice, Surroundings, choose, clues_for, has_no_crossing, is_best_clue, is_nearer,
-}
+part entry/proposing, entry/state_terms, entry/typed_terms, entry/clue_terms
+
+import ./core/choice { Choice, Surroundings, choose, clues_for, has_no_crossing, is_best_clue }
 import ./core/constraint { Base, Constraint, read_constraint }
 import ./core/construction { construction_lines }
 import ./core/curves
@@ -270,6 +273,7 @@ pub fn Entry.type_keys(edit self, keys: Str) {
   for key in keys.trim_chars(line_ends).chars { @press(key) }
 }
 
+// Returns what would be placed now, and what to show for it.
 pub fn Entry.propose(self) -> Proposal {
   // Typed values outrank everything else, or else are reported.
   claim if result.outcome is :point(point) { point.is_finite() }
@@ -373,298 +377,6 @@ pub fn Entry.place(edit self) -> Point fails Problem {
     }
     :problem(problem) => fail problem
   }
-}
-
-// Nothing is left of the last point's entry, and the next is measured from `start`.
-spec fn Entry.is_fresh_from(self, start: Point?) -> Bool {
-  identical(@start, start)
-    and @pinned_base is none
-    and @chosen_base is none
-    and @typing.length.is_empty()
-    and @typing.angle.is_empty()
-    and @typing.x.is_empty()
-    and @typing.y.is_empty()
-    and @typing.focus is :length
-    and not @typing.is_selected
-    and @has_no_references()
-}
-
-// None is adopted, and none will be while the pointer rests.
-spec fn Entry.has_no_references(self) -> Bool {
-  @references.adopted.is_empty() and @references.due() is none
-}
-
-// Each reference, and the point that may become one, is an endpoint or a center of the drawing.
-spec fn Entry.refers_to_drawing(self) -> Bool {
-  (every key in @references.adopted { @scene.drawing.has_key_point(key) })
-    and if @references.stay is some(stay) { @scene.drawing.has_key_point(stay.over) } else { true }
-}
-
-// The nearest endpoint or center within reach is at this place.
-spec fn Entry.is_over(self, place: Point) -> Bool {
-  @scene.key_point_under(@pointer) is some(key) and place.is_at(key.at, @scene.tolerance)
-}
-
-spec fn Entry.is_pinned_while_typing(self) -> Bool {
-  (@typing.is_begun or @typing.is_blank())
-    and identical(@pinned_base, if @typing.is_begun { @base() } else { none })
-}
-
-// If a length is typed, the point is that far from the base, to within the precision.
-spec fn Entry.meets_typed_length(self, point: Point) -> Bool {
-  text = @typing.text_of(:length) else return true
-  length = read_number(text) else return false
-  base = @base() else return false
-  if length == 0.0 {
-    return identical(point, base) and @typing.text_of(:angle) is none
-  }
-
-  length > precision_at(base)
-    and (base.distance_to(point) - length).abs() <= max(precision_at(base), precision_at(point))
-}
-
-// If an angle is typed, the point is ahead of the base along it, and not off to either side.
-spec fn Entry.meets_typed_angle(self, point: Point) -> Bool {
-  text = @typing.text_of(:angle) else return true
-  degrees = read_number(text) else return false
-  base = @base() else return false
-  dot(direction_at(degrees), point - base) > precision_at(base)
-    and cross(direction_at(degrees), point - base).abs()
-      <= max(precision_at(base), precision_at(point))
-}
-
-// The point has each offset that's typed. Unlike the other values, an offset gets no allowance for
-// large coordinates.
-spec fn Entry.meets_typed_offsets(self, point: Point) -> Bool {
-  base = @base() else return @typing.is_blank()
-  @meets_offset_in(:x, point.x - base.x) and @meets_offset_in(:y, point.y - base.y)
-}
-
-spec fn Entry.meets_offset_in(self, field: FieldName, actual: F64) -> Bool {
-  text = @typing.text_of(field) else return true
-  read_number(text) is some(offset) and (actual - offset).abs() <= 1e-6
-}
-
-// If x and y are both typed, nothing else has any part in the point.
-spec fn Entry.is_fixed_by_x_and_y(self, point: Point) -> Bool {
-  x = @typed_number(:x) else return true
-  y = @typed_number(:y) else return true
-  @base() is some(base) and identical(point, base + Point { x, y })
-}
-
-// An angle is typed along one axis, with an offset of zero on the other.
-spec fn Entry.has_offset_along_angle(self) -> Bool {
-  degrees = @typed_number(:angle) else return false
-  (@typed_number(:x) == 0.0 and direction_at(degrees).x == 0.0)
-    or (@typed_number(:y) == 0.0 and direction_at(degrees).y == 0.0)
-}
-
-spec fn Entry.typed_count(self) -> Int {
-  @count_of(:length) + @count_of(:angle) + @count_of(:x) + @count_of(:y)
-}
-
-spec fn Entry.count_of(self, field: FieldName) -> Int {
-  if @typing.text_of(field) is none { 0 } else { 1 }
-}
-
-// If a length and an angle are both typed, nothing else has any part in the point.
-spec fn Entry.is_fixed_by_length_and_angle(self, point: Point) -> Bool {
-  length_text = @typing.text_of(:length) else return true
-  angle_text = @typing.text_of(:angle) else return true
-  length = read_number(length_text) else return false
-  degrees = read_number(angle_text) else return false
-  @base() is some(base) and identical(point, base + direction_at(degrees) * length)
-}
-
-spec fn Entry.has_only_angle(self) -> Bool {
-  @typed_count() == 1 and @typing.text_of(:angle) is not none
-}
-
-spec fn Entry.has_length_or_angle(self) -> Bool {
-  @typing.text_of(:length) is not none or @typing.text_of(:angle) is not none
-}
-
-spec fn Entry.is_visibly_off_base(self, point: Point) -> Bool {
-  @base() is some(base) and base.distance_to(point) > @scene.reach / 100.0
-}
-
-// This is the step that's set, and the point meets a multiple of it as it would a typed length.
-spec fn Entry.is_at_multiple_of(self, step: F64, point: Point) -> Bool {
-  base = @base() else return false
-  distance = base.distance_to(point)
-  @step is some(set)
-    and identical(set, step)
-    and (distance - (distance / step).round() * step).abs()
-      <= max(precision_at(base), precision_at(point))
-}
-
-// The last clue is no endpoint, center or crossing, and nothing that's typed sets the length.
-spec fn Entry.may_round(self, last: Clue) -> Bool {
-  if @typed_count() == 0 { return last is :pointer | :guide(_) }
-  last is :pointer
-    and @typing.text_of(:length) is none
-    and (@has_only_angle() or @has_offset_along_angle())
-}
-
-spec fn Entry.is_on_guide(self, guide: Guide, point: Point) -> Bool {
-  @base() is some(base) and @surroundings() is some(near) and is_on_guide(point, guide, base, near)
-}
-
-// The best clue is a single guide, and the point that it gave before rounding is on this guide too.
-spec fn Entry.shares_best_point(self, guide: Guide) -> Bool {
-  chosen = choose(@constraint(), @surroundings()) catch _ { return false }
-  chosen.source is some(:guide(best))
-    and @is_typed_or_best(:guide(best.guide))
-    and @is_on_guide(guide, chosen.point)
-}
-
-spec fn Entry.is_unrounded(self, point: Point) -> Bool {
-  chosen = choose(@constraint(), @surroundings()) catch _ { return false }
-  identical(point, chosen.point)
-}
-
-// The reason that's given for a refusal is so.
-spec fn Entry.has_problem(self, problem: Problem) -> Bool {
-  match problem {
-    :not_a_number(field) => @typing.text_of(field) is not none and @typed_number(field) is none
-    :negative_length => @typed_number(:length) is some(length) and length < 0.0
-    :zero_length_with_angle => @typed_number(:length) == 0.0 and @typed_number(:angle) is not none
-    :nothing_to_measure_from => not @typing.is_blank() and @base() is none
-    :no_pointer => @pointer is none and @may_need_pointer()
-    :too_many_values => @typed_count() >= 3
-    :angle_misses_offset => @typed_number(:angle) is some(degrees)
-      and not @has_offset_along_angle()
-      and (@is_not_ahead(:x, direction_at(degrees).x) or @is_not_ahead(:y, direction_at(degrees).y))
-    :offset_exceeds_length => @typed_number(:length) is some(length)
-      and (@typed_number(:x) else @typed_number(:y)) is some(offset)
-      and offset.abs() - length > 1e-6
-    // Whether the coordinates could have held the point is left to the tests.
-    :out_of_range => true
-  }
-}
-
-spec fn Entry.may_need_pointer(self) -> Bool {
-  @typed_count() <= 1
-    or @has_offset_along_angle()
-    or (@typed_number(:length) is not none and @typed_number(:angle) is none)
-}
-
-// This offset is typed, and going along the angle, which changes it at `rate`, doesn't lead to it.
-spec fn Entry.is_not_ahead(self, field: FieldName, rate: F64) -> Bool {
-  @typed_number(field) is some(offset)
-    and not (offset > 0.0 and rate > 0.0)
-    and not (offset < 0.0 and rate < 0.0)
-}
-
-spec fn Entry.typed_number(self, field: FieldName) -> F64? {
-  read_number(try @typing.text_of(field))
-}
-
-// The length, if it's above zero and is all that's typed, and the pointer is on the base.
-spec fn Entry.length_without_direction(self) -> F64? {
-  length = try @typed_number(:length)
-  is_on_base = (try @base()).is_at(try @pointer, @scene.tolerance)
-  if length > 0.0 and @typed_count() == 1 and is_on_base { length } else { none }
-}
-
-// The constraint is of the kind that the typed fields call for.
-spec fn Entry.is_read_as(self, typed: Constraint) -> Bool {
-  match typed {
-    :free => @typed_count() == 0
-    :length(base, length) => @typed_count() == 1
-      and identical(@typed_number(:length), some(length))
-      and length >= 0.0
-      and @has_margin(base)
-    :angle(base, ..) => @typing.text_of(:length) is none
-      and (@has_only_angle() or @has_offset_along_angle())
-      and @has_margin(base)
-    :offset(..) => @typed_count() == 1 and not @has_length_or_angle()
-    :length_and_offset(..) =>
-      @typed_count() == 2 and @typed_number(:length) is not none and @typing.text_of(:angle) is none
-    :fixed(..) => @typed_count() == 2
-      and typed.only_point() is some(point)
-      and @is_fixed_by_length_and_angle(point)
-      and @is_fixed_by_x_and_y(point)
-  }
-}
-
-spec fn Entry.has_margin(self, base: Base) -> Bool {
-  identical(@base(), some(base.at)) and not base.margin < @scene.reach / 100.0
-}
-
-spec fn Entry.is_typed_or_best(self, clue: Clue) -> Bool {
-  typed = @constraint() catch _ { return false }
-  if clue is :typed_length(_) | :typed_angle(_) | :typed_x(_) | :typed_y(_) {
-    return typed.only_point() is not none
-  }
-
-  @surroundings() is some(near) and is_best_clue(typed, near, clue)
-}
-
-spec fn Entry.has_no_crossing_in_reach(self) -> Bool {
-  typed = @constraint() catch _ { return false }
-  @surroundings() is some(near) and has_no_crossing(typed, near)
-}
-
-fn Entry.try_to_propose(self) -> Proposal fails Problem {
-  typed = @constraint()
-  near = @surroundings()
-  unrounded = choose(typed, near)
-  chosen = @rounded(typed, unrounded, near) else unrounded
-  Proposal {
-    outcome: :point(chosen.point),
-    clues: clues_for(typed, chosen),
-    construction_lines: construction_lines(typed, chosen, @scene.tolerance),
-    fields: measured_fields(@typing, @base(), chosen.point, @decimal_places, @scene.tolerance),
-    references: @references.adopted,
-    base: @base(),
-  }
-}
-
-fn Entry.rounded(self, typed: Constraint, choice: Choice, near: Surroundings?) -> Choice? {
-  round_to_step(typed, choice, try @base(), try @step, try near)
-}
-
-fn Entry.constraint(self) -> Constraint fails Problem {
-  claim if fails problem { @has_problem(problem) and not @typing.is_blank() }
-  claim if succeeds { @is_read_as(result) }
-  claim if succeeds {
-    every point: Point {
-      if result.can_give(point) { @meets_typed_length(point) }
-    }
-  }
-
-  claim if succeeds {
-    every point: Point {
-      if result.can_give(point) { @meets_typed_angle(point) }
-    }
-  }
-
-  claim if succeeds {
-    every point: Point {
-      if result.can_give(point) { @meets_typed_offsets(point) }
-    }
-  }
-
-  read_constraint(@typing, @base(), @scene.reach, @scene.tolerance)
-}
-
-fn Entry.surroundings(self) -> Surroundings? {
-  pointer = try @pointer
-  Surroundings {
-    pointer,
-    reach: @scene.reach,
-    tolerance: @scene.tolerance,
-    key_points: @scene.drawing.key_points_near(pointer, @scene.reach),
-    tracks: tracks_near(@scene.drawing, @origins(), pointer, @scene.reach, @scene.tolerance),
-  }
-}
-
-// Returns the points that guides extend from: the start, and then the references, newest first.
-fn Entry.origins(self) -> List<Point> {
-  var origins = @references.adopted.reversed().map(key => key.at)
-  if @start is some(start) { origins.insert(0, start) }
-  origins
 }
 
 fn Entry.base(self) -> Point? {
