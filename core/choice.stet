@@ -195,7 +195,7 @@ pub spec fn is_nearer(pointer: Point, one: Point, other: Point) -> Bool {
 fn infer(constraint: Constraint, near: Surroundings) -> Choice {
   claim if result.source is not some(:pointer) { constraint.allows(result.point) }
   claim result.source is some(source) and is_best_clue(constraint, near, source.clue())
-  claim has_guide_in_reach(result, near)
+  claim has_guide_in_reach(result, near) and result.rounded_to is none
 
   if constraint.can_snap(near.pointer, near.tolerance) {
     if nearest_key_point(constraint, near) is some(choice) { return choice }
@@ -209,6 +209,7 @@ fn infer(constraint: Constraint, near: Surroundings) -> Choice {
 fn nearest_key_point(constraint: Constraint, near: Surroundings) -> Choice? {
   claim match result {
     some(choice) => choice.source is some(:key_point(key))
+      and choice.rounded_to is none
       and is_nearest_key_point(constraint, near, key)
       and identical(constraint.aim_at(key.at), some(choice.point))
     none => has_no_key_point(constraint, near)
@@ -221,7 +222,9 @@ fn nearest_key_point(constraint: Constraint, near: Surroundings) -> Choice? {
 
 fn nearest_crossing(constraint: Constraint, near: Surroundings) -> Choice? {
   claim if result is some(choice) {
-    choice.source is some(:crossing(..)) and constraint.allows(choice.point)
+    choice.source is some(:crossing(..))
+      and choice.rounded_to is none
+      and constraint.allows(choice.point)
   } else {
     has_no_crossing(constraint, near)
   }
@@ -289,7 +292,9 @@ fn usable_crossing(
 
 fn nearest_guide(constraint: Constraint, near: Surroundings) -> Choice? {
   claim if result is some(choice) {
-    choice.source is some(:guide(_)) and constraint.allows(choice.point)
+    choice.source is some(:guide(_))
+      and choice.rounded_to is none
+      and constraint.allows(choice.point)
   } else {
     has_no_guide(constraint, near)
   }
