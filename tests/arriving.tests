@@ -2,12 +2,12 @@
 
 import pointentry { Entry, Point, Shape }
 import ../core/helpers { arc_around, at, line_from }
-import ./drafting { adopted, proposed, typed_on }
+import ./drafting { adopted, entry_on, proposed }
 
 fn wall() -> Shape { line_from(at(0, 0), at(40, 30)) }
 
 test "the end of a line that's just been drawn isn't adopted until the pointer has left it" {
-  var entry = typed_on([], at(0, 0), "")
+  var entry = entry_on([], reach: 2.0, start: at(0, 0))
   entry.set_step(10.0)
   entry.move_pointer(at(40, 30), 0s)
   _ = entry.place()
@@ -28,7 +28,7 @@ test "the end of a line that's just been drawn isn't adopted until the pointer h
 }
 
 test "a tremble doesn't begin a pause again after the drawing is replaced" {
-  var entry = typed_on([wall()], at(100, 0), "")
+  var entry = entry_on([wall()], reach: 2.0, start: at(100, 0))
   entry.move_pointer(at(40.2, 30.2), 0s)
   if each(true, false) {
     entry.type_keys("10")
@@ -42,7 +42,7 @@ test "a tremble doesn't begin a pause again after the drawing is replaced" {
 }
 
 test "a move onto a point begins a pause, even if the old drawing had one in the same place" {
-  var entry = Entry.new([wall()], 2.0)
+  var entry = entry_on([wall()], reach: 2.0)
   entry.move_pointer(at(41, 30), 0s)
   entry.set_shapes([wall(), line_from(at(41, 30), at(90, 30))])
   entry.move_pointer(at(40, 30), 0s)
@@ -51,7 +51,7 @@ test "a move onto a point begins a pause, even if the old drawing had one in the
 }
 
 test "a point that a zoom brings within reach isn't adopted by a tremble" {
-  var entry = Entry.new([wall()], 2.0)
+  var entry = entry_on([wall()], reach: 2.0)
   entry.move_pointer(at(43, 30), 0s)
   entry.set_reach(5.0)
   if each(true, false) { entry.forget_references() }
@@ -61,7 +61,7 @@ test "a point that a zoom brings within reach isn't adopted by a tremble" {
 }
 
 test "a pause goes on through a new shape and a zoom that leave its point under the pointer" {
-  var entry = Entry.new([wall()], 2.0)
+  var entry = entry_on([wall()], reach: 2.0)
   entry.move_pointer(at(40.2, 30.2), 0s)
   _ = entry.add_shape(line_from(at(40, 30), at(90, 30)))
   entry.set_reach(3.0)

@@ -8,7 +8,7 @@ fn shapes() -> List<Shape> { [line_from(at(0, 0), at(10, 0)), arc_around(at(30, 
 
 // There's no start, so the typed values are pinned to the reference at (10, 0).
 fn half_entered() -> Entry {
-  var entry = entry_on(shapes())
+  var entry = entry_on(shapes(), reach: 1.0)
   pause_over(edit entry, [at(10, 0)])
   entry.type_keys("5<90")
   entry

@@ -1,8 +1,8 @@
 // The edges of the reach and of the tolerance, and very large and very small numbers.
 
-import pointentry { Entry, Point, Settings, Shape, Step }
+import pointentry { Entry, Point, Shape, Step }
 import ../core/helpers { Spot, arc_around, at, line_from }
-import ./drafting { adopted, entry_on, pause_over, proposed }
+import ./drafting { adopted, entry_on, pause_afresh_over, pointer_grid, proposed }
 import ./geometry { Drawn, Twelfths, size, unit }
 
 test "what's just at the reach is snapped to, and what's just beyond it isn't" {
@@ -15,13 +15,12 @@ test "what's just at the reach is snapped to, and what's just beyond it isn't" {
     (at(40, 0), at(1, 0)),    // A crossing.
   )
 
-  var entry = entry_on([
+  shapes = [
     line_from(at(0, 0), at(60, 0)),
     line_from(at(40, -9), at(40, 9)),
     arc_around(at(100, 50), 20),
-  ])
-
-  entry.set_reach(2.0)
+  ]
+  var entry = entry_on(shapes, reach: 2.0)
   entry.move_pointer(target + away * 2.0, 0s)
   expect proposed(entry) == target
   entry.move_pointer(target + away * 2.001, 0s)
@@ -29,7 +28,7 @@ test "what's just at the reach is snapped to, and what's just beyond it isn't" {
 }
 
 test "a pause only adopts what's within reach" {
-  var entry = entry_on([arc_around(at(0, 0), 9)])
+  var entry = entry_on([arc_around(at(0, 0), 9)], reach: 1.0)
   (pointer, count) = each((at(1, 0), 1), (at(1.001, 0), 0), (at(0.71, 0.71), 0))
   entry.move_pointer(pointer, 0s)
   entry.tick(1s)
@@ -52,8 +51,7 @@ test "values that the coordinates can hold give a point that has them, at any sc
   twelfths: Twelfths?,
 ) {
   start = base.0.point() * ten_to(base.1)
-  var entry = Entry.new(drawn.map(item => item.shape()), ten_to(reach))
-  entry.start_from(start)
+  var entry = entry_on(drawn.map(item => item.shape()), reach: ten_to(reach), start)
   entry.move_pointer(pointer.0.point() * ten_to(pointer.1), 0s)
   distance = length.map(power => max(ten_to(power), 2.0 * tolerance_at(start)).round_to(9))
   degrees = twelfths.map(n => F64(n * 31))
@@ -83,9 +81,9 @@ test "an offset is met to a millionth at any scale and tolerance, or else is too
     "<{if step.x == 0.0 { 90 } else if step.x > 0.0 { -35 } else { 125 }}x{x}",
   )
 
-  settings = Settings { tolerance: each(1e-6, 0.1) }
-  var entry = Entry.new(drawn.map(item => item.shape()), ten_to(reach), settings)
-  entry.start_from(start)
+  tolerance = each(1e-6, 0.1)
+  var entry =
+    entry_on(drawn.map(item => item.shape()), reach: ten_to(reach), start, tolerance: tolerance)
   entry.move_pointer(pointer.0.point() * ten_to(pointer.1), 0s)
   entry.type_keys(keys)
   point = entry.place() catch problem {
@@ -109,7 +107,7 @@ test "a pointed length goes to the nearest multiple that the coordinates can hol
   twelfths: Twelfths?,
 ) {
   (start, step) = (base.0.point() * ten_to(base.1), 11.0 * ten_to(power))
-  var entry = entry_on([], start)
+  var entry = entry_on([], reach: 1.0, start)
   entry.move_pointer(pointer.0.point() * ten_to(pointer.1) + start * each(0.0, 1.0), 0s)
   if twelfths is some(n) { entry.type_keys("<{n * 31}") }
   before = entry.propose()
@@ -129,7 +127,7 @@ test "a pointed length goes to the nearest multiple that the coordinates can hol
 }
 
 test "a point isn't rounded to a multiple that would overflow" {
-  var entry = entry_on([], each(at(0, 0), at(-1e308, 0)))
+  var entry = entry_on([], reach: 1.0, start: each(at(0, 0), at(-1e308, 0)))
   entry.set_step(1e308)
   entry.move_pointer(at(1.7e308, 5), 0s)
   expect proposed(entry) == at(1.7e308, 5) and entry.propose().clues == [:pointer]
@@ -138,7 +136,7 @@ test "a point isn't rounded to a multiple that would overflow" {
 test "a long way out from the origin, or back to it, is within the far end's tolerance" {
   for degrees in 1..90 {
     far = unit(F64(degrees)) * 1e13
-    var entry = entry_on([], at(0, 0))
+    var entry = entry_on([], reach: 1.0, start: at(0, 0))
     entry.type_keys("10000000000000<{degrees}")
     expect size(entry.place() - far) <= 0.1
     entry.type_keys("10000000000000<{degrees + 180}")
@@ -155,7 +153,8 @@ fn moved(shape: Shape, shift: Point) -> Shape {
 
 // Starts from one place, and pauses over a point of each of the first three shapes.
 fn session(drawn: [Drawn], start: Spot, shift: Point) -> Entry {
-  var entry = entry_on(drawn.map(item => moved(item.shape(), shift)), start.point() + shift)
+  shapes = drawn.map(item => moved(item.shape(), shift))
+  var entry = entry_on(shapes, reach: 1.0, start: start.point() + shift)
   for item in drawn[..3] {
     point = match item {
       :line(from, _) => from.point()
@@ -163,8 +162,7 @@ fn session(drawn: [Drawn], start: Spot, shift: Point) -> Entry {
       :arc(center, radius, from, _) => center.point() + unit(F64(from * 30)) * F64(radius)
     }
 
-    entry.move_pointer(at(99, 99) + shift, 0s)
-    pause_over(edit entry, [point + shift])
+    pause_afresh_over(edit entry, [point + shift])
   }
 
   entry
@@ -173,8 +171,7 @@ fn session(drawn: [Drawn], start: Spot, shift: Point) -> Entry {
 test "a drawing snaps the same at a surveyor's coordinates" (drawn: [Drawn; 4], start: Spot) {
   shift = at(524_287.3, 4_194_303.7)
   var home = session(drawn, start, at(0, 0)), away = session(drawn, start, shift)
-  for cell in 0..144 {
-    pointer = at((F64(cell % 12) - 5.5) * 2.63.sqrt(), (F64(cell / 12) - 5.4) * 2.51.sqrt())
+  for pointer in pointer_grid() {
     home.move_pointer(pointer, 0s)
     away.move_pointer(pointer + shift, 0s)
     expect proposed(home) is some(point)

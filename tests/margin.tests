@@ -2,15 +2,15 @@
 
 import pointentry { Entry }
 import ../core/helpers { at, line_from }
-import ./drafting { pause_over, proposed, proposes }
+import ./drafting { entry_on, pause_over, pointer_spiral, proposed, proposes }
 import ./geometry { Degrees, size, unit }
 
 // Two pieces of a wall at 60 degrees, saved with six decimals. The extension of the first misses
 // the start, on the second, by a little more than the tolerance.
 fn on_rounded_wall() -> Entry {
   (end, start) = (at(15, 25.980762), at(60, 103.923048))
-  var entry = Entry.new([line_from(at(0, 0), end), line_from(start, at(75, 129.903811))], 2.0)
-  entry.start_from(start)
+  shapes = [line_from(at(0, 0), end), line_from(start, at(75, 129.903811))]
+  var entry = entry_on(shapes, reach: 2.0, start)
   pause_over(edit entry, [end])
   entry
 }
@@ -32,8 +32,7 @@ test "a guide that just misses the base doesn't turn a typed length off the wall
 }
 
 test "an endpoint that's nearly square to a typed angle is passed over" {
-  var entry = Entry.new([line_from(at(0, 0), at(-0.749, 1.299))], 2.0)
-  entry.start_from(at(0, 0))
+  var entry = entry_on([line_from(at(0, 0), at(-0.749, 1.299))], reach: 2.0, start: at(0, 0))
   entry.move_pointer(at(0.4, 1.2), 0s)
   entry.type_keys("<30")
   expect proposes(entry, 1.732, 1)
@@ -41,8 +40,7 @@ test "an endpoint that's nearly square to a typed angle is passed over" {
 }
 
 test "a crossing beside the base counts with nothing typed, or after zooming in" {
-  var entry = Entry.new([line_from(at(0.01, -50), at(0.01, 50))], 2.0)
-  entry.start_from(at(0, 0))
+  var entry = entry_on([line_from(at(0.01, -50), at(0.01, 50))], reach: 2.0, start: at(0, 0))
   entry.move_pointer(at(0.1, 0.05), 0s)
   expect proposed(entry) == at(0.01, 0) and entry.propose().clues is [:crossing(..)]
   entry.type_keys("<0")
@@ -53,16 +51,14 @@ test "a crossing beside the base counts with nothing typed, or after zooming in"
 
 test "what's just at the margin is passed over, and what's just beyond it isn't" {
   (x, counts) = each((1.0, false), (1.001, true))
-  var entry = Entry.new([line_from(at(x, 0), at(x, 0))], 100.0)
-  entry.start_from(at(0, 0))
+  var entry = entry_on([line_from(at(x, 0), at(x, 0))], reach: 100.0, start: at(0, 0))
   entry.move_pointer(at(50, 0), 0s)
   entry.type_keys(each("20", "<0"))
   expect (entry.propose().clues is [_, :key_point(_)]) == counts
 }
 
 test "the margin doesn't limit a typed length, or put the pointer on the base" {
-  var entry = Entry.new([], 2.0)
-  entry.start_from(at(0, 0))
+  var entry = entry_on([], reach: 2.0, start: at(0, 0))
   entry.move_pointer(at(0, 0.001), 0s)
   (keys, point) = each(("0.01", at(0, 0.01)), ("0.01<180", at(-0.01, 0)), ("50", at(0, 50)))
   entry.type_keys(keys)
@@ -87,13 +83,9 @@ test "no lines within the margin of the base take a typed value away from the po
     line_from(if line.ends_there { place } else { place - half }, place + half)
   })
 
-  var entry = Entry.new(shapes, reach)
-  entry.start_from(at(0, 0))
+  var entry = entry_on(shapes, reach, start: at(0, 0))
   entry.type_keys(if angle is some(n) { "<{n}.25" } else { "{reach * 25.0}" })
-
-  // These spiral out from within reach of the base.
-  for i in 0..100 {
-    pointer = unit(F64(i + 1) * 1409.0.sqrt()) * (0.3 * reach * 1.05.powi(i))
+  for pointer in pointer_spiral(reach) {
     entry.move_pointer(pointer, 0s)
     point = proposed(entry) else panic("these values can be satisfied")
     if angle is none {

@@ -2,13 +2,7 @@
 
 import pointentry { Entry, NoReference, Point, Settings }
 import ../core/helpers { Spot, at, line_from }
-import ./drafting { adopted, corners, pause_over, proposed, proposes, texts, walls }
-
-fn in_room(start: Point? = at(1500, 0), settings: Settings = Settings {}) -> Entry {
-  var entry = Entry.new(walls(), 60.0, settings)
-  entry.start_from(start)
-  entry
-}
+import ./drafting { adopted, corners, entry_on, pause_over, proposed, proposes, texts, walls }
 
 fn measure_from(edit entry: Entry, corner: Point) {
   pause_over(edit entry, [corner])
@@ -16,7 +10,7 @@ fn measure_from(edit entry: Entry, corner: Point) {
 }
 
 test "with no reference, the call says so and changes nothing" {
-  var entry = in_room()
+  var entry = entry_on(walls(), reach: 60.0, start: at(1500, 0))
   entry.type_keys(each("", "5<0"))
   before = entry.propose()
   expect entry.measure_from_reference() fails NoReference {}
@@ -25,7 +19,7 @@ test "with no reference, the call says so and changes nothing" {
 }
 
 test "a chosen reference stays the base through Backspace and other pauses, until Escape" {
-  var entry = in_room()
+  var entry = entry_on(walls(), reach: 60.0, start: at(1500, 0))
   measure_from(edit entry, at(6000, 4000))
   entry.move_pointer(at(5150, 4010), 1s)
   entry.type_keys("900")
@@ -40,7 +34,7 @@ test "a chosen reference stays the base through Backspace and other pauses, unti
 }
 
 test "what's typed is kept, and is measured from the reference that's newest at each call" {
-  var entry = in_room()
+  var entry = entry_on(walls(), reach: 60.0, start: at(1500, 0))
   entry.type_keys("x-450y-300")
   expect proposed(entry) == at(1050, -300)
   pause_over(edit entry, [at(6000, 4000)])
@@ -58,7 +52,8 @@ test "what's typed is kept, and is measured from the reference that's newest at 
 }
 
 test "a chosen base outlasts its reference and its drawing, but not starting afresh" {
-  var entry = in_room(each<Point?>(at(1500, 0), none), Settings { max_references: 1 })
+  var entry = Entry.new(walls(), 60.0, Settings { max_references: 1 })
+  entry.start_from(each<Point?>(at(1500, 0), none))
   measure_from(edit entry, at(6000, 4000))
   pause_over(edit entry, [at(0, 0)])
   expect adopted(entry) == [at(0, 0)] and entry.propose().base == at(6000, 4000)
@@ -72,7 +67,7 @@ test "a chosen base outlasts its reference and its drawing, but not starting afr
 }
 
 test "with no start, the call moves a pinned base, and Escape leaves the newest reference" {
-  var entry = in_room(none)
+  var entry = entry_on(walls(), reach: 60.0)
   pause_over(edit entry, [at(0, 0)])
   entry.type_keys("x5y5")
   measure_from(edit entry, at(6000, 0))
@@ -83,7 +78,7 @@ test "with no start, the call moves a pinned base, and Escape leaves the newest 
 }
 
 test "the margin and an angle's least length go by the chosen base, and not the start" {
-  var entry = in_room(at(0, 0))
+  var entry = entry_on(walls(), reach: 60.0, start: at(0, 0))
   measure_from(edit entry, at(6000, 4000))
   entry.type_keys("<45")
   entry.move_pointer(at(6005, 4001), 1s)
@@ -94,7 +89,7 @@ test "the margin and an angle's least length go by the chosen base, and not the 
 }
 
 test "the start keeps its guides, and the typed line is drawn from the chosen base" {
-  var entry = in_room()
+  var entry = entry_on(walls(), reach: 60.0, start: at(1500, 0))
   measure_from(edit entry, at(6000, 4000))
   entry.type_keys("y-900")
   entry.move_pointer(at(1520, 2000), 1s)
@@ -120,7 +115,8 @@ test "once a reference is chosen, only choosing again moves the base" (
   start: Spot?,
   steps: List<Step>,
 ) {
-  var entry = in_room(start.map(spot => spot.point()), Settings { max_references: 2 })
+  var entry = Entry.new(walls(), 60.0, Settings { max_references: 2 })
+  entry.start_from(start.map(spot => spot.point()))
   var base = corners[2]
   measure_from(edit entry, base)
   for step in steps {

@@ -1,9 +1,9 @@
 // Compares the package with a plain version, which tries every pair of guides in a drawing of
 // lines.
 
-import pointentry { Entry, Point }
+import pointentry { Point }
 import ../core/helpers { Spot, at, is_close, line_from }
-import ./drafting { pause_over }
+import ./drafting { entry_on, pause_afresh_over }
 
 // No whole-number drawing puts anything at just this distance from a pointer.
 const reach = 0.7123456
@@ -70,14 +70,13 @@ test "the point is the plain version's, all over the drawing" (
   start: Spot,
   hovered: [Bool; 3],
 ) {
-  var entry = Entry.new(drawn.map(((from, to)) => line_from(from.point(), to.point())), reach)
+  shapes = drawn.map(((from, to)) => line_from(from.point(), to.point()))
+  var entry = entry_on(shapes, reach, start: start.point())
   var origins: List<Spot> = [start]
-  entry.start_from(start.point())
   for i, is_hovered in hovered {
     if not is_hovered { continue }
     origins.push(drawn[i].0)
-    entry.move_pointer(at(99, 99), 0s)
-    pause_over(edit entry, [drawn[i].0.point()])
+    pause_afresh_over(edit entry, [drawn[i].0.point()])
   }
 
   all = rulers(drawn, origins)

@@ -1,23 +1,20 @@
 // An offset and another value, which don't snap.
 
-import pointentry { Clue, Entry, FieldName, Outcome, Point, Problem, Settings }
+import pointentry { Clue, FieldName, Outcome, Point, Problem }
 import ../core/helpers { Coordinate, Spot, at, line_from }
-import ./drafting { proposed, proposes, texts, typed_on }
+import ./drafting { at_fault, entry_on, proposed, proposes, texts }
 import ./geometry { Drawn, Radius, Twelfths, along, size, unit }
 
-fn at_fault(entry: Entry) -> List<FieldName> {
-  entry.propose().fields.filter(field => field.is_at_fault).map(field => field.name)
-}
-
 test "x and y fix the point, in whichever order they're typed" {
-  var entry = typed_on([], at(10, 20), each("x30y-12 1/2", "y-12.5x30", "X30\t-12.5"))
+  keys = each("x30y-12 1/2", "y-12.5x30", "X30\t-12.5")
+  var entry = entry_on([], reach: 2.0, start: at(10, 20), keys)
   if each(true, false) { entry.move_pointer(at(0, 0), 0s) }
   expect entry.propose().clues == [:typed_x(30), :typed_y(-12.5)]
   expect entry.place() == at(40, 7.5)
 }
 
 test "the length and angle measure typed offsets, and an offset can be typed over" {
-  var entry = typed_on([], at(10, 20), "x30y-12 1/2")
+  var entry = entry_on([], reach: 2.0, start: at(10, 20), keys: "x30y-12 1/2")
   entry.move_pointer(at(0, 0), 0s)
   expect texts(entry) == ["32.50", "337.38", "30", "-12 1/2"]
   entry.type_keys("x")
@@ -27,13 +24,14 @@ test "the length and angle measure typed offsets, and an offset can be typed ove
 }
 
 test "two zeros give the base" {
-  var entry = typed_on([], at(10, 20), each("x0y0", "x-0y0/1"))
+  var entry = entry_on([], reach: 2.0, start: at(10, 20), keys: each("x0y0", "x-0y0/1"))
   entry.move_pointer(at(0, 0), 0s)
   expect entry.place() == at(10, 20)
 }
 
 test "x and y don't snap to an endpoint beside them" {
-  var entry = typed_on([line_from(at(30.5, 40), at(90, 90))], at(0, 0), "x30y40")
+  shapes = [line_from(at(30.5, 40), at(90, 90))]
+  var entry = entry_on(shapes, reach: 2.0, start: at(0, 0), keys: "x30y40")
   entry.move_pointer(at(30.5, 40), 0s)
   expect entry.place() == at(30, 40)
 }
@@ -45,7 +43,7 @@ test "an angle and an offset give the point along the angle that has the offset"
     ("<-90y-7", 0, -7, [:typed_angle(-90), :typed_y(-7)]),
   )
 
-  var entry = typed_on([], at(0, 0), keys)
+  var entry = entry_on([], reach: 2.0, start: at(0, 0), keys)
   expect proposes(entry, x, y) and entry.propose().clues == clues
   _ = entry.add_shape(line_from(at(x + 1.0, y), at(0, 0)))
   entry.move_pointer(at(x + 1.0, y), 0s)
@@ -54,18 +52,18 @@ test "an angle and an offset give the point along the angle that has the offset"
 
 test "an offset that an angle doesn't reach ahead of the base is reported" {
   keys = each("<30x-10", "<30x0", "<90x10", "<270x-10", "<90.001x0", "<90x0.0000001", "<180x1")
-  var entry = typed_on([], at(0, 0), keys)
+  var entry = entry_on([], reach: 2.0, start: at(0, 0), keys)
   expect entry.place() fails :angle_misses_offset
   expect at_fault(entry) == [:angle, :x]
 }
 
 test "an angle and an offset that meet within a millionth of the base are reported" {
-  var entry = typed_on([], at(0, 0), "<30y0.0000001")
+  var entry = entry_on([], reach: 2.0, start: at(0, 0), keys: "<30y0.0000001")
   expect entry.place() fails :out_of_range
 }
 
 test "an offset that the whole ray has leaves the point to the pointer" {
-  var entry = typed_on([], at(0, 0), "<90x0")
+  var entry = entry_on([], reach: 2.0, start: at(0, 0), keys: "<90x0")
   expect entry.place() fails :no_pointer
   entry.move_pointer(at(3, 40), 0s)
   expect proposed(entry) == at(0, 40)
@@ -80,8 +78,8 @@ test "an offset that the whole ray has snaps as the angle alone does" (
 ) {
   (angle, offset) = each(("<90", "x0"), ("<-90", "x-0"), ("<360", "y0"), ("<180", "y0"))
   shapes = drawn.map(item => item.shape())
-  var alone = typed_on(shapes, start.point(), angle)
-  var paired = typed_on(shapes, start.point(), angle + offset)
+  var alone = entry_on(shapes, reach: 2.0, start: start.point(), keys: angle)
+  var paired = entry_on(shapes, reach: 2.0, start: start.point(), keys: angle + offset)
   for cell in 0..49 {
     pointer = at(F64(cell % 7) - 3.1, F64(cell / 7) - 2.9) * 2.3
     alone.move_pointer(pointer, 0s)
@@ -92,7 +90,7 @@ test "an offset that the whole ray has snaps as the angle alone does" (
 }
 
 test "a length and an offset give the point on the pointer's side" {
-  var entry = typed_on([], at(0, 0), "50\ty30")
+  var entry = entry_on([], reach: 2.0, start: at(0, 0), keys: "50\ty30")
   expect entry.place() fails :no_pointer
   (pointer, x) = each((at(-5, -70), -40.0), (at(5, -70), 40.0), (at(0, -70), 40.0))
   entry.move_pointer(pointer, 0s)
@@ -101,8 +99,7 @@ test "a length and an offset give the point on the pointer's side" {
 }
 
 test "a pointer within the tolerance of the mirroring axis gives the positive side" {
-  var entry = Entry.new([], 2.0, Settings { tolerance: 0.01 })
-  entry.start_from(at(100, 200))
+  var entry = entry_on([], reach: 2.0, start: at(100, 200), tolerance: 0.01)
   entry.type_keys("50\tx-30")
   (y, expected) = each((199.991, 240.0), (199.989, 160.0))
   entry.move_pointer(at(700, y), 0s)
@@ -110,7 +107,8 @@ test "a pointer within the tolerance of the mirroring axis gives the positive si
 }
 
 test "a length and an offset don't snap, even to an endpoint on the other side" {
-  var entry = typed_on([line_from(at(30, -0.5), at(30, -90))], at(0, 0), "50\tx30")
+  shapes = [line_from(at(30, -0.5), at(30, -90))]
+  var entry = entry_on(shapes, reach: 2.0, start: at(0, 0), keys: "50\tx30")
   entry.move_pointer(at(30, 0.5), 0s)
   expect entry.propose().clues.last() == :pointer
   expect entry.place() == at(30, 40)
@@ -125,21 +123,20 @@ test "an offset as large as the length leaves one point, and needs no pointer" {
     ("0\ty0.0000005", at(0, 0)),
   )
 
-  var entry = typed_on([], at(0, 0), keys)
+  var entry = entry_on([], reach: 2.0, start: at(0, 0), keys)
   if each(true, false) { entry.move_pointer(at(-9, -9), 0s) }
   expect entry.propose().clues is [:typed_length(_), :typed_x(_) | :typed_y(_)]
   expect entry.place() == point
 }
 
 test "an offset that's just smaller than the length still leaves two points" {
-  var entry = typed_on([], at(0, 0), "50\tx49.9999995")
+  var entry = entry_on([], reach: 2.0, start: at(0, 0), keys: "50\tx49.9999995")
   entry.move_pointer(at(-9, -9), 0s)
   expect proposes(entry, 50, -0.007)
 }
 
 test "an offset that's larger than the length is reported, whatever the tolerance" {
-  var entry = Entry.new([], 2.0, Settings { tolerance: each(1e-6, 0.01) })
-  entry.start_from(at(0, 0))
+  var entry = entry_on([], reach: 2.0, start: at(0, 0), tolerance: each(1e-6, 0.01))
   entry.type_keys(each("50\ty50.001", "50\ty-50.0000011", "0\ty1"))
   expect entry.place() fails :offset_exceeds_length
   expect at_fault(entry) == [:length, :y]
@@ -154,7 +151,7 @@ test "three or four values are reported, even if they agree" {
     ("5<0x5y0", [:length, :angle, :x, :y]),
   )
 
-  var entry = typed_on([], at(0, 0), keys)
+  var entry = entry_on([], reach: 2.0, start: at(0, 0), keys)
   entry.move_pointer(at(5, 5), 0s)
   expect entry.place() fails :too_many_values
   expect at_fault(entry) == fields
@@ -168,7 +165,7 @@ test "a fault in the values themselves, or having no base, is reported before th
     ("5<0x5", :nothing_to_measure_from, [:length, :angle, :x]),
   )
 
-  entry = typed_on([], none, keys)
+  entry = entry_on([], reach: 2.0, keys: keys)
   expect entry.propose().outcome == :problem(problem)
   expect at_fault(entry) == fields
 }
@@ -208,7 +205,8 @@ test "a length or an angle with an offset gives the plain version's answer, what
     ("<{degrees}", plain_with_angle(F64(degrees), axis, F64(offset)))
   }
 
-  var entry = typed_on(drawn.map(item => item.shape()), start.point(), "{keys}{key}{offset}")
+  shapes = drawn.map(item => item.shape())
+  var entry = entry_on(shapes, reach: 2.0, start: start.point(), keys: "{keys}{key}{offset}")
   entry.move_pointer(pointer.point(), 0s)
   match expected {
     :point(step) => expect size(entry.place() - start.point() - step) < 1e-9

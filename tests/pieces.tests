@@ -1,17 +1,8 @@
 // The step along a wall that's drawn in pieces.
 
-import pointentry { Entry, Guide, Point, Settings, Shape, Step }
+import pointentry { Clue, Guide, Shape, Step }
 import ../core/helpers { at, line_from }
-import ./drafting { proposes }
-
-// An entry with a reach of 60, which starts from the origin.
-fn pointing(shapes: [Shape], step: F64, pointer: Point, settings: Settings = Settings {}) -> Entry {
-  var entry = Entry.new(shapes, 60.0, settings)
-  entry.set_step(Step.of(step))
-  entry.start_from(at(0, 0))
-  entry.move_pointer(pointer, 0s)
-  entry
-}
+import ./drafting { entry_on, proposes }
 
 fn piece(from: F64, to: F64) -> Shape { line_from(at(from, 0), at(to, 0)) }
 
@@ -28,7 +19,8 @@ test "the nearest multiple is taken if any guide along the wall has it, and the 
     ([piece(900, 4000)], 5000.0, 1000.0, 0.0, :horizontal(at(0, 0))),
   )
 
-  entry = pointing(shapes, step, at(pointed, 10))
+  var entry = entry_on(shapes, reach: 60.0, start: at(0, 0), step: Step.of(step))
+  entry.move_pointer(at(pointed, 10), 0s)
   expect proposes(entry, x, 0) and entry.propose().clues == [:step(step), :guide(guide)]
   expect entry.propose().construction_lines.map(line => (line.role, line.to))
     == if guide is :on_shape(_) or x == 0.0 { [] } else { [(:guide(guide), at(x, 0))] }
@@ -41,7 +33,8 @@ test "otherwise it's the nearest multiple on the drawn line, other than the base
     (line_from(at(-300, -400), at(570, 760)), 500.0, at(528, 704), at(300, 400)),
   )
 
-  entry = pointing([line], step, pointer)
+  var entry = entry_on([line], reach: 60.0, start: at(0, 0), step: Step.of(step))
+  entry.move_pointer(pointer, 0s)
   expect proposes(entry, point.x, point.y)
   expect entry.propose().clues == [:step(step), :guide(:on_shape(0))]
 }
@@ -53,12 +46,15 @@ test "if there's no such multiple, the point isn't rounded" {
     (line_from(at(-900, -1200), at(570, 760)), 1000.0, at(528, 704)),
   )
 
-  entry = pointing([line], step, pointer)
+  var entry = entry_on([line], reach: 60.0, start: at(0, 0), step: Step.of(step))
+  entry.move_pointer(pointer, 0s)
   expect proposes(entry, pointer.x, pointer.y) and entry.propose().clues == [:guide(:on_shape(0))]
 }
 
 test "a guide that only runs near the wall doesn't carry the point past its end" {
-  entry = pointing([line_from(at(-2380, -20), at(2380, 20))], 500.0, at(2300, 25))
+  shapes = [line_from(at(-2380, -20), at(2380, 20))]
+  var entry = entry_on(shapes, reach: 60.0, start: at(0, 0), step: 500.0)
+  entry.move_pointer(at(2300, 25), 0s)
   expect proposes(entry, 1999.929, 16.806)
   expect entry.propose().clues == [:step(500.0), :guide(:on_shape(0))]
 }
@@ -66,16 +62,20 @@ test "a guide that only runs near the wall doesn't carry the point past its end"
 test "a point that's rounded a long way stays on a line that only just passes the base" {
   (ahead, aside) = (at(0.6, 0.8), at(-0.8, 0.6) * 0.009)
   line = line_from(ahead * 100.0 + aside, ahead * 6000.0 + aside)
-  entry = pointing([line], 5000.0, ahead * 200.0, Settings { tolerance: 0.01 })
+  var entry = entry_on([line], reach: 60.0, start: at(0, 0), step: 5000.0, tolerance: 0.01)
+  entry.move_pointer(ahead * 200.0, 0s)
   expect proposes(entry, 3000.0 + aside.x, 4000.0 + aside.y)
   expect entry.propose().clues == [:step(5000.0), :guide(:on_shape(0))]
 }
 
 test "a short, far piece isn't rounded along if it misses the base when it's carried on" {
-  (from, pointer, settings) = (at(3000, 0.001), at(3233, 10), Settings { tolerance: 0.002 })
-  tilted = pointing([line_from(from, at(3400, -0.001))], 100.0, pointer, settings)
-  expect proposes(tilted, 3233, 0) and tilted.propose().clues == [:guide(:on_shape(0))]
-  level = pointing([line_from(from, at(3400, 0.001))], 100.0, pointer, settings)
-  expect proposes(level, 3200, 0.001)
-  expect level.propose().clues == [:step(100.0), :guide(:on_shape(0))]
+  (end_y, x, y, clues) = each<(F64, F64, F64, List<Clue>)>(
+    (-0.001, 3233, 0, [:guide(:on_shape(0))]),
+    (0.001, 3200, 0.001, [:step(100.0), :guide(:on_shape(0))]),
+  )
+
+  line = line_from(at(3000, 0.001), at(3400, end_y))
+  var entry = entry_on([line], reach: 60.0, start: at(0, 0), step: 100.0, tolerance: 0.002)
+  entry.move_pointer(at(3233, 10), 0s)
+  expect proposes(entry, x, y) and entry.propose().clues == clues
 }

@@ -1,9 +1,9 @@
-import pointentry { Entry, FieldName, KeyPoint, NotFinite, Problem }
+import pointentry { FieldName, KeyPoint, NotFinite, Problem }
 import ../core/helpers { arc_around, at, line_from }
-import ./drafting { entry_on, proposed, texts, typed_on }
+import ./drafting { entry_on, proposed, texts }
 
 test "with nothing near, the point is the pointer's" {
-  var entry = entry_on([line_from(at(0, 0), at(10, 0))])
+  var entry = entry_on([line_from(at(0, 0), at(10, 0))], reach: 1.0)
   expect entry.place() fails :no_pointer
   entry.move_pointer(at(33.3, 44.4), 0s)
   expect entry.propose().clues == [:pointer]
@@ -11,7 +11,7 @@ test "with nothing near, the point is the pointer's" {
 }
 
 test "the nearest endpoint or center within reach is snapped to" {
-  var entry = entry_on([line_from(at(0, 0), at(10, 0))])
+  var entry = entry_on([line_from(at(0, 0), at(10, 0))], reach: 1.0)
   expect entry.add_shape(arc_around(at(10, 1), 5)) == 1
   entry.move_pointer(at(10.2, 0.4), 0s)
   expect proposed(entry) == at(10, 0)
@@ -22,7 +22,7 @@ test "the nearest endpoint or center within reach is snapped to" {
 }
 
 test "a length and an angle need no pointer, and each point starts the next" {
-  var entry = entry_on([], at(1, 2))
+  var entry = entry_on([], reach: 1.0, start: at(1, 2))
   entry.type_keys("10<90")
   expect entry.propose().clues == [:typed_length(10), :typed_angle(90)]
   expect entry.place() == at(1, 12)
@@ -31,7 +31,7 @@ test "a length and an angle need no pointer, and each point starts the next" {
 }
 
 test "a typed value outranks an endpoint under the pointer, which only supplies the rest" {
-  var entry = entry_on([line_from(at(30, 40), at(90, 90))], at(0, 0))
+  var entry = entry_on([line_from(at(30, 40), at(90, 90))], reach: 1.0, start: at(0, 0))
   entry.move_pointer(at(30.3, 39.8), 0s)
   (keys, point) = each(("5", at(3, 4)), ("<90", at(0, 40)), ("5<180", at(-5, 0)), ("0", at(0, 0)))
   entry.type_keys(keys)
@@ -39,7 +39,7 @@ test "a typed value outranks an endpoint under the pointer, which only supplies 
 }
 
 test "a typed angle holds when the pointer is on the other side" {
-  var entry = entry_on([line_from(at(30, -40), at(90, -90))], at(0, 0))
+  var entry = entry_on([line_from(at(30, -40), at(90, -90))], reach: 1.0, start: at(0, 0))
   entry.move_pointer(at(30, -40), 0s)
   entry.type_keys("<90")
   expect entry.propose().clues == [:typed_angle(90), :pointer]
@@ -47,7 +47,7 @@ test "a typed angle holds when the pointer is on the other side" {
 }
 
 test "values that no point can satisfy are reported, and place nothing" {
-  var entry = entry_on([], at(0, 0))
+  var entry = entry_on([], reach: 1.0, start: at(0, 0))
   entry.move_pointer(at(7, 5), 0s)
   (keys, problem) = each(
     ("-5", Problem.negative_length),
@@ -67,20 +67,20 @@ test "values that no point can satisfy are reported, and place nothing" {
 
 test "a length that's lost in the coordinates, or overflows them, is reported" {
   (x, length) = each((1e20, "5"), (1.7e308, "9".repeat(308)))
-  var entry = entry_on([], at(x, 0))
+  var entry = entry_on([], reach: 1.0, start: at(x, 0))
   entry.type_keys("{length}<0")
   expect entry.place() fails :out_of_range
 }
 
 test "a point that isn't finite is refused" {
-  var entry = entry_on([], at(1, 2))
+  var entry = entry_on([], reach: 1.0, start: at(1, 2))
   expect entry.move_pointer(at(F64.nan(), 0), 0s) fails NotFinite {}
   expect entry.start_from(at(0, F64.infinity())) fails NotFinite {}
   expect entry.start == at(1, 2)
 }
 
 test "a typed length with the pointer on the base goes along the x axis, and not along a guide" {
-  var entry = Entry.new([line_from(at(0, 0), at(80, 60))], 2.0)
+  var entry = entry_on([line_from(at(0, 0), at(80, 60))], reach: 2.0)
   entry.move_pointer(at(80, 60), 0s)
   _ = entry.place()
   entry.type_keys("50")
@@ -89,7 +89,7 @@ test "a typed length with the pointer on the base goes along the x axis, and not
 }
 
 test "rounding never turns that length to the left" {
-  var entry = entry_on([])
+  var entry = entry_on([], reach: 1.0)
   for step in 0..1000 {
     base = at(100.3, 30.2) + at(0.7, -1.3) * F64(step)
     entry.start_from(base)
@@ -105,7 +105,7 @@ test "an endpoint, a center or a crossing beside the base only turns it once the
     arc_around(at(0, 0.5), 9),
     line_from(at(-9, 0.5), at(9, 0.5)),
   )
-  var entry = entry_on([neighbor], at(0, 0))
+  var entry = entry_on([neighbor], reach: 1.0, start: at(0, 0))
   entry.type_keys("50")
   entry.move_pointer(at(0, each(0.0, 1e-7)), 0s)
   expect proposed(entry) == at(50, 0)
@@ -114,14 +114,14 @@ test "an endpoint, a center or a crossing beside the base only turns it once the
 }
 
 test "a length within the tolerance is reported, even if a guide passes just beyond that" {
-  var entry = entry_on([line_from(at(-5, 1.5e-6), at(5, 1.5e-6))], at(0, 0))
+  var entry = entry_on([line_from(at(-5, 1.5e-6), at(5, 1.5e-6))], reach: 1.0, start: at(0, 0))
   entry.move_pointer(at(0, 1.5e-6), 0s)
   entry.type_keys("0.0000009")
   expect entry.place() fails :out_of_range
 }
 
 test "a length that's too small for a float is reported, and isn't taken for zero" {
-  var entry = entry_on([], at(0, 0))
+  var entry = entry_on([], reach: 1.0, start: at(0, 0))
   entry.move_pointer(at(10, 10), 0s)
   entry.type_keys("0." + "0".repeat(400) + "1")
   expect entry.place() fails :out_of_range
@@ -136,7 +136,7 @@ test "a tiny length is reported for the same reason, however many zeros it has" 
   )
 
   for zeros in 6..500 {
-    var entry = entry_on([], at(0, 0))
+    var entry = entry_on([], reach: 1.0, start: at(0, 0))
     entry.move_pointer(at(10, 10), 0s)
     entry.type_keys(before + "0".repeat(zeros) + after)
     expect entry.propose().outcome == :problem(problem)
@@ -144,7 +144,7 @@ test "a tiny length is reported for the same reason, however many zeros it has" 
 }
 
 test "a length just above the tolerance gives a point" {
-  var entry = entry_on([], at(0, 0))
+  var entry = entry_on([], reach: 1.0, start: at(0, 0))
   entry.type_keys("0.0000011<90")
   expect entry.place() == at(0, 1.1e-6)
 }
@@ -170,7 +170,7 @@ test "each problem says what's wrong" {
 }
 
 test "two pasted lines, or two angles, aren't run together into one number" {
-  var entry = entry_on([], at(0, 0))
+  var entry = entry_on([], reach: 1.0, start: at(0, 0))
   (keys, field) = each(
     ("12\n5<0", FieldName.length),
     ("10<45\r\n20<90", FieldName.angle),
@@ -182,7 +182,7 @@ test "two pasted lines, or two angles, aren't run together into one number" {
 }
 
 test "a pasted line that ends in a space isn't added to a fraction on the next" {
-  var entry = entry_on([], at(0, 0))
+  var entry = entry_on([], reach: 1.0, start: at(0, 0))
   entry.move_pointer(at(50, 0), 0s)
   (keys, field) = each(
     ("12 \n3/8", FieldName.length),
@@ -198,14 +198,14 @@ test "a pasted line that ends in a space isn't added to a fraction on the next" 
 }
 
 test "Enter, or a line's end around what's pasted, leaves nothing in the field" {
-  var entry = entry_on([], at(0, 0))
+  var entry = entry_on([], reach: 1.0, start: at(0, 0))
   for keys in ["\r", "\n25<", "90\r\n", "\n"] { entry.type_keys(keys) }
   expect texts(entry) == ["25", "90", "0.00", "25.00"]
   expect entry.place() == at(0, 25)
 }
 
 test "a number that's split across calls at a line's end is joined, but not within one call" {
-  var entry = typed_on([], at(0, 0), "12\n")
+  var entry = entry_on([], reach: 2.0, start: at(0, 0), keys: "12\n")
   entry.move_pointer(at(50, 0), 0s)
   entry.type_keys("5")
   expect proposed(entry) == at(125, 0)
@@ -217,7 +217,7 @@ test "a number that's split across calls at a line's end is joined, but not with
 test "no character between two digits is passed over" (drawn: Char) {
   key = each(drawn, Char(u8(each(0..128))))
   (before, joined) = each(("", "15"), ("<", "<15"))
-  var entry = entry_on([], at(0, 0))
+  var entry = entry_on([], reach: 1.0, start: at(0, 0))
   entry.move_pointer(at(30, 40), 0s)
   var without = copy entry
   entry.type_keys("{before}1{key}5")

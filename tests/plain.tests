@@ -2,9 +2,9 @@
 // or without a typed value or a step. The plain version tries every key point, pair of guides and
 // guide.
 
-import pointentry { Arc, Clue, Entry, Guide, KeyPoint, Point, Shape, Step }
+import pointentry { Arc, Clue, Guide, KeyPoint, Point, Shape, Step }
 import ../core/helpers { Coordinate, Spot, arc_around, at, line_from }
-import ./drafting { pause_over }
+import ./drafting { entry_on, pause_afresh_over, pointer_grid }
 import ./geometry {
   Course, Drawn, Radius, Twelfths, along, ends_of, heading, meetings, size, tolerance, unit,
 }
@@ -266,12 +266,8 @@ fn precedence(guide: Guide, start: Point?) -> (Int, Bool) {
 }
 
 fn compare(shapes: [Shape], start: Point?, hovered: [Point], typed: Typed) {
-  var entry = Entry.new(shapes, reach)
-  entry.start_from(start)
-  for point in hovered {
-    entry.move_pointer(at(99, 99), 0s)
-    pause_over(edit entry, [point])
-  }
+  var entry = entry_on(shapes, reach, start)
+  pause_afresh_over(edit entry, hovered)
 
   // A clue names its origin exactly, and an arc's end may be a rounding away from the one here.
   var origins = entry.propose().references.map(key => key.at)
@@ -299,10 +295,7 @@ fn compare(shapes: [Shape], start: Point?, hovered: [Point], typed: Typed) {
   }
 
   targets = [keys, crossings]
-  for cell in 0..144 {
-    // These are irrational, so the pointer is never exactly on a boundary, where either answer
-    // would do.
-    pointer = at((F64(cell % 12) - 5.5) * 2.63.sqrt(), (F64(cell / 12) - 5.4) * 2.51.sqrt())
+  for cell, pointer in pointer_grid() {
     entry.move_pointer(pointer, 0s)
     proposal = entry.propose()
     :point(point) = proposal.outcome else panic("this value can be satisfied")

@@ -5,7 +5,7 @@ import ../core/helpers { at, line_from }
 import ./drafting { entry_on, pause_over, proposes, texts }
 
 test "a number that's typed on returning to a field replaces the old one" {
-  var entry = entry_on([], at(0, 0))
+  var entry = entry_on([], reach: 1.0, start: at(0, 0))
   entry.move_pointer(at(10, 10), 0s)
   (keys, x, y) = each(
     ("10\t45\t20", 14.142, 14.142),
@@ -19,7 +19,7 @@ test "a number that's typed on returning to a field replaces the old one" {
 }
 
 test "replacing text doesn't move a pinned base, even if it begins with a space" {
-  var entry = entry_on([line_from(at(0, 0), at(100, 0))])
+  var entry = entry_on([line_from(at(0, 0), at(100, 0))], reach: 1.0)
   pause_over(edit entry, [at(0, 0)])
   entry.type_keys("10")
   pause_over(edit entry, [at(100, 0)])
@@ -32,7 +32,7 @@ test "replacing text doesn't move a pinned base, even if it begins with a space"
 }
 
 test "a field says when its text is selected" {
-  var entry = entry_on([], at(0, 0))
+  var entry = entry_on([], reach: 1.0, start: at(0, 0))
   entry.move_pointer(at(10, 10), 0s)
   (keys, length, angle, selected) = each(
     ("10\t", "10", "45.00", [false, false]),
@@ -53,7 +53,7 @@ test "a field says when its text is selected" {
 }
 
 test "deleting the space that replaced a number lets go of the base" {
-  var entry = entry_on([line_from(at(0, 0), at(100, 0))])
+  var entry = entry_on([line_from(at(0, 0), at(100, 0))], reach: 1.0)
   pause_over(edit entry, [at(0, 0)])
   entry.type_keys("10\t\t ")
   pause_over(edit entry, [at(100, 0)])
@@ -84,7 +84,7 @@ test "whatever was typed before, a field that's just been entered holds only the
   before: List<Key>,
   number: u16,
 ) {
-  var entry = entry_on([], at(0, 0))
+  var entry = entry_on([], reach: 1.0, start: at(0, 0))
   for key in before { entry.type_keys(text_of(key)) }
   entry.type_keys(match focused(entry).name {
     :length => each("\t", "<", "<<", "\tx", "\t\ty")

@@ -2,13 +2,13 @@
 
 import pointentry { Entry, Guide, Point, Shape }
 import ../core/helpers { arc_around, at, is_close, line_from }
-import ./drafting { entry_on, pause_over, proposed }
+import ./drafting { entry_on, pause_over, pointer_spiral, proposed }
 import ./geometry { Degrees, Radius, along, size, tolerance, unit }
 
 test "a typed angle leaves a wall that the base is on, and doesn't end at the base" {
   // The wall is at 30 degrees, and the base is on it, as nearly as six decimals can say.
   base = at(32.042940, 18.5)
-  var entry = entry_on([line_from(at(0, 0), at(86.602540, 50))], base)
+  var entry = entry_on([line_from(at(0, 0), at(86.602540, 50))], reach: 1.0, start: base)
   pointer = base + unit(32.0) * 20.0
   entry.move_pointer(pointer, 0s)
   entry.type_keys("<32")
@@ -19,7 +19,7 @@ test "a typed angle leaves a wall that the base is on, and doesn't end at the ba
 test "a typed length goes the way that the pointer does, from a base that's on a wall" {
   // This wall is at 5 degrees.
   base = at(36.859204, 3.224762)
-  var entry = entry_on([line_from(at(0, 0), at(99.619470, 8.715574))], base)
+  var entry = entry_on([line_from(at(0, 0), at(99.619470, 8.715574))], reach: 1.0, start: base)
   entry.move_pointer(base + at(0.5, 0), 0s)
   entry.type_keys("50")
   expect is_close(entry.place(), base + at(50, 0))
@@ -56,21 +56,19 @@ test "a base within the tolerance of some shapes snaps as one that's exactly on 
   angle: Degrees?,
 ) {
   shapes = passing.map(item => item.shape())
-  var exact = entry_on(shapes, at(0, 0))
-  var rounded = entry_on(shapes, unit(F64(nudge)) * (0.9 * tolerance))
+  var exact = entry_on(shapes, reach: 1.0, start: at(0, 0))
+  var rounded = entry_on(shapes, reach: 1.0, start: unit(F64(nudge)) * (0.9 * tolerance))
   keys = if angle is some(n) { "<{n}.5" } else { "25" }
   exact.type_keys(keys)
   rounded.type_keys(keys)
-
-  // These spiral out from within reach of the base.
-  pointers = List.filled_by(100, i => unit(F64(i + 1) * 1409.0.sqrt()) * (0.3 * 1.05.powi(i)))
-  expect_alike(edit exact, edit rounded, pointers)
+  expect_alike(edit exact, edit rounded, pointer_spiral(reach: 1.0))
 }
 
 test "two pieces of one wall don't cross in the gap between them, or hide a real crossing there" {
   // The wall is at 35 degrees.
   (left, right) = (at(16.383041, 11.471529), at(57.340643, 40.150351))
-  var entry = entry_on([line_from(at(0, 0), left), line_from(right, at(81.915204, 57.357644))])
+  shapes = [line_from(at(0, 0), left), line_from(right, at(81.915204, 57.357644))]
+  var entry = entry_on(shapes, reach: 1.0)
   pause_over(edit entry, [left, right])
   entry.move_pointer(unit(35.0) * 40.1, 1s)
   expect entry.propose().clues is [:guide(:extension(..))]
@@ -114,7 +112,7 @@ test "guides along one line don't cross, though their shapes are rounded within 
     keys.push(key)
   }
 
-  var entry = entry_on(shapes)
+  var entry = entry_on(shapes, reach: 1.0)
   pause_over(edit entry, keys)
   for step in -20..80 {
     entry.move_pointer(unit(axis) * F64(step), 0s)

@@ -2,7 +2,7 @@
 
 import pointentry { Clue, Guide, Point, Shape, Step }
 import ../core/helpers { Spot, arc_around, at, is_close }
-import ./drafting { entry_on, pause_over }
+import ./drafting { entry_on, pause_afresh_over }
 import ./geometry { Drawn, Radius, Twelfths, size, unit }
 
 fn normal(step: Point) -> Point { at(-step.y, step.x) }
@@ -70,11 +70,10 @@ test "typed values hold and clues are true, wherever the pointer is" (
   twelfths: Twelfths?,
 ) {
   shapes = drawn.map(item => item.shape())
-  var entry = entry_on(shapes, start.point())
+  var entry = entry_on(shapes, reach: 1.0, start: start.point())
   for hovered in drawn[..3] {
     (:line(spot, _) | :arc(spot, ..)) = hovered
-    entry.move_pointer(at(99, 99), 0s)
-    pause_over(edit entry, [spot.point()])
+    pause_afresh_over(edit entry, [spot.point()])
   }
 
   var typed = List<Clue>()
@@ -112,7 +111,7 @@ test "the references are the last four points that were paused over" (
   moves: List<(Place, Tenths)>,
 ) {
   // There's a center at every place but 0.
-  var entry = entry_on(List.filled_by(6, i => arc_around(at(F64(i + 1) * 10.0, 0), 3)))
+  var entry = entry_on(List.filled_by(6, i => arc_around(at(F64(i + 1) * 10.0, 0), 3)), reach: 1.0)
   var expected = List<Point>(), now = 0s, last = 0, rested = 0
   for (place, tenths) in moves {
     point = at(F64(place) * 10.0, 0)
@@ -136,7 +135,7 @@ test "no finite numbers or keys cause a panic, or a point that isn't finite" (
   keys: Text,
   step: Step,
 ) {
-  var entry = entry_on([])
+  var entry = entry_on([], reach: 1.0)
   entry.set_step(each<Step?>(none, step))
   for shape in shapes {
     _ = entry.add_shape(shape) catch _ { continue }

@@ -1,15 +1,15 @@
-import pointentry { Clue, ConstructionLine, Entry, Field, KeyPoint, Point, Settings }
+import pointentry { Clue, ConstructionLine, Entry, Field, FieldName, KeyPoint, Point, Settings }
 import ../core/helpers { arc_around, at, line_from }
-import ./drafting { entry_on, pause_over, texts }
+import ./drafting { at_fault, entry_on, pause_over, texts }
 
 test "the fields measure the proposed point, and not the pointer" {
-  var entry = entry_on([], at(1, 1))
+  var entry = entry_on([], reach: 1.0, start: at(1, 1))
   entry.move_pointer(at(1.5, -9), 0s)
   expect texts(entry) == ["10.00", "270.00", "0.00", "-10.00"]
 }
 
 test "a typed field shows what was typed, and the others go on measuring" {
-  var entry = entry_on([], at(0, 0))
+  var entry = entry_on([], reach: 1.0, start: at(0, 0))
   entry.move_pointer(at(30, 40), 0s)
   entry.type_keys("1 1/3\t")
   expect entry.propose().fields == [
@@ -21,7 +21,7 @@ test "a typed field shows what was typed, and the others go on measuring" {
 }
 
 test "a field is empty when there's nothing to measure" {
-  var entry = entry_on([])
+  var entry = entry_on([], reach: 1.0)
   entry.move_pointer(at(3, 4), 0s)
   expect texts(entry) == ["", "", "", ""]
   _ = entry.place()
@@ -36,7 +36,7 @@ test "an angle just short of a whole turn is shown as zero" {
 }
 
 test "an offset that rounds to zero is shown without a sign" {
-  var entry = entry_on([], at(10, 20))
+  var entry = entry_on([], reach: 1.0, start: at(10, 20))
   entry.type_keys("100<90.001")
   expect texts(entry) == ["100", "90.001", "0.00", "100.00"]
 }
@@ -58,21 +58,21 @@ test "an offset keeps its sign once it shows a digit, at any number of decimals"
 }
 
 test "the field that's at fault is marked" {
-  var entry = entry_on([], at(0, 0))
-  (keys, marks) = each(
-    ("-5<30", [true, false]),
-    ("0.0000001<30", [true, false]),
-    ("5<3o", [false, true]),
-    ("0<30", [true, true]),
-    ("5", [false, false]),
+  var entry = entry_on([], reach: 1.0, start: at(0, 0))
+  (keys, fields) = each<(Str, List<FieldName>)>(
+    ("-5<30", [:length]),
+    ("0.0000001<30", [:length]),
+    ("5<3o", [:angle]),
+    ("0<30", [:length, :angle]),
+    ("5", []),
   )
 
   entry.type_keys(keys)
-  expect entry.propose().fields.map(field => field.is_at_fault) == marks[..] + [false, false]
+  expect at_fault(entry) == fields
 }
 
 test "each guide that decided the point is drawn from its origin, and so is a typed value" {
-  var entry = entry_on([arc_around(at(30, 40), 2)], at(0, 0))
+  var entry = entry_on([arc_around(at(30, 40), 2)], reach: 1.0, start: at(0, 0))
   pause_over(edit entry, [at(30, 40)])
   entry.move_pointer(at(0.5, 40.5), 1s)
   guides = [
@@ -91,7 +91,7 @@ test "each guide that decided the point is drawn from its origin, and so is a ty
 }
 
 test "an endpoint, a shape, the bare pointer and a problem have no construction lines" {
-  var entry = entry_on([line_from(at(10, 20), at(30, 20))], at(0, 0))
+  var entry = entry_on([line_from(at(10, 20), at(30, 20))], reach: 1.0, start: at(0, 0))
   (pointer, keys) =
     each((at(10, 20.5), ""), (at(20, 20.5), ""), (at(70, 20), ""), (at(70, 0), "-1"))
   entry.move_pointer(pointer, 0s)
@@ -101,7 +101,8 @@ test "an endpoint, a shape, the bare pointer and a problem have no construction 
 
 test "the base and the references are returned beside a point, and beside a problem" {
   (start, base) = each<(Point?, Point)>((at(1, 2), at(1, 2)), (none, at(30, 40)))
-  var entry = entry_on([line_from(at(10, 20), at(50, 20)), arc_around(at(30, 40), 2)], start)
+  shapes = [line_from(at(10, 20), at(50, 20)), arc_around(at(30, 40), 2)]
+  var entry = entry_on(shapes, reach: 1.0, start)
   pause_over(edit entry, [at(50, 20), at(30, 40)])
   entry.type_keys(each("", "5", "<30", "5<30", "-5", "5<x"))
   expect entry.propose().base == base
@@ -112,7 +113,7 @@ test "the base and the references are returned beside a point, and beside a prob
 }
 
 test "a refused field keeps its text, and nothing is measured" {
-  var entry = entry_on([], each<Point?>(at(0, 0), none))
+  var entry = entry_on([], reach: 1.0, start: each<Point?>(at(0, 0), none))
   entry.move_pointer(at(3, 4), 0s)
   entry.type_keys("1,5\t")
   expect entry.propose().fields == [
@@ -124,10 +125,11 @@ test "a refused field keeps its text, and nothing is measured" {
 }
 
 test "every typed field is at fault when there's nothing to measure from" {
-  var entry = entry_on([])
-  (keys, marks) = each(("5", [true, false]), ("<30", [false, true]), ("5<30", [true, true]))
+  var entry = entry_on([], reach: 1.0)
+  (keys, fields) =
+    each<(Str, List<FieldName>)>(("5", [:length]), ("<30", [:angle]), ("5<30", [:length, :angle]))
   entry.type_keys(keys)
-  expect entry.propose().fields.map(field => field.is_at_fault) == marks[..] + [false, false]
+  expect at_fault(entry) == fields
 }
 
 test "each clue has a label" {

@@ -1,16 +1,8 @@
 // Rounding a pointed length to a step.
 
-import pointentry { Clue, Entry, Point, Settings, Shape, Step }
+import pointentry { Clue, Entry, Shape, Step }
 import ../core/helpers { arc_around, at, line_from }
-import ./drafting { adopted, pause_over, proposed, proposes, texts, walls }
-
-// An entry with a reach of 60 and a step of 100.
-fn stepping(shapes: [Shape], start: Point? = at(0, 0), settings: Settings = Settings {}) -> Entry {
-  var entry = Entry.new(shapes, 60.0, settings)
-  entry.set_step(100.0)
-  entry.start_from(start)
-  entry
-}
+import ./drafting { adopted, entry_on, pause_over, proposed, proposes, texts, walls }
 
 fn post() -> Shape { line_from(at(1234, -500), at(1234, 777)) }
 
@@ -22,7 +14,7 @@ test "a step is finite and at least a thousandth" {
 }
 
 test "the pointer's distance is rounded, and the step is named even if it was a multiple" {
-  var entry = stepping([], at(15, 25))
+  var entry = entry_on([], reach: 60.0, start: at(15, 25), step: 100.0)
   entry.set_reach(each(60.0, 0.01, 500.0))
   entry.move_pointer(each(at(633, 849), at(615, 825)), 0s)
   expect proposes(entry, 615, 825)
@@ -33,7 +25,7 @@ test "the pointer's distance is rounded, and the step is named even if it was a 
 }
 
 test "a distance within a millionth of halfway goes to the longer multiple" {
-  var entry = stepping([], at(15, 25))
+  var entry = entry_on([], reach: 60.0, start: at(15, 25), step: 100.0)
   entry.move_pointer(at(645, 865) - at(0.6, 0.8) * each(0.0, 0.99e-6), 0s)
   expect proposes(entry, 675, 905)
   entry.move_pointer(at(645, 865) - at(0.6, 0.8) * 1.01e-6, 0s)
@@ -41,7 +33,7 @@ test "a distance within a millionth of halfway goes to the longer multiple" {
 }
 
 test "zero is a multiple, even with the pointer on a base that has no guides" {
-  var entry = stepping([post()])
+  var entry = entry_on([post()], reach: 60.0, start: at(0, 0), step: 100.0)
   pause_over(edit entry, [at(1234, 777)])
   entry.measure_from_reference()
   entry.set_shapes([])
@@ -68,7 +60,7 @@ test "the step is off at first, and outlasts every call but its own" {
 }
 
 test "an endpoint, a crossing and a line that misses the base aren't rounded" {
-  var entry = stepping([post()])
+  var entry = entry_on([post()], reach: 60.0, start: at(0, 0), step: 100.0)
   entry.move_pointer(at(1240, 770), 0s)
   expect proposed(entry) == at(1234, 777) and entry.propose().clues is [:key_point(_)]
   entry.move_pointer(at(1240, 10), 0s)
@@ -78,7 +70,7 @@ test "an endpoint, a crossing and a line that misses the base aren't rounded" {
 }
 
 test "a center isn't rounded, and nor is a point on an arc through the base" {
-  var entry = stepping([arc_around(at(333, 444), 555)])
+  var entry = entry_on([arc_around(at(333, 444), 555)], reach: 60.0, start: at(0, 0), step: 100.0)
   entry.move_pointer(at(340, 440), 0s)
   expect proposed(entry) == at(333, 444) and entry.propose().clues is [:key_point(_)]
   entry.move_pointer(at(900, 444), 0s)
@@ -86,7 +78,7 @@ test "a center isn't rounded, and nor is a point on an arc through the base" {
 }
 
 test "a point with a typed length or offset isn't rounded" {
-  var entry = stepping([])
+  var entry = entry_on([], reach: 60.0, start: at(0, 0), step: 100.0)
   entry.move_pointer(at(618, 824), 0s)
   (keys, point) = each(
     ("1234", at(740.4, 987.2)),
@@ -104,7 +96,7 @@ test "a point with a typed length or offset isn't rounded" {
 }
 
 test "with no start, nothing is rounded until there's a reference" {
-  var entry = stepping([post()], none)
+  var entry = entry_on([post()], reach: 60.0, step: 100.0)
   entry.move_pointer(at(618, 824), 0s)
   expect proposed(entry) == at(618, 824) and not names_step(entry)
   pause_over(edit entry, [at(1234, 777)])
@@ -113,8 +105,8 @@ test "with no start, nothing is rounded until there's a reference" {
 }
 
 test "an endpoint that only the rounded point is near isn't snapped to or adopted" {
-  var entry = stepping([line_from(at(601, 800), at(900, 0))])
-  entry.set_reach(5.0)
+  shapes = [line_from(at(601, 800), at(900, 0))]
+  var entry = entry_on(shapes, reach: 5.0, start: at(0, 0), step: 100.0)
   entry.move_pointer(at(618, 824), 0s)
   entry.tick(1s)
   expect proposes(entry, 600, 800) and entry.propose().clues == [:step(100.0), :pointer]
@@ -122,7 +114,7 @@ test "an endpoint that only the rounded point is near isn't snapped to or adopte
 }
 
 test "a point on a guide through the base is rounded, and its construction line follows" {
-  var entry = stepping(walls(), at(1500, 0))
+  var entry = entry_on(walls(), reach: 60.0, start: at(1500, 0), step: 100.0)
   entry.move_pointer(at(1512, 2403.7), 0s)
   expect entry.propose().clues == [:step(100.0), :guide(:vertical(at(1500, 0)))]
   expect entry.propose().construction_lines is [line]
@@ -141,7 +133,7 @@ test "a point on a guide through the base is rounded, and its construction line 
 }
 
 test "only a guide through the chosen base is rounded along, and not the start's" {
-  var entry = stepping(walls(), at(1550, 0))
+  var entry = entry_on(walls(), reach: 60.0, start: at(1550, 0), step: 100.0)
   pause_over(edit entry, [at(6000, 4000)])
   entry.measure_from_reference()
   entry.move_pointer(at(5130, 4010), 1s)
@@ -152,7 +144,7 @@ test "only a guide through the chosen base is rounded along, and not the start's
 }
 
 test "a step can be a fraction" {
-  var entry = stepping([])
+  var entry = entry_on([], reach: 60.0, start: at(0, 0), step: 100.0)
   (step, x) = each((0.125, -3.375), (0.001, -3.4))
   entry.set_reach(0.5)
   entry.set_step(Step.of(step))
@@ -162,14 +154,16 @@ test "a step can be a fraction" {
 
 test "a guide has to pass within the tolerance of the base, which doesn't move halfway" {
   (y, x) = each((0.0099, 1000.0), (0.0101, 1049.999))
-  var entry = stepping([line_from(at(-9, y), at(5000, y))], settings: Settings { tolerance: 0.01 })
+  shapes = [line_from(at(-9, y), at(5000, y))]
+  var entry = entry_on(shapes, reach: 60.0, start: at(0, 0), step: 100.0, tolerance: 0.01)
   entry.move_pointer(at(1049.999, 20), 0s)
   expect proposes(entry, x, y) and entry.propose().clues.last() == :guide(:on_shape(0))
 }
 
 test "a drawn line that stops short of the base counts if it would pass it" {
   (y, x) = each((0.0, 2000.0), (0.99e-6, 2000.0), (1.01e-6, 2030.0))
-  var entry = stepping([line_from(at(900, y), at(5000, y))])
+  shapes = [line_from(at(900, y), at(5000, y))]
+  var entry = entry_on(shapes, reach: 60.0, start: at(0, 0), step: 100.0)
   entry.move_pointer(at(2030, 10), 0s)
   expect proposes(entry, x, 0) and names_step(entry) == (x == 2000.0)
   expect entry.propose().clues.last() == :guide(:on_shape(0))
@@ -178,7 +172,8 @@ test "a drawn line that stops short of the base counts if it would pass it" {
 test "of two tangents from one point, only the one through the base is rounded along" {
   side = each(1.0, -1.0)
   base = at(-400, -300.0 * side)
-  var entry = stepping([arc_around(at(5000, 0), 3000), line_from(base, base)])
+  shapes = [arc_around(at(5000, 0), 3000), line_from(base, base)]
+  var entry = entry_on(shapes, reach: 60.0, start: at(0, 0), step: 100.0)
   pause_over(edit entry, [base])
   entry.measure_from_reference()
   pause_over(edit entry, [at(5000, 0)])
@@ -192,15 +187,15 @@ test "of two tangents from one point, only the one through the base is rounded a
 test "a point is rounded as far as the end of its drawn line, but never past it" {
   (end, length) = each((1500.0, 1500.0), (1499.99, 1000.0), (1400.0, 1000.0))
   way = at(0.6, 0.8) * each(1.0, -1.0)
-  var entry = stepping([line_from(at(0.6, 0.8) * -end, at(0.6, 0.8) * end)])
-  entry.set_step(500.0)
+  shapes = [line_from(at(0.6, 0.8) * -end, at(0.6, 0.8) * end)]
+  var entry = entry_on(shapes, reach: 60.0, start: at(0, 0), step: 500.0)
   entry.move_pointer(way * 1300.0, 0s)
   expect proposes(entry, way.x * length, way.y * length)
   expect entry.propose().clues == [:step(500.0), :guide(:on_shape(0))]
 }
 
 test "the length that the pointer gives a typed angle is rounded" {
-  var entry = stepping([])
+  var entry = entry_on([], reach: 60.0, start: at(0, 0), step: 100.0)
   entry.move_pointer(at(900, 500), 0s)
   entry.type_keys("<30")
   expect proposes(entry, 866.025, 500)
@@ -210,7 +205,7 @@ test "the length that the pointer gives a typed angle is rounded" {
 }
 
 test "so is that of an angle whose whole ray has the typed offset" {
-  var entry = stepping([])
+  var entry = entry_on([], reach: 60.0, start: at(0, 0), step: 100.0)
   entry.move_pointer(at(200, 470), 0s)
   entry.type_keys("<90x0")
   expect proposed(entry) == at(0, 500)
@@ -218,7 +213,7 @@ test "so is that of an angle whose whole ray has the typed offset" {
 }
 
 test "the length that a guide, an endpoint or a crossing gives a typed angle isn't rounded" {
-  var entry = stepping([post()])
+  var entry = entry_on([post()], reach: 60.0, start: at(0, 0), step: 100.0)
   entry.type_keys("<30")
   entry.move_pointer(at(1240, 600), 0s)
   expect proposes(entry, 1234, 712.450)
@@ -230,7 +225,7 @@ test "the length that a guide, an endpoint or a crossing gives a typed angle isn
 }
 
 test "a typed angle's least length is rounded too, but never to zero" {
-  var entry = stepping([])
+  var entry = entry_on([], reach: 60.0, start: at(0, 0), step: 100.0)
   (step, length) = each((50.0, 50.0), (25.0, 50.0), (100.0, 100.0), (121.0, 121.0), (1e9, 1e9))
   entry.set_step(Step.of(step))
   entry.move_pointer(each(at(0, 0), at(200, 30), at(200, -900)), 0s)

@@ -2,15 +2,10 @@
 
 import pointentry { Arc, Entry, Point, Settings, Shape, Tolerance }
 import ../core/helpers { Spot, arc_around, at, is_close, line_from }
-import ./drafting { adopted, pause_over, proposed, proposes, texts }
-import ./geometry { Course, Degrees, Drawn, Radius, Twelfths, along, heading, size, unit }
-
-// An entry with a reach of 2.
-fn entry_with(tolerance: Tolerance, shapes: [Shape], start: Point? = none) -> Entry {
-  var entry = Entry.new(shapes, 2.0, Settings { tolerance })
-  entry.start_from(start)
-  entry
+import ./drafting {
+  adopted, entry_on, pause_afresh_over, pause_over, pointer_grid, proposed, proposes, texts,
 }
+import ./geometry { Course, Degrees, Drawn, Radius, Twelfths, heading, size, unit }
 
 test "the tolerance is a millionth by default, and can only be finite and at least that" {
   expect Settings {}.tolerance == 1e-6
@@ -21,7 +16,8 @@ test "the tolerance is a millionth by default, and can only be finite and at lea
 test "a start on a line's end has the tangent of an arc that ends there, but for rounding" {
   corner = at(86.603, 50)
   shapes = [arc_around(at(0, 0), 100, 0, 30), line_from(corner, at(150, 50))]
-  var entry = entry_with(0.001, shapes, corner), strict = entry_with(1e-6, shapes, corner)
+  var entry = entry_on(shapes, reach: 2.0, start: corner, tolerance: 0.001)
+  var strict = entry_on(shapes, reach: 2.0, start: corner, tolerance: 1e-6)
   entry.move_pointer(at(66.9, 84.8), 0s)
   entry.type_keys("40")
   expect proposes(entry, 66.603, 84.641)
@@ -36,7 +32,8 @@ test "a start on a line's end has the tangent of an arc that ends there, but for
 
 test "two pieces of one wall don't cross at three decimals" {
   (end, start) = (at(17.321, 10), at(51.962, 30))
-  var entry = entry_with(0.001, [line_from(at(0, 0), end), line_from(start, at(77.942, 45))], start)
+  shapes = [line_from(at(0, 0), end), line_from(start, at(77.942, 45))]
+  var entry = entry_on(shapes, reach: 2.0, start, tolerance: 0.001)
   pause_over(edit entry, [end])
   entry.move_pointer(at(35.6, 20.6), 1s)
   expect entry.propose().clues is [:guide(_)]
@@ -46,7 +43,7 @@ test "two pieces of one wall don't cross at three decimals" {
 test "places within the tolerance are one reference and one pause, and aren't moved" {
   (first, second) = (at(10, 0), at(10.0004, 0.0003))
   shapes = [line_from(at(0, 0), first), line_from(second, at(30, 30))]
-  var entry = entry_with(0.001, shapes)
+  var entry = entry_on(shapes, reach: 2.0, tolerance: 0.001)
   entry.set_shapes(shapes)
   entry.move_pointer(at(9.5, 0), 0s)
   entry.move_pointer(at(10.5, 0), 300ms)
@@ -59,7 +56,7 @@ test "places within the tolerance are one reference and one pause, and aren't mo
 
 test "a length below the tolerance follows a guide through the base, and is shown" {
   shape = each(line_from(at(0, -50), at(0, 50)), arc_around(at(-500, 0), 500))
-  var entry = entry_with(0.001, [shape], at(0, 0))
+  var entry = entry_on([shape], reach: 2.0, start: at(0, 0), tolerance: 0.001)
   entry.move_pointer(at(-0.4, 20), 0s)
   entry.type_keys("0.0005")
   expect proposed(entry) is some(point) and is_close(point, at(0, 0.0005))
@@ -69,7 +66,8 @@ test "a length below the tolerance follows a guide through the base, and is show
 }
 
 test "a pointer within the tolerance of the base is on it" {
-  var entry = entry_with(0.001, [line_from(at(0, 0.0004), at(0, 0.0004))], at(0, 0))
+  shapes = [line_from(at(0, 0.0004), at(0, 0.0004))]
+  var entry = entry_on(shapes, reach: 2.0, start: at(0, 0), tolerance: 0.001)
   entry.move_pointer(at(0, 0.0009), 0s)
   expect texts(entry) == ["0.00", "", "0.00", "0.00"]
   entry.type_keys("50")
@@ -80,15 +78,14 @@ test "a pointer within the tolerance of the base is on it" {
 
 test "the margin is the tolerance, if that's more than a hundredth of the reach" {
   (x, counts) = each((0.099, false), (0.101, true))
-  var entry = entry_with(0.1, [line_from(at(x, 0), at(x, 0))], at(0, 0))
+  var entry = entry_on([line_from(at(x, 0), at(x, 0))], reach: 2.0, start: at(0, 0), tolerance: 0.1)
   entry.move_pointer(at(1, 0), 0s)
   entry.type_keys(each("20", "<0"))
   expect (entry.propose().clues is [_, :key_point(_)]) == counts
 }
 
 test "the pointer gives a typed angle at least twice the tolerance, if the reach is less" {
-  var entry = entry_with(0.1, [], at(0, 0))
-  entry.set_reach(0.01)
+  var entry = entry_on([], reach: 0.01, start: at(0, 0), tolerance: 0.1)
   entry.type_keys("<90")
   (pointed, y) = each((-5.0, 0.2), (0.15, 0.2), (0.25, 0.25))
   entry.move_pointer(at(5, pointed), 0s)
@@ -97,8 +94,7 @@ test "the pointer gives a typed angle at least twice the tolerance, if the reach
 
 test "a line that cuts a circle by less than the tolerance touches it in one place" {
   line = line_from(at(-100, 399.991), at(100, 399.991))
-  var entry = entry_with(0.01, [arc_around(at(0, 0), 400), line])
-  entry.set_reach(0.5)
+  var entry = entry_on([arc_around(at(0, 0), 400), line], reach: 0.5, tolerance: 0.01)
   entry.move_pointer(at(0.1, 400.1), 0s)
   expect proposes(entry, 0, 399.991)
   expect entry.propose().clues == [:crossing(:on_shape(0), :on_shape(1))]
@@ -131,7 +127,7 @@ test "README.md's tolerance keeps an arc's tangent at a corner, at any number of
 
   tolerance = (2.0 + radius / 50.0) / (10.0).powi(places)
   line = line_from(corner, rounded(corner + unit(start + sweep + 40.0) * 50.0, places))
-  var entry = entry_with(tolerance, [arc, line], corner)
+  var entry = entry_on([arc, line], reach: 2.0, start: corner, tolerance: tolerance)
 
   // The pointer is right on the tangent, or an axis that's nearly along it could be nearer.
   entry.move_pointer(corner + unit(heading(corner - rounded(center, places)) + 90.0) * 500.0, 0s)
@@ -159,13 +155,8 @@ fn scaled_session(drawn: [(Drawn, Nudge)], scale: F64) -> Entry {
     keys.push(key * scale)
   }
 
-  var entry = entry_with(1e-6 * scale, shapes, keys[0])
-  entry.set_reach(0.8123456 * scale)
-  for key in keys[1..] {
-    entry.move_pointer(at(99, 99) * scale, 0s)
-    pause_over(edit entry, [key])
-  }
-
+  var entry = entry_on(shapes, reach: 0.8123456 * scale, start: keys[0], tolerance: 1e-6 * scale)
+  pause_afresh_over(edit entry, keys[1..])
   entry
 }
 
@@ -187,8 +178,7 @@ test "a drawing that's enlarged along with its tolerance snaps the same" (
 
   small.type_keys(small_keys)
   large.type_keys(large_keys)
-  for cell in 0..144 {
-    pointer = at((F64(cell % 12) - 5.5) * 2.63.sqrt(), (F64(cell / 12) - 5.4) * 2.51.sqrt())
+  for pointer in pointer_grid() {
     small.move_pointer(pointer, 0s)
     large.move_pointer(pointer * scale, 0s)
     expect "{small.propose().clues}" == "{large.propose().clues}"
@@ -216,7 +206,7 @@ test "whatever the tolerance, the point has what was typed, and is within it of 
     }
   })
 
-  var entry = entry_with(tolerance, courses.map(shape_of), at(0, 0))
+  var entry = entry_on(courses.map(shape_of), reach: 2.0, start: at(0, 0), tolerance: tolerance)
   distance =
     length.map(((n, is_short)) => F64(n + 1) * if is_short { tolerance / 4.0 } else { 1.0 })
   degrees = twelfths.map(n => F64(n * 30))
@@ -269,8 +259,8 @@ test "a shape that comes within the tolerance of a typed value meets it, and no 
     ),
   )
 
-  var entry = entry_with(0.001, [shape], at(0, 0))
-  entry.set_reach(0.002)  // This keeps the start's axes out of reach.
+  // The reach is too small to take in the start's axes.
+  var entry = entry_on([shape], reach: 0.002, start: at(0, 0), tolerance: 0.001)
   entry.move_pointer(pointer, 0s)
   entry.type_keys(keys)
   expect (entry.propose().clues.last() == :guide(:on_shape(0))) == is_met
@@ -281,8 +271,8 @@ test "a shape that comes within the tolerance of a typed value meets it, and no 
 
 test "an arc that ends just over the tolerance short of a typed angle doesn't meet it" {
   (x, y, clue) = each((3.00000115, -4.0, "pointer"), (3.0000009, -5.196, "on shape"))
-  var entry = entry_with(1e-6, [arc_around(at(x, 0), 6, -60, 30)], at(6, 0))
-  entry.set_reach(1.0)
+  shapes = [arc_around(at(x, 0), 6, -60, 30)]
+  var entry = entry_on(shapes, reach: 1.0, start: at(6, 0), tolerance: 1e-6)
   entry.move_pointer(at(7.6, -4), 0s)
   entry.type_keys("<-90")
   expect proposes(entry, 6, y)
@@ -313,8 +303,11 @@ test "an arc's end meets any typed value if it's within the tolerance, and never
   extent = F64(radius + 1) * 7.0
   arc = Arc { center: end - unit(start) * extent, radius: extent, start, sweep }
   reversed = Arc { ..arc, start: start + sweep, sweep: -sweep }
-  var entry = entry_with(tolerance, [:arc(each(arc, reversed))], at(0, 0))
-  entry.set_reach(0.002)  // This keeps the start's axes out of reach.
+
+  shape: Shape = :arc(each(arc, reversed))
+
+  // The reach is too small to take in the start's axes.
+  var entry = entry_on([shape], reach: 0.002, start: at(0, 0), tolerance: tolerance)
   entry.move_pointer(arc.center + unit(start + sweep / 2.0) * extent, 0s)
   entry.type_keys(keys)
   expect (entry.propose().clues.last() == :guide(:on_shape(0))) == (excess < 0.0)
