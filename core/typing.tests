@@ -69,7 +69,7 @@ test "Tab goes to the other field, and < to the angle" {
   expect after("2<30\t5<") == ("5", "30", :angle)
 }
 
-test "Backspace deletes a character from the field in focus, and Escape clears both" {
+test "Backspace deletes a character from the field in focus, and Escape clears every field" {
   expect after("25<30°\u{8}\u{7f}") == ("25", "3", :angle)
   expect after("25<\u{8}") == ("25", "", :angle)
   expect after("25<30\u{1b}") == ("", "", :length)

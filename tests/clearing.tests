@@ -67,7 +67,7 @@ test "adding a shape, zooming, or a call that's refused clears nothing" {
   expect entry.propose() == before
 }
 
-test "the base stays pinned until both fields are blank" {
+test "the base stays pinned until every field is blank" {
   var entry = half_entered()
   pause_over(edit entry, [at(30, 30)])
   entry.type_keys("\u{8}\u{8}\t")

@@ -109,18 +109,18 @@ test "README.md's example places its hole" {
 
 type Corner = Int where 0 <= it <= 3
 type Key = Int where 0 <= it <= 7
-type Step = move(Spot) | pause(Corner) | zoom(Corner) | key(Key) | forget | redraw | measure
+type Call = move(Spot) | pause(Corner) | zoom(Corner) | key(Key) | forget | redraw | measure
 
 test "once a reference is chosen, only choosing again moves the base" (
   start: Spot?,
-  steps: List<Step>,
+  calls: List<Call>,
 ) {
   var entry = Entry.new(walls(), 60.0, Settings { max_references: 2 })
   entry.start_from(start.map(spot => spot.point()))
   var base = corners[2]
   measure_from(edit entry, base)
-  for step in steps {
-    match step {
+  for call in calls {
+    match call {
       :move(spot) => entry.move_pointer(spot.point() * 1000.0, 0s)
       :pause(corner) => {
         entry.move_pointer(corners[corner], 0s)

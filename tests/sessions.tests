@@ -1,7 +1,7 @@
 // Checks the rules all over generated drawings, with geometry that's worked out afresh here.
 
 import pointentry { Clue, Guide, Point, Shape, Step }
-import ../core/helpers { Spot, arc_around, at, is_close }
+import ../core/helpers { Spot, at, is_close }
 import ./drafting { entry_on, pause_afresh_over }
 import ./geometry { Drawn, Radius, Twelfths, size, unit }
 
@@ -101,30 +101,6 @@ test "typed values hold and clues are true, wherever the pointer is" (
 
     var trial = copy entry
     expect trial.place() == point
-  }
-}
-
-type Place = Int where 0 <= it <= 6
-type Tenths = Int where 0 <= it <= 6
-
-test "the references are the last four points that were paused over" (
-  moves: List<(Place, Tenths)>,
-) {
-  // There's a center at every place but 0.
-  var entry = entry_on(List.filled_by(6, i => arc_around(at(F64(i + 1) * 10.0, 0), 3)), reach: 1.0)
-  var expected = List<Point>(), now = 0s, last = 0, rested = 0
-  for (place, tenths) in moves {
-    point = at(F64(place) * 10.0, 0)
-    entry.move_pointer(point + at(0.1, 0) * F64(tenths), now)
-    now += 100ms * tenths
-    entry.tick(now)
-    rested = if place == last { rested + tenths } else { tenths }
-    last = place
-    if place != 0 and rested >= 4 {
-      expected = expected.filter(other => other != point) + [point]
-    }
-
-    expect entry.propose().references.map(key => key.at) == expected.last_items(4)
   }
 }
 

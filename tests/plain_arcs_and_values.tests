@@ -1,6 +1,6 @@
 // Compares the package with a plain version of README.md's table, among lines and arcs, and with
-// or without a typed value or a step. The plain version tries every key point, pair of guides and
-// guide.
+// or without a typed value or a step. It tries every key point, pair of guides and guide, and
+// checks the clue as well as the point.
 
 import pointentry { Arc, Clue, Guide, KeyPoint, Point, Shape, Step }
 import ../core/helpers { Coordinate, Spot, arc_around, at, line_from }

@@ -1,5 +1,5 @@
-// Compares the package with a plain version, which tries every pair of guides in a drawing of
-// lines.
+// Compares the package with a plain version that only knows lines, with nothing typed. It finds
+// every crossing from whole numbers, so rounding can't hide one.
 
 import pointentry { Point }
 import ../core/helpers { Spot, at, is_close, line_from }
