@@ -1,5 +1,27 @@
+// Snapping to an endpoint, a center or a single guide.
+
+import pointentry { KeyPoint }
 import ../core/helpers { arc_around, at, is_close, line_from }
 import ./drafting { entry_on, pause_over, proposed }
+
+test "with nothing near, the point is the pointer's" {
+  var entry = entry_on([line_from(at(0, 0), at(10, 0))], reach: 1.0)
+  expect entry.place() fails :no_pointer
+  entry.move_pointer(at(33.3, 44.4), 0s)
+  expect entry.propose().clues == [:pointer]
+  expect entry.place() == at(33.3, 44.4)
+}
+
+test "the nearest endpoint or center within reach is snapped to" {
+  var entry = entry_on([line_from(at(0, 0), at(10, 0))], reach: 1.0)
+  expect entry.add_shape(arc_around(at(10, 1), 5)) == 1
+  entry.move_pointer(at(10.2, 0.4), 0s)
+  expect proposed(entry) == at(10, 0)
+  entry.move_pointer(at(10.2, 0.6), 0s)
+  expect entry.propose().clues == [:key_point(KeyPoint { at: at(10, 1), kind: :center, shape: 1 })]
+  entry.set_reach(0.25)
+  expect proposed(entry) == at(10.2, 0.6)
+}
 
 test "the nearest guide within reach is snapped to" {
   var entry = entry_on([line_from(at(0, 10), at(-5, 11.5))], reach: 1.0)
