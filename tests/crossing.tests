@@ -1,3 +1,5 @@
+// Snapping to a crossing of two guides.
+
 import pointentry { Entry }
 import ../core/helpers { arc_around, at, is_close, line_from }
 import ./drafting { entry_on, pause_over, proposed }

@@ -62,7 +62,7 @@ test "an endpoint, a center or a crossing beside the base only turns it once the
   expect proposed(entry) == at(0, 50)
 }
 
-test "a length just above the tolerance gives a point" {
+test "a length just above the precision gives a point" {
   var entry = entry_on([], reach: 1.0, start: at(0, 0))
   entry.type_keys("0.0000011<90")
   expect entry.place() == at(0, 1.1e-6)

@@ -1,4 +1,4 @@
-// The edges of the reach and of the tolerance, and very large and very small numbers.
+// The edges of the reach and of the precision, and very large and very small numbers.
 
 import pointentry { Entry, Point, Shape, Step }
 import ../core/helpers { Spot, arc_around, at, line_from }
@@ -40,7 +40,7 @@ type Power = Int where -4 <= it <= 14
 fn ten_to(power: Int) -> F64 { (10.0).powi(power) }
 
 // What README.md says that it is.
-fn tolerance_at(point: Point) -> F64 { 1e-6 + 1e-14 * max(point.x.abs(), point.y.abs()) }
+fn precision_near(point: Point) -> F64 { 1e-6 + 1e-14 * max(point.x.abs(), point.y.abs()) }
 
 test "values that the coordinates can hold give a point that has them, at any scale" (
   drawn: [Drawn; 3],
@@ -53,13 +53,13 @@ test "values that the coordinates can hold give a point that has them, at any sc
   start = base.0.point() * ten_to(base.1)
   var entry = entry_on(drawn.map(item => item.shape()), reach: ten_to(reach), start)
   entry.move_pointer(pointer.0.point() * ten_to(pointer.1), 0s)
-  distance = length.map(power => max(ten_to(power), 2.0 * tolerance_at(start)).round_to(9))
+  distance = length.map(power => max(ten_to(power), 2.0 * precision_near(start)).round_to(9))
   degrees = twelfths.map(n => F64(n * 31))
   if distance is some(value) { entry.type_keys(value.to_fixed(9)) }
   if degrees is some(value) { entry.type_keys("<{value}") }
 
   point = entry.place()
-  (step, slack) = (point - start, 2.0 * max(tolerance_at(start), tolerance_at(point)))
+  (step, slack) = (point - start, 2.0 * max(precision_near(start), precision_near(point)))
   if distance is some(value) { expect size(step).is_near(value, slack) }
   if degrees is some(value) { expect size(step - unit(value) * size(step)) <= slack }
 }
@@ -114,7 +114,7 @@ test "a pointed length goes to the nearest multiple that the coordinates can hol
   :point(pointed) = before.outcome else panic("these values can be satisfied")
   entry.set_step(Step.of(step))
   :point(point) = entry.propose().outcome else panic("a step never causes a problem")
-  slack = max(tolerance_at(start), tolerance_at(point))
+  slack = max(precision_near(start), precision_near(point))
   if entry.propose().clues.has(:step(step)) {
     length = size(point - start)
     expect length.is_near((length / step).round() * step, slack)
@@ -133,7 +133,7 @@ test "a point isn't rounded to a multiple that would overflow" {
   expect proposed(entry) == at(1.7e308, 5) and entry.propose().clues == [:pointer]
 }
 
-test "a long way out from the origin, or back to it, is within the far end's tolerance" {
+test "a long way out from the origin, or back to it, is within the far end's precision" {
   for degrees in 1..90 {
     far = unit(F64(degrees)) * 1e13
     var entry = entry_on([], reach: 1.0, start: at(0, 0))

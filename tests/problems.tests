@@ -37,7 +37,7 @@ test "a point that isn't finite is refused" {
   expect entry.start == at(1, 2)
 }
 
-test "a length within the tolerance is reported, even if a guide passes just beyond that" {
+test "a length within the precision is reported, even if a guide passes just beyond that" {
   var entry = entry_on([line_from(at(-5, 1.5e-6), at(5, 1.5e-6))], reach: 1.0, start: at(0, 0))
   entry.move_pointer(at(0, 1.5e-6), 0s)
   entry.type_keys("0.0000009")

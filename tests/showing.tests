@@ -1,3 +1,5 @@
+// What a proposal shows: its fields, clues, construction lines and references.
+
 import pointentry { Clue, ConstructionLine, Entry, Field, FieldName, KeyPoint, Point, Settings }
 import ../core/helpers { arc_around, at, line_from }
 import ./drafting { at_fault, entry_on, pause_over, texts }
