@@ -25,7 +25,7 @@ These are the ones that README.md doesn't give.
 
 ### Typing
 - A character that belongs in no number, such as a comma, a unit or an exponent's "e", stays in the
-  field. So does a `<` in an angle that's been begun and isn't selected.
+  field and is reported. So does a `<` in an angle that's been begun and isn't selected.
 - ASCII white space around a number is ignored, and a field with only that is blank. Only spaces may
   stand between a whole number and its fraction.
 - An untyped offset is never shown as `-0.00`.

@@ -1,82 +1,140 @@
 # pointentry
-A Stet package that turns rough pointing and exact numbers into the next point of a technical
-drawing. You give it lines and arcs, pointer movement and typed characters. It gives you the point,
-the clues that decided it, construction lines, and the length, angle, x and y fields. It draws
-nothing and reads no clock.
+This Stet package turns rough pointing and exact numbers into the next point of a technical drawing.
+It's for a drawing editor whose user, the drafter, wants to point near a corner, type `50`, and get
+a point that's exactly right.
 
-Add it with `stet add PATH/TO/THIS/FOLDER cad/pointentry`.
+You give it the drawing's lines and arcs, the pointer's movements and the typed characters. It gives
+you the point, the clues that decided it, the construction lines to draw, and the text of the
+length, angle, x and y fields beside the cursor. It draws nothing and reads no clock.
+
+## Terms
+- The *reach* is how near the pointer has to come to something to snap to it.
+- The *start* is the point that the next one follows, such as the first end of the line that's being
+  drawn. Each point that's placed becomes the next start.
+- A *reference* is an endpoint or a center that the drafter has adopted, by pausing over it.
+- A *guide* is a line or an arc that the point can snap to. The drawing's own shapes are guides, and
+  the package extends others, such as parallels and tangents, from the start and the references.
+- The *base* is the point that typed values are measured from. It's the start, or if there's none,
+  the newest reference. The drafter can also choose a reference as the base.
+- The *offsets*, x and y, are how far the point is from the base along each axis.
+- A *clue* is something that decided the point, such as a typed length or a guide.
+
+## Getting a point
+Add the package with `stet add PATH/TO/THIS/FOLDER cad/pointentry`, and make one `Entry` for the
+drawing. Pass it each move and key. Call `propose` to see what to show, and `place` when the drafter
+clicks.
 
 ```stet
 import cad/pointentry { Entry, Line, Point }
+
+// Places the point, and says what decided it.
+fn click(edit entry: Entry) {
+  clues = entry.propose().clues.map(clue => "{clue}").join(" and ")
+  point = entry.place() catch problem {
+    Console.print("no point, since {problem}")
+    return
+  }
+
+  Console.print("({point.x}, {point.y}) by {clues}")
+}
 
 fn main() {
   wall = Line { from: Point { x: 0.0, y: 0.0 }, to: Point { x: 40.0, y: 30.0 } }
   var entry = Entry.new([:line(wall)], reach: 2.0)
   entry.start_from(Point { x: 100.0, y: 0.0 })
 
-  entry.move_pointer(Point { x: 40.5, y: 29.2 }, now: 0ms)  // Pause over the wall's end.
-  entry.move_pointer(Point { x: 117.0, y: 11.5 }, now: 600ms)  // Point roughly parallel to it.
+  // Pause near the wall's end, point roughly parallel to the wall, and type a length.
+  entry.move_pointer(Point { x: 40.5, y: 29.2 }, now: 0ms)
+  entry.move_pointer(Point { x: 117.0, y: 11.5 }, now: 600ms)
   entry.type_keys("50")
+  click(edit entry)
 
-  for clue in entry.propose().clues { Console.print("{clue}") }  // typed length, parallel
-  point = entry.place() catch problem {
-    Console.print("no point: {problem}")
-    return
-  }
+  // Pause near that end again, and place a hole 4.5 left of it and 3 below it.
+  entry.move_pointer(Point { x: 40.5, y: 29.2 }, now: 1s)
+  entry.tick(now: 1500ms)
+  entry.measure_from_reference()
+  entry.type_keys("x-4.5y-3")
+  click(edit entry)
 
-  Console.print("{point.x}, {point.y}")  // 140, 30
+  // No point has this length.
+  entry.type_keys("-5")
+  click(edit entry)
 }
 ```
 
-To go on to a hole that's 4.5 left of the wall's end and 3 below it, type offsets from that corner:
+The program prints this:
 
-```stet
-entry.move_pointer(Point { x: 40.5, y: 29.2 }, now: 1s)  // Pause over the corner.
-entry.tick(now: 1500ms)
-entry.measure_from_reference()
-entry.type_keys("x-4.5y-3")
-hole = entry.place()  // 35.5, 27
+```text
+(140, 30) by typed length and parallel
+(35.5, 27) by typed x and typed y
+no point, since a length can't be negative
 ```
 
-demo/main.stet draws a whole bracket. Build it with `stet build demo/main.stet -o tmp/demo`.
+The first pause makes the wall's end a reference, so a guide runs through the start, parallel to the
+wall. The pointer is within reach of that guide, and the typed length says how far along it to go.
+
+That program is demo/readme.stet. A longer one, demo/main.stet, draws a whole bracket, and you can
+run it with `stet run demo/main.stet`.
 
 ## Calls
-| Call | When |
+| Call | When to make it |
 |-|-|
-| `Entry.new(shapes, reach, settings)` | Once. `reach` is the snapping distance in the drawing's units. The optional `Settings` has `pause` (400 ms), `max_references` (4), `decimal_places` (2) and `tolerance` (a millionth). |
+| `Entry.new(shapes, reach, settings)` | Call it once. The reach is in the drawing's units, and the settings are optional. |
 | `move_pointer(to, now)` | The pointer moves. `now` is a Duration on any clock that doesn't go back. |
-| `tick(now)` | On each frame, or at the time that `next_tick()` gives, so that a pause is noticed. |
-| `type_keys(keys)` | Characters are typed. Tab changes field, `<`, `x` and `y` go to the angle and the offsets, Backspace deletes, and Escape clears. Pass pasted text in one call, since a line's end that's first or last is ignored. |
+| `tick(now)` | Call it on each frame, or at the time that `next_tick()` gives, so that a pause is noticed. |
+| `type_keys(keys)` | Characters are typed. Pass pasted text in one call. |
 | `measure_from_reference()` | The drafter asks to measure from the newest reference, even if there's a start. It fails with `NoReference` if there's none. |
-| `set_step(step)` | The drafter wants pointed lengths rounded to a step, or with `none`, no longer does. |
+| `set_step(step)` | The drafter wants pointed lengths rounded to multiples of a *step*, or with `none`, no longer does. |
 | `propose()` | You repaint. It returns `outcome` (a point or a problem), `clues`, `construction_lines`, `fields`, `references` and `base`. |
-| `place()` | On a click or Enter. It returns the point, which becomes the next start, or fails with the problem. |
+| `place()` | The drafter clicks or presses Enter. It returns the point, or fails with the problem. |
 | `start_from(point)`, `forget_references()` | A command begins or is canceled. The point may be `none`. |
 | `add_shape(shape)`, `set_shapes(shapes)`, `set_reach(reach)` | The drawing or the zoom changes. |
 
-Angles are in degrees, from the x axis toward the y axis. Numbers can be typed as `12.5`, `3/8` or
-`1 3/8`. They're measured from the *base*, which is the start, or if there's none, the newest
-reference. *x* and *y* are the point's offsets from it, and can be zero or negative.
+| Setting | Default | What it sets |
+|-|-|-|
+| `pause` | 400 ms | How long the pointer has to stay over a point to adopt it |
+| `max_references` | 4 | How many references are kept before the oldest is dropped |
+| `decimal_places` | 2 | How many decimals the fields show |
+| `tolerance` | A millionth | How far apart two places can be, and still count as the same place |
 
-`measure_from_reference` makes the newest reference the base, and keeps what's typed. That lasts
-until Escape, `place`, `start_from` or the next such call, even if the fields are emptied or the
-reference is dropped or forgotten. The start keeps its guides.
+## Typing
+The drafter can type a length, an angle and the two offsets, as numbers such as `12.5`, `3/8` or
+`1 3/8`. Angles are in degrees, from the x axis toward the y axis. An offset can be zero or
+negative.
 
-Tab goes between the length and the angle, or between x and y. The keys `x` and `y` can be in either
-case. In a length or their own field that's been begun and isn't selected, they stay in the text, so
-`1200x600` and `x1x2` are reported. To add an offset to a length, press Tab first.
+Typing begins in the length. The keys `<`, `x` and `y` go to the angle and the offsets, and Tab goes
+between the length and the angle, or between x and y. Backspace deletes a character, and Escape
+clears every field.
+
+The keys `x` and `y` can be in either case. In a length or their own field that's been begun and
+isn't selected, they stay in the text, so `1200x600` and `x1x2` are reported. To add an offset to a
+length, press Tab first.
 
 When a key goes to a field that isn't blank, its text is selected, and the field's `is_selected`
 says to highlight it. The next character replaces it all. Backspace instead deletes its last
 character and ends the selection. Changing field leaves the text as it was.
 
-## How the point is chosen
-Moving onto an endpoint or a center and pausing there adopts it as a reference. One that comes under
-the pointer by a new shape, a new drawing or a zoom has to be left first.
+If no point can have what's typed, a problem is reported and nothing is placed. That's so for text
+that isn't a number, a negative length, a length of zero with an angle, a value with no base, and a
+length or an offset that the coordinates can't hold. A length of zero alone gives the base, and one
+that's above zero but within a millionth is reported.
 
+## References and the base
+Moving onto an endpoint or a center and pausing there adopts it as a reference, even if the pointer
+trembles. One that comes under the pointer by a new shape, a new drawing or a zoom has to be left
+first. Zooming or a new shape can also end a pause.
+
+`place` and `start_from` clear the fields and the references. `set_shapes` and `forget_references`
+clear only the references.
+
+`measure_from_reference` makes the newest reference the base, and keeps what's typed. That lasts
+until Escape, `place`, `start_from` or the next such call, even if the fields are emptied, the
+reference is dropped or forgotten, or the drawing is replaced. The start keeps its guides.
+
+## How the point is chosen
 Through the start and each reference run a horizontal, a vertical, and the parallels, perpendiculars
-and tangents of every shape that ends or is centered at any of them. The drawing's own shapes are
-guides too.
+and tangents of every shape that ends or is centered at any of them. These and the drawing's own
+shapes are the guides.
 
 With no more than one value typed, the first of these that's within reach of the pointer supplies
 the rest, and the nearest wins among its own kind:
@@ -88,7 +146,8 @@ the rest, and the nearest wins among its own kind:
 | 3. A guide | on it | on it. A guide that can't be met is dropped. |
 | 4. The pointer | there | as near to there as it can be |
 
-A typed length with the pointer on the base snaps to nothing, and goes along the x axis.
+If only a length is typed, and the pointer is within the tolerance of the base, the point snaps to
+nothing and goes along the x axis.
 
 Two values don't snap, and three or four are reported as `too_many_values`, even if they agree.
 
@@ -98,15 +157,18 @@ Two values don't snap, and three or four are reported as `too_many_values`, even
 | An angle and an offset | where the angle reaches the offset. If that isn't ahead of the base, the problem is `angle_misses_offset`. If the whole ray has the offset, as in `<90x0`, it's as for the angle alone, and snaps. |
 | A length and an offset | the one of two mirrored points that's on the pointer's side. If the pointer is within the tolerance of the axis between them, the other offset is positive. An offset as large as the length leaves one point. If it's larger by more than a millionth, the problem is `offset_exceeds_length`. |
 
-Places less than the *tolerance* apart are the same place. That's the setting, plus 1e-14 of the
-larger coordinate. The setting is a millionth of a unit by default, and its type only holds finite
-numbers of at least that, so check a user's own with `Tolerance.of`. No coordinate is rounded to it.
+### The tolerance and the precision
+Places less than the *tolerance* apart are the same place. That's the setting, plus an allowance of
+1e-14 of the larger coordinate. The setting's type only holds finite numbers of at least a
+millionth, so check a user's own with `Tolerance.of`. No coordinate is rounded to it.
 
-It never loosens what's typed. A typed value is met to a millionth, plus the same allowance, and a
-length below the setting can be typed. If a guide only comes within the tolerance of meeting a typed
-value, the point has the value, and is within the tolerance of the guide. An offset doesn't even get
-the allowance, so beyond about 1e10, one that the coordinates would round is `out_of_range`.
+The tolerance never loosens what's typed. A typed value is met to the *precision*, which is always a
+millionth plus the same allowance, and a length below the tolerance can be typed. If a guide only
+comes within the tolerance of meeting a typed value, the point has the value, and is within the
+tolerance of the guide. An offset doesn't even get the allowance, so beyond about 1e10, one that the
+coordinates would round is `out_of_range`.
 
+### Near the base
 The *margin* is a hundredth of the reach, or the tolerance if that's more. With only a length or
 only an angle typed, these are passed over, and the next best clue decides:
 - an endpoint, center or crossing within the margin of the base
@@ -145,9 +207,10 @@ the drawn line, other than the base. If there's none, it isn't rounded and doesn
 A rounded point has the clue `step`, with the step's size, just before its last clue, even if its
 distance was a multiple already. The fields and the construction lines follow the rounded point.
 
-### Rounded drawings
-Set the tolerance to 2 in the last decimal place that was saved. If the arcs' angles were rounded
-too, add 1 in that place for every 50 units of the largest radius.
+### Drawings with rounded numbers
+A drawing that was saved with few decimals needs a larger tolerance. Set it to 2 in the last decimal
+place that was saved. If the arcs' angles were rounded too, add 1 in that place for every 50 units
+of the largest radius.
 
 | Decimals | With exact angles, or no arcs | With rounded angles, and radii up to 400 |
 |-|-|-|
@@ -159,7 +222,7 @@ A shape that's no bigger than the tolerance gives no direction. And a direction 
 off by more than a thousandth of a radian, so a piece of a wall that's shorter than 1,500 in the
 last place (1.5 units at three decimals) can still seem to cross another.
 
-### Limits
+## Limits
 - A line or a circle that cuts a circle by no more than the tolerance is taken to touch it, in one
   place. Their two real crossings don't snap.
 - A straight guide within a degree of a typed angle, or of a typed offset's line, counts only if
@@ -174,6 +237,20 @@ last place (1.5 units at three decimals) can still seem to cross another.
   it.
 
 ## How sure it is
+Stet's prover shows that these hold for every input:
+- The point that's placed is the one that was shown. If a problem was shown, nothing is placed.
+- Of what's found near the pointer, an endpoint or a center beats a crossing, and a crossing beats a
+  single guide. With a value typed, that's among the clues that agree with it.
+- Only an endpoint or a center of the drawing becomes a reference, and only after a pause over it.
+- The reason that's given for a problem is true, unless it's `out_of_range`, which is only tested.
+
+That a point has the length, angle and offsets that were typed is checked on every call, and it's
+proved that no point gets past that check.
+
+The geometry is only tested. So are the search for what's near the pointer, the fields, the
+construction lines, that good values give a point, and that nothing panics. The rest of this section
+gives the details.
+
 ### Proved
 All of the rules below leave these four things to the tests:
 - **The geometry.** The proofs take distances, directions and crossings as the code works them out,
@@ -259,8 +336,8 @@ If no multiple that the step may take passes these, the point is left unrounded 
 step. Any other point that fails is reported as `out_of_range`.
 
 ### Only tested
-Besides what's named above, the one-degree rule, the fields, the construction lines and
-which shapes are refused are only tested. The tests include these:
+Besides what's named above, the one-degree rule under Limits and which shapes are refused are only
+tested. The tests include these:
 - Snapping is compared with two plain versions, on generated drawings. One has lines, in whole
   numbers. The other has lines, arcs, a typed value and a step, and checks the clue too. A third
   works out a length or an angle with an offset.
@@ -280,3 +357,9 @@ A move and a proposal together took about 1.3 ms with 100,000 shapes, and 15 ms 
 guides within reach aren't limited, and the time grows with their square. It was 50 ms with 2,000.
 With a typed length or angle, it took 0.7 s beside a start where 2,000 lines end, and 2.5 s with
 20,000 lines within reach behind a typed angle.
+
+## Where the code is
+pointentry.stet has the public calls and their claims. entry/proposing.stet makes a proposal, and
+the other files in entry/ define the terms that the claims use. core/ has a module for each job,
+such as reading the keys or choosing the point. tests/ tests the whole package, with a file for each
+subject, and test/large.stet times it. NOTES.md has the rules that a change has to keep.

@@ -97,16 +97,6 @@ test "the start keeps its guides, and the typed line is drawn from the chosen ba
   expect entry.propose().construction_lines.map(line => line.from) == [at(6000, 4000), at(1500, 0)]
 }
 
-test "README.md's example places its hole" {
-  var entry = Entry.new([line_from(at(0, 0), at(40, 30))], reach: 2.0)
-  entry.start_from(at(140, 30))
-  entry.move_pointer(at(40.5, 29.2), now: 1s)
-  entry.tick(now: 1500ms)
-  entry.measure_from_reference()
-  entry.type_keys("x-4.5y-3")
-  expect entry.place() == at(35.5, 27)
-}
-
 type Corner = Int where 0 <= it <= 3
 type Key = Int where 0 <= it <= 7
 type Call = move(Spot) | pause(Corner) | zoom(Corner) | key(Key) | forget | redraw | measure
