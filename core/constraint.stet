@@ -247,8 +247,10 @@ fn Constraint.line_meetings(
   points
 }
 
+const sine_of_a_degree = direction_at(1.0).y
+
 fn is_within_a_degree(curve: Curve, direction: Point) -> Bool {
-  curve is :straight(line) and cross(line.direction, direction).abs() < direction_at(1.0).y
+  curve is :straight(line) and cross(line.direction, direction).abs() < sine_of_a_degree
 }
 
 // Like `aim_at`, but any pointer will do, since pointing badly mustn't overrule a typed value. With
