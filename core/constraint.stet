@@ -204,13 +204,10 @@ pub fn Constraint.meet(
         .filter(point => not stay_together(curve, :straight(typed), base.at, point, base.margin))
     }
     // Every guide through the base meets a zero offset there, wherever the drafter is pointing.
-    :offset(base, offset) if offset.amount == 0.0 => @line_meetings(
-      curve,
-      offset.line(base.at),
-      pointer,
-      reach,
-      tolerance,
-    ).filter(point => base.is_clear_of(point) or pointer.distance_to(point) <= reach)
+    :offset(base, offset) if offset.amount == 0.0 => {
+      meetings = @line_meetings(curve, offset.line(base.at), pointer, reach, tolerance)
+      meetings.filter(point => base.is_clear_of(point) or pointer.distance_to(point) <= reach)
+    }
     :offset(base, offset) => @line_meetings(curve, offset.line(base.at), pointer, reach, tolerance)
     :length_and_offset(..) | :fixed(..) => []
   }

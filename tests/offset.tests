@@ -37,7 +37,7 @@ test "a guide within a degree of an offset's line only counts if they meet withi
   expect proposes(entry, 20.5, 0) and entry.propose().clues.last() == :guide(:on_shape(0))
 }
 
-test "such a guide stops counting as soon as their meeting is out of reach" {
+test "a guide that's nearly along an offset's line stops counting just beyond the reach" {
   shapes = [line_from(at(20, -100), at(21, 100))]
   var entry = entry_on(shapes, reach: 2.0, start: at(0, -200), keys: "x20.5")
   (pointed, y, clue) = each((1.9, 0.0, "on shape"), (2.1, 2.1, "pointer"), (3.0, 3.0, "pointer"))
